@@ -1,0 +1,116 @@
+// The answers that have been given about one tree. Everything on the sheet is worked out from
+// these.
+import ./questions { Choice, Question, Stop, always_asks, are_rivals, brings_up }
+
+pub data Answer { stop: Stop, choice: Choice }
+
+pub type Survey { pub readonly answers: List<Answer> }
+  // No answer outlives the question that it was given to.
+  claim every answer in @answers { is_asked(@answers, answer.stop, answer.choice.question) }
+  // No two answers contradict each other.
+  claim every a in @answers {
+    every b in @answers { not a.contradicts(b) }
+  }
+
+pub fn Answer.contradicts(self, other: Answer) -> Bool {
+  @stop == other.stop and are_rivals(@choice, other.choice)
+}
+
+fn is_asked(answers: [Answer], stop: Stop, question: Question) -> Bool {
+  always_asks(stop, question)
+    or answers.any(it => it.stop == stop and brings_up(it.choice, question))
+}
+
+pub fn Survey.new() -> Survey { Survey { answers: [] } }
+
+pub fn Survey.has(self, stop: Stop, choice: Choice) -> Bool {
+  @answers.has(Answer { stop, choice })
+}
+
+pub fn Survey.asks(self, stop: Stop, question: Question) -> Bool {
+  is_asked(@answers, stop, question)
+}
+
+pub fn Survey.has_answered(self, stop: Stop, question: Question) -> Bool {
+  @answers.any(it => it.stop == stop and it.choice.question == question)
+}
+
+pub fn Survey.questions(self, stop: Stop) -> List<Question> {
+  Question.all.filter(question => @asks(stop, question))
+}
+
+// What has been chosen at a stop, in the order of the form.
+pub fn Survey.choices(self, stop: Stop) -> List<Choice> {
+  Choice.all.filter(choice => @has(stop, choice))
+}
+
+pub fn Survey.is_done(self, stop: Stop) -> Bool {
+  claim result
+    == (every question: Question { not @asks(stop, question) or @has_answered(stop, question) })
+
+  Question.all.all(question => not @asks(stop, question) or @has_answered(stop, question))
+}
+
+// Gives an answer in place of any that it contradicts. It's ignored if its question isn't being
+// asked, which can happen when another tab has just changed the survey.
+pub fn Survey.give(edit self, given: Answer) {
+  spec was_asked = (old self).asks(given.stop, given.choice.question)
+  claim if was_asked { @answers.has(given) } else { identical(self, old self) }
+
+  // Any other answer stays exactly when it doesn't contradict this one and is still asked for.
+  claim every other: Answer {
+    if was_asked and other != given {
+      @answers.has(other)
+        == ((old @answers).has(other)
+          and not other.contradicts(given)
+          and @asks(other.stop, other.choice.question))
+    }
+  }
+
+  if not @asks(given.stop, given.choice.question) or @answers.has(given) { return }
+  var answers = @answers.filter(other => not other.contradicts(given))
+  answers.push(given)
+  @answers = without_orphans(answers)
+}
+
+pub fn Survey.withdraw(edit self, withdrawn: Answer) {
+  // Any other answer stays exactly when it's still asked for.
+  claim every other: Answer {
+    @answers.has(other)
+      == ((old @answers).has(other)
+        and other != withdrawn
+        and @asks(other.stop, other.choice.question))
+  }
+
+  @answers = without_orphans(@answers.filter(other => other != withdrawn))
+}
+
+// Drops the answers to questions that nothing brings up any more. One pass is enough, since a
+// question comes after its causes.
+fn without_orphans(answers: [Answer]) -> List<Answer> {
+  claim every it: Answer {
+    result.has(it) == (answers.has(it) and is_asked(result, it.stop, it.choice.question))
+  }
+
+  // An answer is only lost if it, or one before it, had no question to begin with.
+  claim every it in answers { result.has(it) or has_orphan_by(answers, it.choice.question) }
+
+  var kept = List<Answer>()
+  for done, question in Question.all {
+    invariant every it in answers {
+      Int(it.choice.question) >= done or kept.has(it) or has_orphan_by(answers, it.choice.question)
+    }
+
+    kept += answers.filter(
+      it => it.choice.question == question and is_asked(kept, it.stop, question)
+    )
+  }
+
+  kept
+}
+
+spec fn has_orphan_by(answers: [Answer], last: Question) -> Bool {
+  any it in answers {
+    Int(it.choice.question) <= Int(last) and not is_asked(answers, it.stop, it.choice.question)
+  }
+}
