@@ -1,15 +1,4 @@
-// Gives each stop's choices in order, and fails the test if one of them wasn't asked for.
-pub fn surveyed(stops: [(Stop, List<Choice>)]) -> Survey {
-  var survey = Survey()
-  for (stop, choices) in stops {
-    for choice in choices {
-      survey.give(Answer { stop, choice })
-      expect survey.has(stop, choice)
-    }
-  }
-
-  survey
-}
+import ./helpers { surveyed }
 
 test "open lawn ends the questions for its side" {
   survey = surveyed([(:north, [:lawn])])
