@@ -56,6 +56,7 @@ pub fn Survey.is_done(self, stop: Stop) -> Bool {
 pub fn Survey.give(edit self, given: Answer) {
   spec was_asked = (old self).asks(given.stop, given.choice.question)
   claim if was_asked { @answers.has(given) } else { identical(self, old self) }
+  claim every other in old @answers { other.stop == given.stop or @answers.has(other) }
 
   // Any other answer stays exactly when it doesn't contradict this one and is still asked for.
   claim every other: Answer {
@@ -74,6 +75,8 @@ pub fn Survey.give(edit self, given: Answer) {
 }
 
 pub fn Survey.withdraw(edit self, withdrawn: Answer) {
+  claim every other in old @answers { other.stop == withdrawn.stop or @answers.has(other) }
+
   // Any other answer stays exactly when it's still asked for.
   claim every other: Answer {
     @answers.has(other)
@@ -92,13 +95,13 @@ fn without_orphans(answers: [Answer]) -> List<Answer> {
     result.has(it) == (answers.has(it) and is_asked(result, it.stop, it.choice.question))
   }
 
-  // An answer is only lost if it, or one before it, had no question to begin with.
-  claim every it in answers { result.has(it) or has_orphan_by(answers, it.choice.question) }
+  // An answer is only lost if it, or one before it at its stop, had no question to begin with.
+  claim every it in answers { result.has(it) or has_orphan_by(answers, it) }
 
   var kept = List<Answer>()
   for done, question in Question.all {
     invariant every it in answers {
-      Int(it.choice.question) >= done or kept.has(it) or has_orphan_by(answers, it.choice.question)
+      Int(it.choice.question) >= done or kept.has(it) or has_orphan_by(answers, it)
     }
 
     kept += answers.filter(
@@ -109,8 +112,10 @@ fn without_orphans(answers: [Answer]) -> List<Answer> {
   kept
 }
 
-spec fn has_orphan_by(answers: [Answer], last: Question) -> Bool {
+spec fn has_orphan_by(answers: [Answer], last: Answer) -> Bool {
   any it in answers {
-    Int(it.choice.question) <= Int(last) and not is_asked(answers, it.stop, it.choice.question)
+    it.stop == last.stop
+      and Int(it.choice.question) <= Int(last.choice.question)
+      and not is_asked(answers, it.stop, it.choice.question)
   }
 }

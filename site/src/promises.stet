@@ -1,0 +1,95 @@
+// The page's promises, proved for every survey that can exist. They name the greenhouse, the rope
+// and the wires outright, so that a slip in one of the firm's tables breaks a proof.
+import ./kit { Item, calls_for }
+import ./loading { needs }
+import ./questions { Choice, Question, Stop }
+import ./survey { Answer, Survey }
+import ./verdicts { stamp, zone }
+
+pub proof fn lawn_ends_the_questions(survey: Survey, side: Stop) {
+  require survey.has(side, :lawn)
+  claim every question: Question { survey.asks(side, question) == (question == :beneath) }
+  claim zone(survey, side) == :drop
+}
+
+pub proof fn a_greenhouse_brings_up_lowering(survey: Survey, side: Stop) {
+  require survey.has(side, :greenhouse)
+  claim survey.asks(side, :weight) and survey.asks(side, :anchor)
+  claim zone(survey, side) == :lower
+}
+
+pub proof fn a_pavement_brings_barriers_and_a_lookout(survey: Survey, side: Stop) {
+  require survey.has(side, :pavement)
+  claim needs(survey, :barriers) and needs(survey, :lookout)
+}
+
+pub proof fn an_unanswered_side_is_never_clear(survey: Survey, side: Stop, question: Question) {
+  require side.is_side()
+  claim if survey.answers.all(it => it.stop != side) { zone(survey, side) == :unsurveyed }
+  claim if survey.asks(side, question) and not survey.has_answered(side, question) {
+    zone(survey, side) is :unsurveyed | :lower
+  }
+}
+
+// Only a plain "no wires" lifts the hold.
+pub proof fn wires_or_doubt_hold_the_job(survey: Survey, stop: Stop) {
+  claim if survey.has(stop, :wires) or survey.has(stop, :wires_unsure) { stamp(survey).is_hold }
+  claim stamp(survey).is_hold == not survey.has(:overhead, :no_wires)
+  claim stamp(survey).is_hold == (stamp(survey).title == "On hold")
+}
+
+pub proof fn a_change_keeps_what_another_side_needs(
+  before: Survey,
+  changed: Answer,
+  other: Answer,
+  item: Item,
+) {
+  require before.answers.has(other) and other.stop != changed.stop
+  claim if calls_for(other.choice, item) {
+    needs(after_giving(before, changed), item) and needs(after_withdrawing(before, changed), item)
+  }
+}
+
+fn after_giving(before: Survey, answer: Answer) -> Survey {
+  var after = before
+  after.give(answer)
+  after
+}
+
+fn after_withdrawing(before: Survey, answer: Answer) -> Survey {
+  var after = before
+  after.withdraw(answer)
+  after
+}
+
+// The rest are about the harm that a wrong sheet would do.
+
+pub proof fn nothing_is_dropped_on_glass_or_people(survey: Survey, side: Stop, choice: Choice) {
+  require survey.has(side, choice)
+  claim if choice is :greenhouse | :shed | :pond | :beds_delicate | :fence_stays | :cars_stay
+      | :neighbour_not_agreed | :pavement_open | :road_busy {
+    zone(survey, side) == :lower
+  }
+
+  claim if choice is :pavement | :road | :neighbour { zone(survey, side) != :drop }
+}
+
+pub proof fn the_crew_can_do_what_the_plan_says(survey: Survey, side: Stop) {
+  claim if zone(survey, side) == :lower { needs(survey, :lowering_rope) }
+  claim if zone(survey, side) == :guard { needs(survey, :lookout) }
+}
+
+pub proof fn a_ready_job_has_no_surprises(survey: Survey, side: Stop) {
+  require stamp(survey) == :ready
+  claim survey.is_done(side) and needs(survey, :saws)
+  claim if zone(survey, side) == :lower {
+    needs(survey, :anchor_strop) or needs(survey, :platform) or needs(survey, :book_crane)
+  }
+
+  claim if needs(survey, :platform) { survey.has(:access, :drive) }
+  claim if needs(survey, :grinder) { not survey.has(:access, :through_house) }
+
+  prove survey.is_done(:access)
+  prove survey.has_answered(:access, :way_in)
+  prove not verdicts.is_stuck(survey, :platform)
+}
