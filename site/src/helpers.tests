@@ -1,3 +1,4 @@
+import test_tabs { BrowserTab, css }
 import ./questions { Choice, Stop }
 import ./survey { Answer, Survey }
 
@@ -12,4 +13,10 @@ pub fn surveyed(stops: [(Stop, List<Choice>)]) -> Survey {
   }
 
   survey
+}
+
+// Goes to a stop by its tab, and clicks each of the labels there.
+pub fn answer(tab: BrowserTab, stop: Str, labels: [Str]) {
+  tab.click(css("[role=tab] .name", text: stop))
+  for label in labels { tab.click(label) }
 }

@@ -39,6 +39,10 @@ pub fn Survey.questions(self, stop: Stop) -> List<Question> {
   Question.all.filter(question => @asks(stop, question))
 }
 
+pub fn Survey.open_questions(self, stop: Stop) -> List<Question> {
+  @questions(stop).filter(question => not @has_answered(stop, question))
+}
+
 // What has been chosen at a stop, in the order of the form.
 pub fn Survey.choices(self, stop: Stop) -> List<Choice> {
   Choice.all.filter(choice => @has(stop, choice))

@@ -1,0 +1,25 @@
+.desk { max-width: 88rem; margin: auto; padding: 0 1.5rem 1.5rem; background: none }
+
+header {
+  display: flex;
+  flex-wrap: wrap;
+  align-items: center;
+  justify-content: space-between;
+  gap: 0.5rem 1rem;
+  min-height: 5rem;
+  padding-block: 0.6rem;
+  color: var(--cream);
+}
+
+hgroup { display: block }
+h1 { margin: 0; font-size: 1.75rem; line-height: 1.15 }
+hgroup p { margin: 0; color: #bcd2bb; font-size: 0.875rem }
+
+main { display: grid; grid-template-columns: minmax(0, 6fr) minmax(0, 7fr); gap: 1.75rem; align-items: start }
+
+@media (width < 60rem) {
+  .desk { max-width: 44rem; padding-inline: 0.5rem }
+  header { padding-inline: 0.5rem }
+  h1 { font-size: 1.5rem }
+  main { grid-template-columns: minmax(0, 1fr) }
+}

@@ -1,0 +1,44 @@
+import test_tabs { css, open_tab }
+import ./helpers { answer }
+
+with test_tabs
+
+test "the form asks for the work, and then walks round the tree" {
+  tab = open_tab("/")
+  expect tab.texts(css(".prompt")) == ["What work is wanted?", "How tall is the tree?"]
+  answer(tab, "Work", ["Reduce the crown", "6 to 15 m"])
+  for side in ["North", "East", "South", "West"] {
+    tab.click("Next: {side}")
+    expect tab.texts(css("#stop-heading")) == ["The {side.lower_ascii()} side"]
+    expect tab.is_focused(css("#stop-heading")) and not tab.is_checked("Open lawn")
+    expect tab.is_visible("1 question left here")
+    tab.click("Open lawn")
+    expect tab.texts(css(".prompt")) == ["What lies beneath this side?"]
+    expect tab.is_visible("Nothing more to ask here")
+  }
+
+  expect tab.count(css(".marker.done")) == 5
+  tab.click("Back")
+  expect tab.is_visible("The south side") and tab.is_checked("Open lawn")
+}
+
+test "a greenhouse brings up lowering and an anchor, and unticking it takes them away" {
+  tab = open_tab("/")
+  answer(tab, "North", ["Open lawn", "Greenhouse", "In this tree"])
+  expect not tab.is_checked("Open lawn") and tab.is_visible("Skip to East")
+  expect tab.texts(css(".cause")) == ["greenhouse", "greenhouse"]
+  expect tab.texts(css(".follow-up .prompt"))
+    == ["How heavy are the branches to be lowered?", "Where is there a sound anchor for the rope?"]
+
+  tab.click("Greenhouse")
+  expect tab.count(css(".follow-up")) == 0
+  tab.click("Greenhouse")
+  expect not tab.is_checked("In this tree")
+}
+
+test "a choice that was made by mistake can be cleared" {
+  tab = open_tab("/")
+  answer(tab, "Work", ["Take the tree down", "Grind it out", "Clear: What work is wanted?"])
+  expect not tab.is_checked("Take the tree down")
+  expect tab.is_visible("2 questions left here") and not tab.is_visible("Grind it out")
+}
