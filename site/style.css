@@ -11,6 +11,20 @@
   --cream: #fbf8ef;
   --edge: #d9d3c0;
   --hi-vis: #f08a24;
+
+  /* The sheet has two kinds of mark: what the printer printed, and what came through the carbon. */
+  --paper: #fbf2c6;
+  --print: #3c4436;
+  --printed: 700 0.75rem / 1.4 "Arial Narrow", "Avenir Next Condensed", "Liberation Sans Narrow", sans-serif-condensed, sans-serif;
+  --ruling: #3c44364d;
+  --carbon: #3a3394;
+  --red-ink: #b8232b;
+}
+
+.carbon {
+  color: var(--carbon);
+  font: 0.875rem / 1.3 "Courier Prime", "Liberation Mono", Courier, monospace;
+  text-shadow: 0 0 1.2px #3a339466;
 }
 
 @media screen {

@@ -1,4 +1,6 @@
 // A tree surgeon's site survey, beside the job sheet that it fills in.
+import ./pad
+import ./sheet { Sheet }
 import ./walk { Walk }
 
 view Page() {
@@ -11,6 +13,7 @@ view Page() {
     </header>
     <main>
       <Walk/>
+      <Sheet survey={pad.current}/>
     </main>
   </div>
 }

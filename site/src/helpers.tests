@@ -20,3 +20,16 @@ pub fn answer(tab: BrowserTab, stop: Str, labels: [Str]) {
   tab.click(css("[role=tab] .name", text: stop))
   for label in labels { tab.click(label) }
 }
+
+// Answers every question in the plainest way: a reduction over open lawn, with no wires.
+pub fn answer_everything(tab: BrowserTab) {
+  answer(tab, "Work", ["Reduce the crown", "6 to 15 m"])
+  for side in ["North", "East", "South", "West"] { answer(tab, side, ["Open lawn"]) }
+  answer(tab, "Wires", ["None, I've looked all round"])
+  answer(tab, "Access", ["A drive or wide gate", "Take it all away"])
+}
+
+// What the sheet says beside a printed label.
+pub fn entry(tab: BrowserTab, label: Str) -> Text {
+  tab.texts(css("[data-entry={label}] dd")).join("|")
+}

@@ -1,0 +1,117 @@
+/* The yellow leaf of a carbon pad, with the pink and white leaves showing behind it. */
+.sheet {
+  position: relative;
+  padding: 2.4rem 2rem 1.25rem;
+  outline: none;
+  background: var(--paper) linear-gradient(115deg, #fff5, transparent 35%, #c9a82c1c);
+  box-shadow: 5px 6px 0 #f0c4c6, 9px 12px 0 #e9e9e4, 10px 18px 32px #0007;
+  color: var(--print);
+  container-type: inline-size;
+  scroll-margin-top: 0.5rem;
+}
+
+/* The perforations. */
+.sheet::before {
+  content: "";
+  position: absolute;
+  inset: 1rem 0 auto;
+  height: 4px;
+  background: radial-gradient(circle, var(--forest) 1.3px, transparent 1.8px) 0 0 / 8px 4px;
+}
+
+header {
+  display: flex;
+  align-items: end;
+  gap: 1rem;
+  padding-bottom: 0.5rem;
+  border-bottom: 4px double var(--print);
+}
+
+.firm { flex: 1; margin: 0; font: 700 1.7rem / 1.05 var(--font-heading) }
+h2 { margin: 0; font: var(--printed); font-size: 1.25rem; line-height: 1.1; letter-spacing: 0.06em; text-align: end; text-transform: uppercase }
+header small { display: block; color: inherit; font: var(--printed); letter-spacing: 0.2em; text-transform: uppercase }
+
+h3 {
+  margin: 0.8rem 0 0.6rem;
+  padding: 0.15rem 0.5rem;
+  background: var(--print);
+  color: var(--paper);
+  font: var(--printed);
+  letter-spacing: 0.16em;
+  text-transform: uppercase;
+  break-after: avoid;
+}
+
+dl { display: block; min-width: 0; margin: 0 }
+dt { color: inherit; font: var(--printed); letter-spacing: 0.08em; text-transform: uppercase }
+dd { margin: 0; overflow-wrap: anywhere; white-space: pre-line }
+dd p { margin: 0.15rem 0 0; font-size: 0.8125rem }
+
+.entry, .side {
+  display: grid;
+  grid-template-columns: 4.6rem minmax(0, 1fr);
+  align-items: baseline;
+  padding: 0.3rem 0 0.15rem;
+  border-bottom: 1px solid var(--ruling);
+  break-inside: avoid;
+}
+
+.side { grid-template-columns: 3.3rem minmax(0, 1fr); padding-block: 0.4rem }
+.side:last-child { border: none }
+.gap { color: #6b6450; white-space: nowrap }
+
+.zone { padding: 0.05rem 0.35rem; border: 1.5px solid; text-transform: uppercase }
+.zone.lower { border-color: var(--carbon); background: var(--carbon); color: var(--paper) }
+.zone.guard { background: #3a339422 }
+.zone.unsurveyed { border-style: dashed; color: #6b6450 }
+
+.top { display: grid; grid-template-columns: minmax(0, 1fr) 12.5rem; gap: 0.75rem; margin-top: 0.3rem }
+.crown { display: grid; grid-template-columns: 17rem minmax(0, 1fr); align-items: center; gap: 1.25rem; border-bottom: 1px solid var(--ruling); break-inside: avoid }
+
+.stamp-box { display: grid; place-items: center; min-height: 5.75rem }
+
+.stamp {
+  margin: 0;
+  padding: 0.35rem 0.7rem;
+  border: 5px double;
+  border-radius: 8px;
+  color: #6b6450;
+  font: var(--printed);
+  letter-spacing: 0.08em;
+  text-align: center;
+  text-transform: uppercase;
+  rotate: -7deg;
+}
+
+.stamp strong { display: block; font-size: 1.5rem; font-weight: 800; letter-spacing: 0.03em; line-height: 1.05 }
+.stamp.wires, .stamp.doubt { color: var(--red-ink); rotate: -10deg }
+.stamp.wires strong, .stamp.doubt strong { font-size: 2.25rem }
+.stamp.stuck { color: #9a4e08 }
+.stamp.ready { color: #1f6b3d; rotate: -4deg }
+
+.notice { margin: 0.6rem 0 0; padding: 0.3rem 0.6rem; border: 2px solid; color: var(--red-ink); font-size: 0.8125rem; font-weight: 700 }
+.notice.quiet { border: 1px dashed; color: #6b6450; font-weight: 400 }
+.notice.too-wide { color: #9a4e08 }
+
+footer { margin-top: 0.6rem; padding-top: 0.5rem; border-top: 1.5px solid var(--print); font-size: 0.6875rem; line-height: 1.35 }
+
+@container (width < 33rem) {
+  .top, .crown { grid-template-columns: minmax(0, 1fr); gap: 0.25rem }
+  .stamp-box { order: -1; min-height: 7rem }
+  .firm { font-size: 1.25rem }
+  h2 { font-size: 1rem }
+  header { gap: 0.6rem }
+  header small { letter-spacing: 0.1em }
+}
+
+@media screen and (width < 60rem) {
+  .sheet { margin-right: 9px; padding-inline: 1rem }
+}
+
+@media screen and (prefers-reduced-motion: no-preference) {
+  .stamp { animation: thump 0.22s cubic-bezier(0.6, 0, 1, 0.7) }
+}
+
+@keyframes thump {
+  from { opacity: 0; scale: 1.5 }
+}

@@ -1,0 +1,92 @@
+// The crew's copy of the job sheet.
+import ./kit { Item }
+import ./loading_list { LoadingList }
+import ./questions { Stop, sides }
+import ./survey { Survey }
+import ./verdicts
+import ./wording
+
+pub view Sheet(survey: Survey) {
+  live stamp = verdicts.stamp(survey)
+
+  <article class="sheet" id="sheet" aria-label="Job sheet" tabindex="-1">
+    <header>
+      <p class="firm">"Rook & Rowan" <small>"Tree surgeons"</small></p>
+      <h2>"Job sheet" <small>"Crew copy"</small></h2>
+    </header>
+    <div class="top">
+      <dl>
+        <Entry label="Work">
+          {wording.summary(survey, :work)} <Gaps survey={survey} stop={:work}/>
+        </Entry>
+      </dl>
+      <div class="stamp-box" role="status">
+        // A new key brings the stamp down afresh.
+        <p class="stamp {@stamp.name}" key={@stamp}>
+          <strong>{@stamp.title}</strong>" {@stamp.detail}"
+        </p>
+      </div>
+    </div>
+    <Warnings survey={survey}/>
+    <h3>"Where the branches land"</h3>
+    <div class="crown">
+      <dl class="sides">
+        for side in sides { <Side survey={survey} side={side}/> }
+      </dl>
+    </div>
+    <dl>
+      for stop in [Stop.overhead, Stop.access] {
+        <Entry label={stop.label}>
+          {wording.summary(survey, stop)} <Gaps survey={survey} stop={stop}/>
+        </Entry>
+      }
+    </dl>
+    <h3>"Loading list"</h3>
+    <LoadingList survey={survey}/>
+    <footer>
+      "These questions and this kit are Rook & Rowan's own practice, and not an industry standard. "
+      "The crew still makes its own risk assessment on the day."
+    </footer>
+  </article>
+}
+
+view Entry(label: Str, children: view()) {
+  <div class="entry" data-entry={label}>
+    <dt>{label}</dt>
+    <dd class="carbon">children()</dd>
+  </div>
+}
+
+view Warnings(survey: Survey) {
+  live stamp = verdicts.stamp(survey)
+
+  if @stamp.is_hold {
+    <p class="notice hold" class.quiet={@stamp == :unchecked}>
+      "On hold for further checks. Nobody climbs or cuts until the wires have been checked."
+    </p>
+  }
+  for item in Item.all if verdicts.is_stuck(survey, item) {
+    <p class="notice too-wide">"The {item.label.lower_ascii()} is too wide for the way in."</p>
+  }
+}
+
+view Side(survey: Survey, side: Stop) {
+  live zone = verdicts.zone(survey, side)
+
+  <div class="side" data-entry={side.label}>
+    <dt>{side.label}</dt>
+    <dd class="carbon">
+      <strong class="zone {@zone.name}">{@zone.label}</strong>
+      <p>{wording.summary(survey, side)} <Gaps survey={survey} stop={side}/></p>
+    </dd>
+  </div>
+}
+
+// Owns up to a stop's open questions, so that half an answer doesn't pass for a whole one.
+view Gaps(survey: Survey, stop: Stop) {
+  live open = survey.open_questions(stop).size
+
+  if @open > 0 {
+    " " <em class="gap">"({@open.with_noun("question", "questions")} open)"</em>
+  }
+}
