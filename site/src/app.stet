@@ -13,7 +13,7 @@ view Page() {
     </header>
     <main>
       <Walk/>
-      <Sheet survey={pad.current}/>
+      <Sheet survey={pad.current} here={pad.stop} on.visit={walk.show(value)}/>
     </main>
   </div>
 }

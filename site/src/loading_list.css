@@ -17,7 +17,7 @@ h4 {
   break-after: avoid;
 }
 
-ul { margin: 0 0 0.6rem; padding: 0; list-style: none }
+ul { margin: 0 0 0.6rem; padding: 0; list-style: none; break-inside: avoid }
 li { position: relative; margin: 0; padding: 0.12rem 0 0.18rem 1.3rem; break-inside: avoid }
 
 li::before {

@@ -1,12 +1,13 @@
 // The crew's copy of the job sheet.
 import ./kit { Item }
 import ./loading_list { LoadingList }
+import ./plan { Plan }
 import ./questions { Stop, sides }
 import ./survey { Survey }
 import ./verdicts
 import ./wording
 
-pub view Sheet(survey: Survey) {
+pub view Sheet(survey: Survey, here: Stop, on.visit: Stop) {
   live stamp = verdicts.stamp(survey)
 
   <article class="sheet" id="sheet" aria-label="Job sheet" tabindex="-1">
@@ -30,6 +31,7 @@ pub view Sheet(survey: Survey) {
     <Warnings survey={survey}/>
     <h3>"Where the branches land"</h3>
     <div class="crown">
+      <Plan survey={survey} here={here} on.visit={on.visit(value)}/>
       <dl class="sides">
         for side in sides { <Side survey={survey} side={side}/> }
       </dl>

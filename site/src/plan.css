@@ -1,0 +1,25 @@
+.plan { width: 100%; max-width: 17rem; height: auto; margin: auto; fill: currentColor; font-weight: 700; text-anchor: middle }
+pattern path { stroke: currentColor; stroke-width: 1.1 }
+.side { cursor: pointer }
+
+/* A quarter is greyed out unless a class says otherwise, since bare paper would read as clear. */
+.quarter { fill: #c4bd9f; stroke: #6b6450; stroke-width: 1.5; stroke-dasharray: 4 3; stroke-linejoin: round }
+.drop, .guard, .lower { stroke: currentColor; stroke-dasharray: none }
+.drop { fill: url(#shade-drop) }
+.guard { fill: url(#shade-guard) }
+.lower { fill: url(#shade-lower) }
+
+.caption { font-size: 11.5px }
+.caption rect { fill: var(--paper) }
+.trunk { fill: var(--paper); stroke: currentColor; stroke-width: 1.3 }
+
+.compass { fill: var(--print); font: var(--printed); font-size: 13px; text-shadow: none }
+.compass circle { fill: transparent }
+
+.wires { fill: var(--red-ink); stroke: var(--red-ink); stroke-width: 2.2; pointer-events: none }
+.bolt { stroke-width: 1 }
+
+@media screen {
+  .here .compass circle { fill: var(--hi-vis) }
+  .here .compass text { fill: black }
+}

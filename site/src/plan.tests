@@ -1,0 +1,62 @@
+import test_tabs { BrowserTab, css, open_tab }
+import ./helpers { answer }
+
+with test_tabs
+
+// The word on each quarter and the class that shades it, clockwise from north.
+fn quarters(tab: BrowserTab) -> List<Text> {
+  sides.map(side => {
+    word = tab.texts(css("[data-side={side.name}] .caption")).join("|")
+    classes = tab.attribute(css("[data-side={side.name}] .quarter"), "class") else ""
+    shade = Zone.all.filter(zone => classes.contains(zone.name)).map(zone => zone.name).join("|")
+    "{word} {shade}"
+  })
+}
+
+// Which way from the trunk something is drawn, as it's measured on the screen.
+fn direction(tab: BrowserTab, selector: Str) -> Str {
+  (box, trunk) = (tab.bounding_box(css(selector)), tab.bounding_box(css(".plan .trunk")))
+  right = box.x + box.width / 2.0 - trunk.x - trunk.width / 2.0
+  down = box.y + box.height / 2.0 - trunk.y - trunk.height / 2.0
+  if right.abs() > down.abs() {
+    return if right > 0.0 { "right" } else { "left" }
+  }
+
+  if down > 0.0 { "down" } else { "up" }
+}
+
+test "each quarter is shaded by its own side's answers" {
+  tab = open_tab("/")
+  expect quarters(tab) == ["? unsurveyed", "? unsurveyed", "? unsurveyed", "? unsurveyed"]
+
+  answer(tab, "North", ["Greenhouse"])
+  answer(tab, "East", ["Open lawn"])
+  answer(tab, "South", ["Road", "Quiet enough to hold traffic"])
+  answer(tab, "West", ["Fence"])
+  expect quarters(tab) == ["LOWER lower", "DROP drop", "LOOKOUT guard", "? unsurveyed"]
+
+  tab.click("Yes, the panels lift out")
+  answer(tab, "East", ["Open lawn"])
+  expect quarters(tab) == ["LOWER lower", "? unsurveyed", "LOOKOUT guard", "DROP drop"]
+}
+
+test "a side's shading, its word and its wires all lie where a compass would put them" {
+  tab = open_tab("/")
+  answer(tab, "Wires", ["Yes, there are wires"])
+  for (side, way) in [("north", "up"), ("east", "right"), ("south", "down"), ("west", "left")] {
+    tab.click("To the {side}")
+    expect direction(tab, ".plan .wires") == way
+    expect direction(tab, "[data-side={side}] .quarter") == way
+    expect direction(tab, "[data-side={side}] .caption") == way
+    tab.click("To the {side}")
+  }
+
+  expect tab.count(css(".plan .wires")) == 0
+}
+
+test "a click on the plan goes to that side's questions" {
+  tab = open_tab("/")
+  tab.click(css("[data-side=west] .caption"))
+  expect tab.texts(css("#stop-heading")) == ["The west side"]
+  expect tab.texts(css(".here .compass")) == ["W"]
+}
