@@ -35,7 +35,26 @@
 .name { font-size: 0.75rem }
 
 .stop { position: relative; display: flex; flex: 1; flex-direction: column; min-height: 0; margin: 0; padding: 0 }
-h2 { margin: 1rem 1.25rem 0; font-size: 1.5rem; outline: none }
+
+header {
+  display: flex;
+  align-items: center;
+  justify-content: space-between;
+  gap: 0.5rem;
+  margin-top: -1px;
+  padding: 0.1rem 1.25rem 0.5rem;
+  background: var(--leaf);
+  color: white;
+}
+
+h2 { margin: 0; font: 700 1.375rem / 1.25 var(--font-heading); outline: none }
+
+.verdict { margin: 0; padding: 0.1rem 0.65rem; border: 1px solid transparent; border-radius: 1rem; color: var(--forest); font-size: 0.8125rem; font-weight: 600 }
+.verdict.unsurveyed { border: 1px dashed; color: white }
+.verdict.drop { background: #cdeaa8 }
+.verdict.guard { background: #f8de7e }
+.verdict.lower { background: #ffb36b }
+
 .questions { display: grid; flex: 1; align-content: start; gap: 1.1rem; padding: 1rem 1.25rem 1.25rem }
 
 footer {
@@ -53,14 +72,19 @@ footer button { flex: none; min-height: 2.75rem }
 /* Beside the sheet, the form stays in view and its questions scroll. */
 @media (width >= 60rem) and (height >= 36rem) {
   .walk { position: sticky; top: 1rem; height: min(100dvh - 6rem, 58rem) }
+  .stop { overflow-y: auto }
+}
+
+/* Given the height, the picture stays put too. */
+@media (width >= 60rem) and (height >= 46rem) {
   .questions { overflow-y: auto }
 }
 
 @media (prefers-reduced-motion: no-preference) {
-  .questions { scroll-behavior: smooth }
+  .stop, .questions { scroll-behavior: smooth }
 }
 
 @media (width < 30rem) {
   .name { font-size: 0.6875rem }
-  .questions { padding-inline: 0.75rem }
+  header, .questions { padding-inline: 0.75rem }
 }

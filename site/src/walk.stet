@@ -4,6 +4,8 @@ import widgets/tabs
 import ./asking { QuestionCard }
 import ./pad
 import ./questions { Stop }
+import ./scene { Scene }
+import ./verdicts
 
 pub view Walk() {
   <section class="walk" id="walk" aria-label="Survey">
@@ -17,9 +19,16 @@ pub view Walk() {
     >
       view label(stop) { <StopLabel stop={stop}/> }
     </tabs.Tabs>
-    <tabs.Panel id="stops" class="stop">
-      <h2 id="stop-heading" tabindex="-1">{pad.stop.heading}</h2>
-      <div class="questions" key={pad.stop}>
+    <tabs.Panel id="stops" class="stop" key={pad.stop}>
+      <Scene survey={pad.current} stop={pad.stop}/>
+      <header>
+        <h2 id="stop-heading" tabindex="-1">{pad.stop.heading}</h2>
+        if pad.stop.is_side() {
+          zone = verdicts.zone(pad.current, pad.stop)
+          <p class="verdict {zone.name}" role="status">{zone.label}</p>
+        }
+      </header>
+      <div class="questions">
         for question in pad.current.questions(pad.stop) {
           <QuestionCard stop={pad.stop} question={question}/>
         }
