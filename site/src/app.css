@@ -15,6 +15,7 @@ hgroup { display: block }
 h1 { margin: 0; font-size: 1.75rem; line-height: 1.15 }
 hgroup p { margin: 0; color: #bcd2bb; font-size: 0.875rem }
 
+.alert { margin-bottom: 1rem; background: var(--cream) }
 main { display: grid; grid-template-columns: minmax(0, 6fr) minmax(0, 7fr); gap: 1.75rem; align-items: start }
 
 @media (width < 60rem) {

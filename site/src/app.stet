@@ -11,9 +11,14 @@ view Page() {
         <p>"Walk round the tree once, and the crew loads the truck once."</p>
       </hgroup>
     </header>
+    if pad.is_unreadable {
+      <p class="alert danger" role="alert">
+        "The jobs that were saved in this browser couldn't be read, so this is a fresh book."
+      </p>
+    }
     <main>
       <Walk/>
-      <Sheet survey={pad.current} here={pad.stop} on.visit={walk.show(value)}/>
+      <Sheet number={pad.number} job={pad.job} here={pad.stop} on.visit={walk.show(value)}/>
     </main>
   </div>
 }

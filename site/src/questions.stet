@@ -1,5 +1,6 @@
 // The firm's questions, the choices that each one offers, and which choice brings up which
 // question.
+import json { Json }
 
 // The places where the surveyor stops to answer, in the order that she comes to them.
 pub table Stop | label: Str | heading: Str {
@@ -10,7 +11,10 @@ pub table Stop | label: Str | heading: Str {
   west         | "West"     | "The west side"
   overhead     | "Wires"    | "Now look up"
   access       | "Access"   | "Back to the truck"
+  details      | "Details"  | "Whose tree is it?"
 }
+
+Stop is Json
 
 pub const sides: List<Stop> = [:north, :east, :south, :west]
 

@@ -29,6 +29,7 @@ header {
 
 .firm { flex: 1; margin: 0; font: 700 1.7rem / 1.05 var(--font-heading) }
 h2 { margin: 0; font: var(--printed); font-size: 1.25rem; line-height: 1.1; letter-spacing: 0.06em; text-align: end; text-transform: uppercase }
+.serial { align-self: center; margin: 0; color: var(--red-ink); font: 1.25rem var(--font-heading); white-space: nowrap }
 header small { display: block; color: inherit; font: var(--printed); letter-spacing: 0.2em; text-transform: uppercase }
 
 h3 {
@@ -55,6 +56,11 @@ dd p { margin: 0.15rem 0 0; font-size: 0.8125rem }
   border-bottom: 1px solid var(--ruling);
   break-inside: avoid;
 }
+
+.pair { display: grid; grid-template-columns: 12rem minmax(0, 1fr) }
+.pair .entry:last-child { grid-template-columns: 3rem minmax(0, 1fr) }
+.entry dd { min-height: 1.3em }
+.entry dd:empty { align-self: start }
 
 .side { grid-template-columns: 3.3rem minmax(0, 1fr); padding-block: 0.4rem }
 .side:last-child { border: none }
@@ -99,7 +105,7 @@ footer { margin-top: 0.6rem; padding-top: 0.5rem; border-top: 1.5px solid var(--
   .top, .crown { grid-template-columns: minmax(0, 1fr); gap: 0.25rem }
   .stamp-box { order: -1; min-height: 7rem }
   .firm { font-size: 1.25rem }
-  h2 { font-size: 1rem }
+  h2, .serial { font-size: 0.9375rem }
   header { gap: 0.6rem }
   header small { letter-spacing: 0.1em }
 }

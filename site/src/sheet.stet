@@ -1,32 +1,25 @@
 // The crew's copy of the job sheet.
+import locale
+import ./book { Job }
 import ./kit { Item }
 import ./loading_list { LoadingList }
 import ./plan { Plan }
 import ./questions { Stop, sides }
 import ./survey { Survey }
-import ./verdicts
+import ./verdicts { Stamp }
 import ./wording
 
-pub view Sheet(survey: Survey, here: Stop, on.visit: Stop) {
-  live stamp = verdicts.stamp(survey)
-
+pub view Sheet(number: Int, job: Job, here: Stop, on.visit: Stop) {
   <article class="sheet" id="sheet" aria-label="Job sheet" tabindex="-1">
+    survey = job.survey
     <header>
       <p class="firm">"Rook & Rowan" <small>"Tree surgeons"</small></p>
       <h2>"Job sheet" <small>"Crew copy"</small></h2>
+      <p class="serial">"No. {number.zero_pad(4)}"</p>
     </header>
     <div class="top">
-      <dl>
-        <Entry label="Work">
-          {wording.summary(survey, :work)} <Gaps survey={survey} stop={:work}/>
-        </Entry>
-      </dl>
-      <div class="stamp-box" role="status">
-        // A new key brings the stamp down afresh.
-        <p class="stamp {@stamp.name}" key={@stamp}>
-          <strong>{@stamp.title}</strong>" {@stamp.detail}"
-        </p>
-      </div>
+      <Particulars job={job}/>
+      <RubberStamp stamp={verdicts.stamp(survey)}/>
     </div>
     <Warnings survey={survey}/>
     <h3>"Where the branches land"</h3>
@@ -37,10 +30,10 @@ pub view Sheet(survey: Survey, here: Stop, on.visit: Stop) {
       </dl>
     </div>
     <dl>
-      for stop in [Stop.overhead, Stop.access] {
-        <Entry label={stop.label}>
-          {wording.summary(survey, stop)} <Gaps survey={survey} stop={stop}/>
-        </Entry>
+      <StopEntry survey={survey} stop={:overhead}/>
+      <StopEntry survey={survey} stop={:access}/>
+      if not job.details.notes.is_blank() {
+        <Entry label="Notes">{job.details.notes.trim()}</Entry>
       }
     </dl>
     <h3>"Loading list"</h3>
@@ -50,6 +43,34 @@ pub view Sheet(survey: Survey, here: Stop, on.visit: Stop) {
       "The crew still makes its own risk assessment on the day."
     </footer>
   </article>
+}
+
+view Particulars(job: Job) {
+  <dl>
+    <Entry label="Customer">{job.details.customer}</Entry>
+    <Entry label="Site">{job.details.address}</Entry>
+    <Entry label="Tree">{job.details.tree}</Entry>
+    <div class="pair">
+      <Entry label="Surveyed">
+        if job.surveyed_on is some(day) { {locale.date(day)} }
+      </Entry>
+      <Entry label="Price">{job.details.price}</Entry>
+    </div>
+    <StopEntry survey={job.survey} stop={:work}/>
+  </dl>
+}
+
+// A new key brings the stamp down afresh.
+view RubberStamp(stamp: Stamp) {
+  <div class="stamp-box" role="status">
+    <p class="stamp {stamp.name}" key={stamp}><strong>{stamp.title}</strong>" {stamp.detail}"</p>
+  </div>
+}
+
+view StopEntry(survey: Survey, stop: Stop) {
+  <Entry label={stop.label}>
+    {wording.summary(survey, stop)} <Gaps survey={survey} stop={stop}/>
+  </Entry>
 }
 
 view Entry(label: Str, children: view()) {

@@ -1,5 +1,6 @@
 // The answers that have been given about one tree. Everything on the sheet is worked out from
 // these.
+import json { Json }
 import ./questions { Choice, Question, Stop, always_asks, are_rivals, brings_up }
 
 pub data Answer { stop: Stop, choice: Choice }
@@ -11,6 +12,9 @@ pub type Survey { pub readonly answers: List<Answer> }
   claim every a in @answers {
     every b in @answers { not a.contradicts(b) }
   }
+
+// Reading refuses saved answers that break the claims above.
+pub Survey is Json
 
 pub fn Answer.contradicts(self, other: Answer) -> Bool {
   @stop == other.stop and are_rivals(@choice, other.choice)

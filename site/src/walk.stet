@@ -2,6 +2,7 @@
 import icons { Icon }
 import widgets/tabs
 import ./asking { QuestionCard }
+import ./details { DetailFields }
 import ./pad
 import ./questions { Stop }
 import ./scene { Scene }
@@ -32,6 +33,7 @@ pub view Walk() {
         for question in pad.current.questions(pad.stop) {
           <QuestionCard stop={pad.stop} question={question}/>
         }
+        if pad.stop == :details { <DetailFields/> }
       </div>
     </tabs.Panel>
     <Steps/>
@@ -39,7 +41,12 @@ pub view Walk() {
 }
 
 view StopLabel(stop: Stop) {
-  live is_done = pad.current.is_done(stop)
+  live is_done = if stop == :details {
+    not pad.job.details.customer.is_blank()
+  } else {
+    pad.current.is_done(stop)
+  }
+
   live icon = match stop {
     :work => icons.axe
     :north => icons.arrow_up
@@ -48,6 +55,7 @@ view StopLabel(stop: Stop) {
     :west => icons.arrow_left
     :overhead => icons.utility_pole
     :access => icons.truck
+    :details => icons.user
   }
 
   <span class="marker" class.done={@is_done}><Icon name={@icon}/></span>
@@ -62,8 +70,15 @@ pub fn show(stop: Stop) {
   Window.scroll_into_view("stops")
 }
 
+fn show_sheet() {
+  Window.focus("sheet")
+  Window.scroll_to("sheet")
+}
+
+// The walk ends by going back for anything that was skipped.
 view Steps() {
   live open = pad.current.open_questions(pad.stop).size
+  live skipped = Stop.all.filter(stop => not pad.current.is_done(stop))
 
   <footer>
     if Stop.all.get(Int(pad.stop) - 1) is some(previous) {
@@ -71,18 +86,33 @@ view Steps() {
         <Icon name={icons.chevron_left}/>"Back"
       </button>
     }
-    <p class="left-to-do">
-      if @open == 0 {
-        "Nothing more to ask here"
-      } else {
-        "{@open.with_noun("question", "questions")} left here"
-      }
-    </p>
     if Stop.all.get(Int(pad.stop) + 1) is some(next) {
-      <button class.primary={@open == 0} on.click={show(next)}>
-        if @open == 0 { "Next: {next.label}" } else { "Skip to {next.label}" }
-        <Icon name={icons.chevron_right}/>
-      </button>
+      if @open == 0 {
+        <Onward status="Nothing more to ask here" class="primary" on.click={show(next)}>
+          "Next: {next.label}"
+        </Onward>
+      } else {
+        <Onward status="{@open.with_noun("question", "questions")} left here" on.click={show(next)}>
+          "Skip to {next.label}"
+        </Onward>
+      }
+    } else if @skipped.first() is some(first) {
+      <Onward
+        status="{@skipped.size.with_noun("stop", "stops")} unfinished"
+        class="primary"
+        on.click={show(first)}
+      >
+        "Finish {first.label}"
+      </Onward>
+    } else {
+      <Onward status="Every question answered" class="primary" on.click={show_sheet()}>
+        "See the sheet"
+      </Onward>
     }
   </footer>
+}
+
+view Onward(status: Str, children: view(), ...button) {
+  <p class="left-to-do">{status}</p>
+  <button ...>children() <Icon name={icons.chevron_right}/></button>
 }

@@ -1,5 +1,5 @@
 import test_tabs { css, open_tab }
-import ./helpers { answer }
+import ./helpers { answer, answer_everything }
 
 with test_tabs
 
@@ -41,4 +41,16 @@ test "a choice that was made by mistake can be cleared" {
   answer(tab, "Work", ["Take the tree down", "Grind it out", "Clear: What work is wanted?"])
   expect not tab.is_checked("Take the tree down")
   expect tab.is_visible("2 questions left here") and not tab.is_visible("Grind it out")
+}
+
+test "the walk ends by going back for what was skipped" {
+  tab = open_tab("/")
+  answer_everything(tab)
+  answer(tab, "South", ["Fence"])
+  answer(tab, "Details", [])
+  expect tab.is_visible("1 stop unfinished")
+  tab.click("Finish South")
+  tab.click("Yes, the panels lift out")
+  answer(tab, "Details", ["See the sheet"])
+  expect tab.is_focused(css("#sheet"))
 }

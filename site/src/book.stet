@@ -1,0 +1,38 @@
+// The book of numbered job sheets. It's what the browser saves.
+import json { Json }
+import time
+import ./survey { Survey }
+
+pub data Details {
+  customer: Text = "",
+  address: Text = "",
+  tree: Text = "",
+  price: Text = "",
+  notes: Text = "",
+}
+
+pub data Job {
+  surveyed_on: time.Date? = none,
+  details: Details = Details {},
+  survey: Survey = Survey(),
+}
+
+pub type Book { pub readonly jobs: Map<Int, Job>, last_number: Int }
+  // There's always a sheet to write on, and no number is given out twice.
+  claim @jobs.size > 0
+  claim every number, _ in @jobs { number <= @last_number }
+
+pub Book is Json
+
+pub fn Book.new() -> Book {
+  var jobs = Map<Int, Job>()
+  jobs[1] = Job {}
+  Book { jobs, last_number: 1 }
+}
+
+pub fn Book.newest(self) -> Int { @jobs.keys().max() else panic("a book always has a job") }
+
+// Does nothing if the job has gone, as when another tab has just deleted it.
+pub fn Book.change(edit self, number: Int, make_change: fn(edit Job)) {
+  if edit @jobs.get(number) is some(job) { make_change(edit job) }
+}

@@ -1,0 +1,58 @@
+import messages
+import test_tabs { css, open_tab, wait }
+import time
+import ./helpers { answer, answer_everything, entry }
+
+with test_tabs
+
+test "the details go through to the sheet, and everything is still there after a reload" {
+  tab = open_tab("/")
+  answer(tab, "Details", [])
+  tab.type("Customer's name", "Mrs Achebe")
+  tab.type("Site address", "4 Mill Lane")
+  tab.type("Which tree", "Beech")
+  tab.type("Price quoted", "£640")
+  tab.type("Notes for the crew", "Mind the tortoise")
+  answer(tab, "South", ["Greenhouse", "In this tree"])
+
+  tab.reload()
+  expect tab.is_visible("The south side") and tab.is_checked("In this tree")
+  expect ["Customer", "Site", "Tree", "Price", "Notes"].map(label => entry(tab, label))
+    == ["Mrs Achebe", "4 Mill Lane", "Beech", "£640", "Mind the tortoise"]
+}
+
+test "a job keeps the date of its first answer" with Intl = messages.English {} {
+  tab = open_tab("/")
+  expect entry(tab, "Surveyed") == ""
+  today = locale.date(time.date(Clock.now()))
+  tab.click("Lift the crown")
+  wait(48h)
+  tab.click("Over 15 m")
+  expect entry(tab, "Surveyed") == today
+}
+
+test "two tabs on one job keep each other's answers, and their own places" {
+  (first, second) = (open_tab("/"), open_tab("/"))
+  answer(first, "North", ["Greenhouse"])
+  answer(second, "East", ["Pond"])
+  first.click("In this tree")
+  for tab in [first, second] {
+    expect entry(tab, "North")
+      == "Must be lowered greenhouse; anchor in this tree (1 question open)"
+    expect entry(tab, "East") == "Must be lowered pond (2 questions open)"
+  }
+}
+
+test "a saved survey that contradicts itself is refused, and not shown as ready" {
+  tab = open_tab("/")
+  answer_everything(tab)
+  text = tab.stored(:unsent, "job-book") else panic("nothing was saved")
+  tab.store(
+    :unsent,
+    "job-book",
+    text.replace(`"answers":[`, `"answers":[{"stop":"overhead","choice":"wires"},`),
+  )
+  tab.reload()
+  expect tab.has_text(css(".alert"), "couldn't be read")
+  expect tab.texts(css(".stamp")) == ["On hold wires not checked yet"]
+}
