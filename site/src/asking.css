@@ -33,6 +33,11 @@ legend .cause { display: flex; align-items: center; gap: 0.3rem; color: #9a4e08;
 .pictured input { position: absolute; top: 0.35rem; left: 0.35rem }
 .pictured img { width: 3.75rem; height: 2.5rem }
 
+/* Here the page scrolls, and a question has to come to rest above the form's sticky foot. */
+@media (width < 60rem) or (height < 36rem) {
+  fieldset, input { scroll-margin-bottom: 9rem }
+}
+
 @media (width < 34rem) {
   .pictured { grid-template-columns: repeat(3, minmax(0, 1fr)) }
   .pictured .choice:first-child { grid-column: 1 / -1; flex-direction: row; justify-content: center; gap: 0.75rem; padding-top: 0.1rem }

@@ -1,12 +1,15 @@
 // The surveyor's pad: her saved jobs, the one that's open, and where she has got to on her walk.
 import locale
 import storage
+import extra/undo
 import ./book { Book, Details, Job }
+import ./loading { Difference }
 import ./questions { Stop }
 import ./survey { Answer, Survey }
 
 // A survey can't be done again from the office, so it's kept in the area that outlasts a crash.
-live saved = storage.slot("job-book", Book(), area: :unsent)
+// Undo is forgotten when another tab saves, or it would erase that tab's work.
+live saved = storage.slot("job-book", Book(), area: :unsent, on.outside_change: forget_changes())
 
 // Each tab keeps its own place, and comes back to it after a reload.
 live saved_stop = storage.slot("stop", Stop.work, area: :session)
@@ -17,19 +20,48 @@ pub live job: Job = @saved.value.jobs.get(@number) else panic("the open job is i
 pub live current = @job.survey
 pub live stop = @saved_stop.value
 
-pub fn walk_to(next: Stop) { @saved_stop.set(next) }
+// Undo goes back to the stop where the change was made, so that it never happens out of sight.
+var history = undo.History<(Stop, Survey)>.new()
+pub live can_undo = @history.can_undo()
 
-pub fn give(answer: Answer) { change_survey(survey => survey.give(answer)) }
+pub var last_difference = Difference {}
 
-pub fn withdraw(answer: Answer) { change_survey(survey => survey.withdraw(answer)) }
+pub fn walk_to(next: Stop) {
+  @saved_stop.set(next)
+  @last_difference = Difference {}
+}
+
+pub fn give(answer: Answer) { change_undoably(survey => survey.give(answer)) }
+
+pub fn withdraw(answer: Answer) { change_undoably(survey => survey.withdraw(answer)) }
+
+pub fn undo_answer() {
+  var step = (@stop, @current)
+  if not @history.undo(edit step) { return }
+  (place, earlier) = take step
+  walk_to(place)
+  change_survey(survey => survey = copy earlier)
+}
+
+fn forget_changes() {
+  @history.clear()
+  @last_difference = Difference {}
+}
+
+fn change_undoably(make_change: pure fn(edit Survey)) {
+  @history.record((@stop, @current))
+  change_survey(make_change)
+}
 
 // A job is dated by its first answer.
 fn change_survey(make_change: pure fn(edit Survey)) {
-  (open, today) = (@number, locale.local_date(Clock.now()))
+  (open, before, today) = (@number, copy @current, locale.local_date(Clock.now()))
   @saved.change(jobs => jobs.change(open, it => {
     make_change(edit it.survey)
     if it.surveyed_on is none { it.surveyed_on = today }
   }))
+
+  @last_difference = loading.difference(before, @current)
 }
 
 pub fn change_details(make_change: pure fn(edit Details)) {

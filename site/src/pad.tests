@@ -41,6 +41,9 @@ test "two tabs on one job keep each other's answers, and their own places" {
       == "Must be lowered greenhouse; anchor in this tree (1 question open)"
     expect entry(tab, "East") == "Must be lowered pond (2 questions open)"
   }
+
+  // An Undo in the second tab would take the first one's anchor with it.
+  expect first.is_enabled("Undo") and second.is_disabled("Undo")
 }
 
 test "a saved survey that contradicts itself is refused, and not shown as ready" {

@@ -57,10 +57,12 @@ h2 { margin: 0; font: 700 1.375rem / 1.25 var(--font-heading); outline: none }
 
 .questions { display: grid; flex: 1; align-content: start; gap: 1.1rem; padding: 1rem 1.25rem 1.25rem }
 
+.foot { position: sticky; bottom: 0 }
+
 footer {
   display: flex;
   align-items: center;
-  gap: 0.5rem;
+  gap: 0.15rem;
   padding: 0.6rem 0.75rem;
   border-top: 1px solid var(--edge);
   background: var(--cream);

@@ -3,6 +3,7 @@ import icons { Icon }
 import widgets/tabs
 import ./asking { QuestionCard }
 import ./details { DetailFields }
+import ./news { News }
 import ./pad
 import ./questions { Stop }
 import ./scene { Scene }
@@ -36,7 +37,10 @@ pub view Walk() {
         if pad.stop == :details { <DetailFields/> }
       </div>
     </tabs.Panel>
-    <Steps/>
+    <div class="foot">
+      <News difference={pad.last_difference}/>
+      <Steps/>
+    </div>
   </section>
 }
 
@@ -82,10 +86,18 @@ view Steps() {
 
   <footer>
     if Stop.all.get(Int(pad.stop) - 1) is some(previous) {
-      <button class="ghost" on.click={show(previous)}>
-        <Icon name={icons.chevron_left}/>"Back"
+      <button class="ghost" aria-label="Back" on.click={show(previous)}>
+        <Icon name={icons.chevron_left}/><span class="wide-only">"Back"</span>
       </button>
     }
+    <button
+      class="ghost"
+      aria-label="Undo"
+      disabled={not pad.can_undo}
+      on.click={pad.undo_answer()}
+    >
+      <Icon name={icons.undo_2}/><span class="wide-only">"Undo"</span>
+    </button>
     if Stop.all.get(Int(pad.stop) + 1) is some(next) {
       if @open == 0 {
         <Onward status="Nothing more to ask here" class="primary" on.click={show(next)}>

@@ -1,0 +1,20 @@
+// Says what the last answer did to the loading list, which is often out of sight.
+import ./kit { Item }
+import ./loading { Difference }
+import ./wording
+
+pub view News(difference: Difference) {
+  <div class="news" role="status">
+    if not difference.added.is_empty() {
+      <p class="added"><b>"Added"</b>" {labels(difference.added)}"</p>
+    }
+    if not difference.removed.is_empty() {
+      <p class="removed"><b>"Taken off"</b>" {labels(difference.removed)}"</p>
+    }
+    for line in difference.kept {
+      <p class="kept"><b>"Kept"</b>" {line.item.label}: {wording.reasons(line.reasons)}"</p>
+    }
+  </div>
+}
+
+fn labels(items: [Item]) -> Text { items.map(item => item.label).join(" · ") }
