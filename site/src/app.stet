@@ -1,4 +1,10 @@
 // A tree surgeon's site survey, beside the job sheet that it fills in.
+import icons { Icon }
+import widgets/dialog
+import widgets/toasts
+import ./book { Job }
+import ./example
+import ./job_book { JobBook }
 import ./pad
 import ./sheet { Sheet }
 import ./walk { Walk }
@@ -10,6 +16,7 @@ view Page() {
         <h1>"Where the Branches Land"</h1>
         <p>"Walk round the tree once, and the crew loads the truck once."</p>
       </hgroup>
+      <Toolbar/>
     </header>
     if pad.is_unreadable {
       <p class="alert danger" role="alert">
@@ -20,5 +27,20 @@ view Page() {
       <Walk/>
       <Sheet number={pad.number} job={pad.job} here={pad.stop} on.visit={walk.show(value)}/>
     </main>
+    <dialog.ConfirmDialog/>
+    <toasts.ToastList/>
   </div>
+}
+
+view Toolbar() {
+  var is_book_open = false
+
+  <div class="toolbar">
+    <button on.click={pad.start_job(example.job())}>
+      <Icon name={icons.tree_deciduous}/>"Example"
+    </button>
+    <button on.click={pad.start_job(Job {})}><Icon name={icons.plus}/>"New job"</button>
+    <button on.click={@is_book_open = true}><Icon name={icons.book_open}/>"Jobs"</button>
+  </div>
+  if @is_book_open { <JobBook on.close={@is_book_open = false}/> }
 }

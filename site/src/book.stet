@@ -32,7 +32,31 @@ pub fn Book.new() -> Book {
 
 pub fn Book.newest(self) -> Int { @jobs.keys().max() else panic("a book always has a job") }
 
+pub fn Book.find(self, job: Job) -> Int? {
+  @jobs.keys().first_where(number => @jobs.get(number) == job)
+}
+
 // Does nothing if the job has gone, as when another tab has just deleted it.
 pub fn Book.change(edit self, number: Int, make_change: fn(edit Job)) {
   if edit @jobs.get(number) is some(job) { make_change(edit job) }
+}
+
+// Returns the job's number.
+pub fn Book.add(edit self, job: Job) -> Int {
+  claim result > old @last_number and @jobs.get(result) == job
+  claim every number, other in old @jobs { @jobs.get(number) == other }
+
+  @last_number += 1
+  @jobs[@last_number] = job
+  @last_number
+}
+
+// Taking out the only job leaves a blank one under a new number.
+pub fn Book.remove(edit self, number: Int) {
+  claim not @jobs.has(number) and @last_number >= old @last_number
+  claim every other, job in old @jobs { other == number or @jobs.get(other) == job }
+
+  if not @jobs.has(number) { return }
+  if @jobs.size == 1 { _ = @add(Job {}) }
+  _ = @jobs.swap_remove(number)
 }

@@ -2,21 +2,31 @@
 import locale
 import storage
 import extra/undo
+import widgets/toasts
 import ./book { Book, Details, Job }
 import ./loading { Difference }
 import ./questions { Stop }
 import ./survey { Answer, Survey }
+import ./wording
 
 // A survey can't be done again from the office, so it's kept in the area that outlasts a crash.
 // Undo is forgotten when another tab saves, or it would erase that tab's work.
 live saved = storage.slot("job-book", Book(), area: :unsent, on.outside_change: forget_changes())
 
 // Each tab keeps its own place, and comes back to it after a reload.
+live saved_number = storage.slot<Int?>("open-job", none, area: :session)
 live saved_stop = storage.slot("stop", Stop.work, area: :session)
 
 pub live is_unreadable = @saved.is_unreadable
-pub live number = @saved.value.newest()
-pub live job: Job = @saved.value.jobs.get(@number) else panic("the open job is in the book")
+pub live jobs = @saved.value.jobs
+
+pub live number = if @saved_number.value is some(held) and @jobs.has(held) {
+  held
+} else {
+  @saved.value.newest()
+}
+
+pub live job: Job = @jobs.get(@number) else panic("the open job is in the book")
 pub live current = @job.survey
 pub live stop = @saved_stop.value
 
@@ -56,7 +66,7 @@ fn change_undoably(make_change: pure fn(edit Survey)) {
 // A job is dated by its first answer.
 fn change_survey(make_change: pure fn(edit Survey)) {
   (open, before, today) = (@number, copy @current, locale.local_date(Clock.now()))
-  @saved.change(jobs => jobs.change(open, it => {
+  @saved.change(book => book.change(open, it => {
     make_change(edit it.survey)
     if it.surveyed_on is none { it.surveyed_on = today }
   }))
@@ -66,5 +76,33 @@ fn change_survey(make_change: pure fn(edit Survey)) {
 
 pub fn change_details(make_change: pure fn(edit Details)) {
   open = @number
-  @saved.change(jobs => jobs.change(open, it => make_change(edit it.details)))
+  @saved.change(book => book.change(open, it => make_change(edit it.details)))
+}
+
+pub fn open_job(chosen: Int) {
+  @saved_number.set(chosen)
+  forget_changes()
+  walk_to(:work)
+}
+
+// A sheet that is already just the same is used again, so a second press doesn't waste one.
+pub fn start_job(fresh: Job) {
+  started = @saved.change(book => book.find(fresh) else book.add(fresh))
+  if started != @number {
+    toasts.show("Job {wording.serial(@number)} is saved under Jobs.")
+  }
+
+  open_job(started)
+}
+
+pub fn delete_job(chosen: Int) { @saved.change(book => book.remove(chosen)) }
+
+// A tab holds on to its job while other tabs start new ones, and says so if that job is deleted.
+task hold_place {
+  restart on @number
+
+  held = @saved_number.value else return @saved_number.set(@number)
+  if held == @number { return }
+  toasts.show("Job {wording.serial(held)} was deleted. This is {wording.serial(@number)}.")
+  open_job(@number)
 }

@@ -38,7 +38,14 @@ pub view Plan(survey: Survey, here: Stop, on.visit: Stop) {
   >
     <Shadings/>
     for side in sides {
-      <g class="side" class.here={side == here} data-side={side} on.click={on.visit(side)}>
+      // This is a short cut for the pointer. The keyboard has the form's tabs.
+      <g
+        role="presentation"
+        class="side"
+        class.here={side == here}
+        data-side={side}
+        on.click={on.visit(side)}
+      >
         <Quarter side={side} zone={verdicts.zone(survey, side)}/>
       </g>
     }

@@ -15,7 +15,7 @@ pub view Sheet(number: Int, job: Job, here: Stop, on.visit: Stop) {
     <header>
       <p class="firm">"Rook & Rowan" <small>"Tree surgeons"</small></p>
       <h2>"Job sheet" <small>"Crew copy"</small></h2>
-      <p class="serial">"No. {number.zero_pad(4)}"</p>
+      <p class="serial">{wording.serial(number)}</p>
     </header>
     <div class="top">
       <Particulars job={job}/>

@@ -7,8 +7,10 @@ pub data Answer { stop: Stop, choice: Choice }
 
 pub type Survey { pub readonly answers: List<Answer> }
   // No answer outlives the question that it was given to.
+  // allow(slow-guard): The form has room for only a hundred or so answers.
   claim every answer in @answers { is_asked(@answers, answer.stop, answer.choice.question) }
   // No two answers contradict each other.
+  // allow(slow-guard): The form has room for only a hundred or so answers.
   claim every a in @answers {
     every b in @answers { not a.contradicts(b) }
   }
@@ -108,6 +110,13 @@ fn without_orphans(answers: [Answer]) -> List<Answer> {
 
   var kept = List<Answer>()
   for done, question in Question.all {
+    invariant every it: Answer {
+      kept.has(it)
+        == (Int(it.choice.question) < done
+          and answers.has(it)
+          and is_asked(kept, it.stop, it.choice.question))
+    }
+
     invariant every it in answers {
       Int(it.choice.question) >= done or kept.has(it) or has_orphan_by(answers, it)
     }

@@ -1,4 +1,4 @@
-// The sentences that the page makes out of answers.
+// The phrases that the form, the sheet and the job book share.
 import ./questions { Stop }
 import ./survey { Answer, Survey }
 
@@ -17,3 +17,5 @@ pub fn reasons(answers: [Answer]) -> Text {
 
   parts.join(", ")
 }
+
+pub fn serial(number: Int) -> Text { "No. {number.zero_pad(4)}" }

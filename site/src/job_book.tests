@@ -1,0 +1,59 @@
+import test_tabs { BrowserTab, css, open_tab, wait }
+import ./helpers { answer, entry }
+
+with test_tabs
+
+fn serial(tab: BrowserTab) -> Text { tab.texts(css(".serial")).join("|") }
+
+fn rows(tab: BrowserTab) -> List<Text> { tab.texts(css("tbody tr")) }
+
+test "a new job starts blank, and the last one can be opened again" {
+  tab = open_tab("/")
+  answer(tab, "Wires", ["I can't be sure", "New job"])
+  expect serial(tab) == "No. 0002" and tab.is_visible("What the customer wants")
+  expect entry(tab, "Wires") == "(1 question open)"
+  expect tab.is_visible("Job No. 0001 is saved under Jobs.")
+
+  // Undo mustn't carry one customer's answers onto another's sheet.
+  expect tab.is_disabled("Undo")
+
+  tab.click("Jobs")
+  tab.click("Open No. 0001")
+  tab.reload()
+  expect serial(tab) == "No. 0001" and entry(tab, "Wires") == "doubt about wires"
+}
+
+test "the book lists each job once with its stamp, and finds one by its address" {
+  tab = open_tab("/")
+  answer(tab, "Wires", ["Yes, there are wires", "Example", "Example", "New job", "New job", "Jobs"])
+  expect rows(tab) == [
+    "No. 0003 No name yet On hold wires not checked yet Open",
+    "No. 0002 Mrs Achebe (example) 4 Mill Lane, Nether Coombe Ready to load survey complete Open",
+    "No. 0001 No name yet Mar 1, 2027 On hold overhead wires Open",
+  ]
+
+  tab.type(css("input[type=search]"), "mill")
+  wait(1s)
+  expect tab.texts(css("tbody .badge")) == ["Ready to load"]
+}
+
+test "deleting asks first, and a deleted number isn't used again" {
+  tab = open_tab("/")
+  answer(tab, "North", ["Open lawn", "Jobs", "Delete No. 0001", "Cancel", "Close"])
+  expect entry(tab, "North") == "May drop open lawn"
+
+  for label in ["Jobs", "Delete No. 0001", "Delete", "Close"] { tab.click(label) }
+  expect serial(tab) == "No. 0002" and tab.is_disabled("Undo")
+  expect entry(tab, "North") == "Not surveyed (1 question open)"
+}
+
+test "a tab stays on its job until another tab deletes it, and then says so" {
+  (first, second) = (open_tab("/"), open_tab("/"))
+  second.click("Example")
+  answer(first, "North", ["Open lawn"])
+  expect serial(first) == "No. 0001"
+
+  for label in ["Jobs", "Delete No. 0001", "Delete"] { second.click(label) }
+  expect first.is_visible("Job No. 0001 was deleted. This is No. 0002.")
+  expect entry(first, "North") == "Must be lowered greenhouse; heavy limbs; anchor in this tree"
+}
