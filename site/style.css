@@ -32,3 +32,5 @@
     background: var(--forest) radial-gradient(90rem 50rem at 70% 0, #2d5240, transparent) no-repeat;
   }
 }
+
+@page { margin: 10mm }

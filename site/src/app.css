@@ -33,3 +33,10 @@ main { display: grid; grid-template-columns: minmax(0, 6fr) minmax(0, 7fr); gap:
   .toolbar { flex: 1 0 100%; gap: 0.25rem }
   .toolbar button { flex: 1 1 auto; gap: 0.25rem; padding-inline: 0.2rem; font-size: 0.8125rem }
 }
+
+/* Only the sheet goes on paper. */
+@media print {
+  .desk { max-width: none; padding: 0 }
+  main { display: block }
+  header, .alert { display: none }
+}

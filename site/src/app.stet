@@ -1,5 +1,6 @@
 // A tree surgeon's site survey, beside the job sheet that it fills in.
 import icons { Icon }
+import site
 import widgets/dialog
 import widgets/toasts
 import ./book { Job }
@@ -8,6 +9,19 @@ import ./job_book { JobBook }
 import ./pad
 import ./sheet { Sheet }
 import ./walk { Walk }
+
+// A garden may have no signal, so the page keeps a copy of itself.
+const config = site.Config {
+  base: "./",
+  offline: site.Offline {
+    files: [
+      "icon.svg", "pictures/beds.svg", "pictures/cars.svg", "pictures/fence.svg",
+      "pictures/greenhouse.svg", "pictures/lawn.svg", "pictures/limb.svg", "pictures/neighbour.svg",
+      "pictures/pavement.svg", "pictures/pond.svg", "pictures/road.svg", "pictures/shed.svg",
+      "pictures/tree.svg", "pictures/truck.svg", "pictures/worker.svg",
+    ],
+  },
+}
 
 view Page() {
   <div class="desk light">
@@ -41,6 +55,7 @@ view Toolbar() {
     </button>
     <button on.click={pad.start_job(Job {})}><Icon name={icons.plus}/>"New job"</button>
     <button on.click={@is_book_open = true}><Icon name={icons.book_open}/>"Jobs"</button>
+    <button on.click={Window.print()}><Icon name={icons.printer}/>"Print"</button>
   </div>
   if @is_book_open { <JobBook on.close={@is_book_open = false}/> }
 }

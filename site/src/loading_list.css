@@ -40,3 +40,7 @@ li::before {
   from { background: #3a339433; opacity: 0 }
   25% { opacity: 1 }
 }
+
+@media print {
+  .kinds { columns: 3 }
+}

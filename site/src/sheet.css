@@ -71,7 +71,7 @@ dd p { margin: 0.15rem 0 0; font-size: 0.8125rem }
 .zone.guard { background: #3a339422 }
 .zone.unsurveyed { border-style: dashed; color: #6b6450 }
 
-.top { display: grid; grid-template-columns: minmax(0, 1fr) 12.5rem; gap: 0.75rem; margin-top: 0.3rem }
+.top { display: grid; grid-template-columns: minmax(0, 1fr) 14rem; gap: 0.5rem; margin-top: 0.3rem }
 .crown { display: grid; grid-template-columns: 17rem minmax(0, 1fr); align-items: center; gap: 1.25rem; border-bottom: 1px solid var(--ruling); break-inside: avoid }
 
 .stamp-box { display: grid; place-items: center; min-height: 5.75rem }
@@ -120,4 +120,9 @@ footer { margin-top: 0.6rem; padding-top: 0.5rem; border-top: 1.5px solid var(--
 
 @keyframes thump {
   from { opacity: 0; scale: 1.5 }
+}
+
+@media print {
+  .sheet { --paper: white; padding: 0.25rem; background: none; box-shadow: none; print-color-adjust: exact; zoom: 0.82 }
+  .sheet::before { content: none }
 }

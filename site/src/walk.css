@@ -90,3 +90,7 @@ footer button { flex: none; min-height: 2.75rem }
   .name { font-size: 0.6875rem }
   header, .questions { padding-inline: 0.75rem }
 }
+
+@media print {
+  .walk { display: none }
+}
