@@ -23,6 +23,7 @@ test "the example prints as the sheet alone, on one side of A4" {
   (width, height) = (718, 1046)  // This is A4 inside its margins, in pixels.
   tab = open_tab("/")
   tab.resize(width, height)
+  tab.click("Lift the crown")
   tab.click("Example")
   expect tab.is_visible(css("#walk")) and tab.is_visible("Print") and tab.is_visible(css(".toast"))
 

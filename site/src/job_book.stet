@@ -62,6 +62,7 @@ pub view JobBook(on.close) {
         }
       }
     </data_table.Table>
+    if @table.page_count > 1 { <data_table.Footer table={@table}/> }
     <small>"Jobs are kept in this browser, and aren't sent anywhere."</small>
   </dialog.Dialog>
 }

@@ -1,4 +1,7 @@
+import json
 import test_tabs { BrowserTab, css, open_tab, wait }
+import ./book { Book }
+import ./example
 import ./helpers { answer, entry }
 
 with test_tabs
@@ -56,4 +59,26 @@ test "a tab stays on its job until another tab deletes it, and then says so" {
   for label in ["Jobs", "Delete No. 0001", "Delete"] { second.click(label) }
   expect first.is_visible("Job No. 0001 was deleted. This is No. 0002.")
   expect entry(first, "North") == "Must be lowered greenhouse; heavy limbs; anchor in this tree"
+}
+
+test "the oldest job can still be reached in a long book" {
+  var book = Book()
+  for _ in 0..30 { _ = book.add(example.job()) }
+  tab = open_tab("/")
+  tab.store(:unsent, "job-book", json.encode(book))
+  tab.click("Jobs")
+  expect not tab.is_visible("Open No. 0001")
+  tab.click("Next page")
+  expect tab.is_visible("Open No. 0001")
+}
+
+test "a full browser still holds the job, and doesn't say that it was saved" {
+  tab = open_tab("/")
+  tab.click("Example")
+  expect tab.count(css(".toast")) == 0  // The blank first sheet isn't worth a mention.
+  tab.set_storage_full(true)
+  answer(tab, "Wires", ["Yes, there are wires"])
+  expect tab.texts(css(".stamp")) == ["On hold overhead wires"]
+  tab.click("New job")
+  expect not tab.is_visible("Job No. 0002 is saved under Jobs.")
 }
