@@ -21,7 +21,7 @@ pub const sides: List<Stop> = [:north, :east, :south, :west]
 pub fn Stop.is_side(self) -> Bool { self is :north | :east | :south | :west }
 
 pub table Question | prompt: Str                    | takes_several: Bool = false {
-  work             | "What work is wanted?"
+  work             | "What work is wanted?"         | true
   stump            | "What happens to the stump?"
   height           | "How tall is the tree?"
   beneath          | "What lies beneath this side?" | true
@@ -150,7 +150,10 @@ pub table brings_up(choice: Choice, question: Question) -> Bool {
   _          | _                         => false
 }
 
-// Whether two choices can't both stand at one stop. Lawn is only open if nothing else is there.
+// Lawn is only open if nothing else is there, and a tree that's coming down isn't pruned as well.
+fn Choice.stands_alone(self) -> Bool { not @question.takes_several or self is :lawn | :dismantle }
+
+// Whether two choices can't both stand at one stop.
 pub fn are_rivals(a: Choice, b: Choice) -> Bool {
-  a != b and a.question == b.question and (not a.question.takes_several or a == :lawn or b == :lawn)
+  a != b and a.question == b.question and (a.stands_alone() or b.stands_alone())
 }

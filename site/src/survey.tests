@@ -36,6 +36,12 @@ test "lawn isn't open if something stands on it" {
   expect surveyed([(:east, [:shed, :road, :light, :lawn])]).choices(:east) == [:lawn]
 }
 
+test "kinds of pruning go together, but not with taking the tree down" {
+  expect surveyed([(:work, [:deadwood, :reduce])]).choices(:work) == [:reduce, :deadwood]
+  expect surveyed([(:work, [:deadwood, :reduce, :dismantle])]).choices(:work) == [:dismantle]
+  expect surveyed([(:work, [:dismantle, :grind_stump, :lift])]).choices(:work) == [:lift]
+}
+
 test "an answer to a question that isn't asked is ignored" {
   var survey = Survey()
   survey.give(Answer { stop: :north, choice: :own_anchor })

@@ -38,7 +38,9 @@ test "a greenhouse brings up lowering and an anchor, and unticking it takes them
 
 test "a choice that was made by mistake can be cleared" {
   tab = open_tab("/")
-  answer(tab, "Work", ["Take the tree down", "Grind it out", "Clear: What work is wanted?"])
+  answer(tab, "Work", ["Take the tree down", "Grind it out", "Clear: What happens to the stump?"])
+  expect not tab.is_checked("Grind it out")
+  tab.click("Take the tree down")
   expect not tab.is_checked("Take the tree down")
   expect tab.is_visible("2 questions left here") and not tab.is_visible("Grind it out")
 }
