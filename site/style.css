@@ -33,4 +33,9 @@
   }
 }
 
+/* On a phone, a toast has to stay clear of the form's buttons. */
+@media (width < 60rem) {
+  .toasts { --toasts-inset: auto 1rem 5rem auto }
+}
+
 @page { margin: 10mm }

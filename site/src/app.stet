@@ -28,7 +28,9 @@ view Page() {
     <header>
       <hgroup>
         <h1>"Where the Branches Land"</h1>
-        <p>"Walk round the tree once, and the crew loads the truck once."</p>
+        <p>
+          "A tree surgeon's site survey. Walk round the tree, and the crew's job sheet fills itself in."
+        </p>
       </hgroup>
       <Toolbar/>
     </header>

@@ -1,7 +1,8 @@
 fieldset { position: relative; display: block; min-width: 0; margin: 0; padding: 0; border: none; outline: none; scroll-margin: 1rem }
-legend { float: left; width: 100%; margin: 0 0 0.45rem; padding: 0 3rem 0 0 }
-legend small { color: var(--muted-foreground); font-weight: 400 }
-.prompt { font-size: 1rem; font-weight: 600 }
+legend { float: left; width: 100%; margin: 0 0 0.45rem; padding: 0; line-height: 1.35 }
+fieldset:has([type="radio"]) legend { padding-right: 2.5rem }
+legend small { display: inline-block; color: var(--muted-foreground); font-weight: 400 }
+.prompt { margin-right: 0.4rem; font-size: 1rem; font-weight: 600 }
 
 legend .cause { display: flex; align-items: center; gap: 0.3rem; color: #9a4e08; font-size: 0.8125rem }
 .clear { position: absolute; top: 0; right: 0; color: var(--muted-foreground); font-size: 0.8125rem }
@@ -39,6 +40,7 @@ legend .cause { display: flex; align-items: center; gap: 0.3rem; color: #9a4e08;
 }
 
 @media (width < 34rem) {
+  .choices:has(> :nth-child(3):last-child) { grid-template-columns: 1fr }
   .pictured { grid-template-columns: repeat(3, minmax(0, 1fr)) }
   .pictured .choice:first-child { grid-column: 1 / -1; flex-direction: row; justify-content: center; gap: 0.75rem; padding-top: 0.1rem }
 }

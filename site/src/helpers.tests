@@ -23,7 +23,7 @@ pub fn answer(tab: BrowserTab, stop: Str, labels: [Str]) {
 
 // Answers every question in the plainest way: a reduction over open lawn, with no wires.
 pub fn answer_everything(tab: BrowserTab) {
-  answer(tab, "Work", ["Reduce the crown", "6 to 15 m"])
+  answer(tab, "Work", ["Reduce the crown", "6 to 15m"])
   for side in ["North", "East", "South", "West"] { answer(tab, side, ["Open lawn"]) }
   answer(tab, "Wires", ["None, I've looked all round"])
   answer(tab, "Access", ["A drive or wide gate", "Take it all away"])

@@ -16,7 +16,7 @@ pub table Item       | kind: Kind  | label: Str                      | purpose: 
   felling_saw        | :cutting    | "Long-bar saw and wedges"       | "to ring down the stem"
   pole_saw           | :cutting    | "Pole saw and tripod ladder"    | "to reach from the ground"
   climbing_kit       | :cutting    | "Climbing and rescue kits"      | "to get into the crown"
-  long_ropes         | :cutting    | "60 m ropes and throwline"      | "to reach the top and back"
+  long_ropes         | :cutting    | "60m ropes and throwline"       | "to reach the top and back"
   platform           | :cutting    | "Tracked platform"              | "to keep weight off the tree"
 
   lowering_rope      | :lowering   | "Lowering rope and slings"      | "so nothing falls free"

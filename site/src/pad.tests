@@ -27,7 +27,7 @@ test "a job keeps the date of its first answer" with Intl = messages.English {} 
   today = locale.date(time.date(Clock.now()))
   tab.click("Lift the crown")
   wait(48h)
-  tab.click("Over 15 m")
+  tab.click("Over 15m")
   expect entry(tab, "Surveyed") == today
 }
 

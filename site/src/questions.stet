@@ -54,9 +54,9 @@ pub table Choice       | question: Question | label: Str                     | n
   grind_stump          | :stump             | "Grind it out"                 | "stump ground out"
   leave_stump          | :stump             | "Leave it"                     | "stump left"
 
-  small                | :height            | "Under 6 m"                    | "tree under 6 m"
-  medium               | :height            | "6 to 15 m"                    | "tree of 6 to 15 m"
-  tall                 | :height            | "Over 15 m"                    | "tree over 15 m"
+  small                | :height            | "Under 6m"                     | "tree under 6m"
+  medium               | :height            | "6 to 15m"                     | "tree of 6 to 15m"
+  tall                 | :height            | "Over 15m"                     | "tree over 15m"
 
   lawn                 | :beneath           | "Open lawn"                    | "open lawn"
   greenhouse           | :beneath           | "Greenhouse"                   | "greenhouse"                 | :lower

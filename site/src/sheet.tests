@@ -24,7 +24,7 @@ test "the sheet reads back a whole survey" {
   answer(tab, "South", ["Pavement", "Yes, there's a way round"])
 
   expect stamp(tab) == "Ready to load survey complete" and tab.count(css(".notice")) == 0
-  expect entry(tab, "Work") == "crown reduction; tree of 6 to 15 m"
+  expect entry(tab, "Work") == "crown reduction; tree of 6 to 15m"
   expect entry(tab, "North") == "Must be lowered greenhouse; heavy limbs; anchor in this tree"
   expect entry(tab, "East") == "May drop open lawn"
   expect entry(tab, "South") == "Drop on lookout's call pavement; pavement closed"
@@ -85,7 +85,7 @@ test "the sheet notices an open question, and a machine that can't get in" {
   answer_everything(tab)
   answer(tab, "Work", ["Take the tree down"])
   expect stamp(tab) == "Unfinished questions still open"
-  expect entry(tab, "Work") == "dismantle; tree of 6 to 15 m (1 question open)"
+  expect entry(tab, "Work") == "dismantle; tree of 6 to 15m (1 question open)"
 
   tab.click("Grind it out")
   answer(tab, "Access", ["Through the house"])

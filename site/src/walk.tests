@@ -6,7 +6,7 @@ with test_tabs
 test "the form asks for the work, and then walks round the tree" {
   tab = open_tab("/")
   expect tab.texts(css(".prompt")) == ["What work is wanted?", "How tall is the tree?"]
-  answer(tab, "Work", ["Reduce the crown", "6 to 15 m"])
+  answer(tab, "Work", ["Reduce the crown", "6 to 15m"])
   for side in ["North", "East", "South", "West"] {
     tab.click("Next: {side}")
     expect tab.texts(css("#stop-heading")) == ["The {side.lower_ascii()} side"]
