@@ -33,3 +33,10 @@ test "the example prints as the sheet alone, on one side of A4" {
     or tab.is_visible(css(".toast")))
   expect tab.is_visible(css(".stamp")) and tab.bounding_box(css("main")).height < F64(height)
 }
+
+test "random clicks, typing and reloads never break the page" {
+  set_time_limit(120s)
+  tab = open_tab("/")
+  tab.click("Example")
+  tab.run_random_steps(300)
+}
