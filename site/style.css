@@ -18,6 +18,8 @@
   --printed: 700 0.75rem / 1.4 "Arial Narrow", "Avenir Next Condensed", "Liberation Sans Narrow", sans-serif-condensed, sans-serif;
   --ruling: #3c44364d;
   --carbon: #3a3394;
+  --pencil: #6b6450;
+  --amber-ink: #9a4e08;
   --red-ink: #b8232b;
 }
 

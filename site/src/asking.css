@@ -4,7 +4,7 @@ fieldset:has([type="radio"]) legend { padding-right: 2.5rem }
 legend small { display: inline-block; color: var(--muted-foreground); font-weight: 400 }
 .prompt { margin-right: 0.4rem; font-size: 1rem; font-weight: 600 }
 
-legend .cause { display: flex; align-items: center; gap: 0.3rem; color: #9a4e08; font-size: 0.8125rem }
+legend .cause { display: flex; align-items: center; gap: 0.3rem; color: var(--amber-ink); font-size: 0.8125rem }
 .clear { position: absolute; top: 0; right: 0; color: var(--muted-foreground); font-size: 0.8125rem }
 
 .choices { clear: both; display: grid; grid-template-columns: repeat(auto-fit, minmax(9rem, 1fr)); gap: 0.45rem }

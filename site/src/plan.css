@@ -2,12 +2,8 @@
 pattern path { stroke: currentColor; stroke-width: 1.1 }
 .side { cursor: pointer }
 
-/* A quarter is greyed out unless a class says otherwise, since bare paper would read as clear. */
-.quarter { fill: #c4bd9f; stroke: #6b6450; stroke-width: 1.5; stroke-dasharray: 4 3; stroke-linejoin: round }
-.drop, .guard, .lower { stroke: currentColor; stroke-dasharray: none }
-.drop { fill: url(#shade-drop) }
-.guard { fill: url(#shade-guard) }
-.lower { fill: url(#shade-lower) }
+.quarter { stroke: currentColor; stroke-width: 1.5; stroke-linejoin: round }
+.unsurveyed { stroke: var(--pencil); stroke-dasharray: 4 3 }
 
 .caption { font-size: 11.5px }
 .caption rect { fill: var(--paper) }

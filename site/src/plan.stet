@@ -25,6 +25,14 @@ table caption(zone: Zone) -> Str {
   :lower      => "LOWER"
 }
 
+// A side that isn't surveyed is greyed out, since bare paper would read as clear.
+table shading(zone: Zone) -> Literal {
+  :unsurveyed => "#c4bd9f"
+  :drop       => "url(#dots)"
+  :guard      => "url(#stripes)"
+  :lower      => "url(#crosshatch)"
+}
+
 // `here` is where the surveyor stands, and `on.visit` hears of a click on a side.
 pub view Plan(survey: Survey, here: Stop, on.visit: Stop) {
   live description =
@@ -65,7 +73,12 @@ view Quarter(side: Stop, zone: Zone) {
   live bearing = bearing_of(side)
   live width = caption(zone).size * 7 + 9
 
-  <path class="quarter {zone.name}" d={quarter} transform="rotate({@bearing.degrees})"/>
+  <path
+    class="quarter {zone.name}"
+    d={quarter}
+    fill={shading(zone)}
+    transform="rotate({@bearing.degrees})"
+  />
   <g class="caption" transform="translate({@bearing.x * 54} {@bearing.y * 54})">
     <rect x={-@width / 2} y="-8" width={@width} height="16" rx="2"/>
     <text y="4">{caption(zone)}</text>
@@ -80,7 +93,7 @@ view Quarter(side: Stop, zone: Zone) {
 view Shadings() {
   <defs>
     <pattern
-      id="shade-drop"
+      id="dots"
       width="9"
       height="9"
       patternUnits="userSpaceOnUse"
@@ -88,11 +101,11 @@ view Shadings() {
     >
       <circle cx="4.5" cy="4.5" r="0.9"/>
     </pattern>
-    <pattern id="shade-guard" width="7" height="7" patternUnits="userSpaceOnUse">
+    <pattern id="stripes" width="7" height="7" patternUnits="userSpaceOnUse">
       <path d="M0 3.5h7"/>
     </pattern>
     <pattern
-      id="shade-lower"
+      id="crosshatch"
       width="4"
       height="4"
       patternUnits="userSpaceOnUse"

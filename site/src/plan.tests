@@ -3,13 +3,12 @@ import ./helpers { answer }
 
 with test_tabs
 
-// The word on each quarter and the class that shades it, clockwise from north.
+// The word on each quarter and what it is filled with, clockwise from north.
 fn quarters(tab: BrowserTab) -> List<Text> {
   sides.map(side => {
     word = tab.texts(css("[data-side={side.name}] .caption")).join("|")
-    classes = tab.attribute(css("[data-side={side.name}] .quarter"), "class") else ""
-    shade = Zone.all.filter(zone => classes.contains(zone.name)).map(zone => zone.name).join("|")
-    "{word} {shade}"
+    fill = tab.attribute(css("[data-side={side.name}] .quarter"), "fill") else "none"
+    "{word} {fill.replace("url(#", "").replace(")", "")}"
   })
 }
 
@@ -27,17 +26,20 @@ fn direction(tab: BrowserTab, selector: Str) -> Str {
 
 test "each quarter is shaded by its own side's answers" {
   tab = open_tab("/")
-  expect quarters(tab) == ["? unsurveyed", "? unsurveyed", "? unsurveyed", "? unsurveyed"]
+  expect quarters(tab) == ["? #c4bd9f", "? #c4bd9f", "? #c4bd9f", "? #c4bd9f"]
 
   answer(tab, "North", ["Greenhouse"])
   answer(tab, "East", ["Open lawn"])
   answer(tab, "South", ["Road", "Quiet enough to hold traffic"])
   answer(tab, "West", ["Fence"])
-  expect quarters(tab) == ["LOWER lower", "DROP drop", "LOOKOUT guard", "? unsurveyed"]
+  expect quarters(tab) == ["LOWER crosshatch", "DROP dots", "LOOKOUT stripes", "? #c4bd9f"]
 
   tab.click("Yes, the panels lift out")
   answer(tab, "East", ["Open lawn"])
-  expect quarters(tab) == ["LOWER lower", "? unsurveyed", "LOOKOUT guard", "DROP drop"]
+  expect quarters(tab) == ["LOWER crosshatch", "? #c4bd9f", "LOOKOUT stripes", "DROP dots"]
+  spoken =
+    "North: Must be lowered. East: Not surveyed. South: Drop on lookout's call. West: May drop."
+  expect tab.attribute(css(".plan"), "aria-label") == "Plan of the crown. {spoken}"
 }
 
 test "a side's shading, its word and its wires all lie where a compass would put them" {

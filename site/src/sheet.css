@@ -64,12 +64,12 @@ dd p { margin: 0.15rem 0 0; font-size: 0.8125rem }
 
 .side { grid-template-columns: 3.3rem minmax(0, 1fr); padding-block: 0.4rem }
 .side:last-child { border: none }
-.gap { color: #6b6450; white-space: nowrap }
+.gap { color: var(--pencil); white-space: nowrap }
 
 .zone { padding: 0.05rem 0.35rem; border: 1.5px solid; text-transform: uppercase }
 .zone.lower { border-color: var(--carbon); background: var(--carbon); color: var(--paper) }
 .zone.guard { background: #3a339422 }
-.zone.unsurveyed { border-style: dashed; color: #6b6450 }
+.zone.unsurveyed { border-style: dashed; color: var(--pencil) }
 
 .top { display: grid; grid-template-columns: minmax(0, 1fr) 14rem; gap: 0.5rem; margin-top: 0.3rem }
 .crown { display: grid; grid-template-columns: 17rem minmax(0, 1fr); align-items: center; gap: 1.25rem; border-bottom: 1px solid var(--ruling); break-inside: avoid }
@@ -81,7 +81,7 @@ dd p { margin: 0.15rem 0 0; font-size: 0.8125rem }
   padding: 0.35rem 0.7rem;
   border: 5px double;
   border-radius: 8px;
-  color: #6b6450;
+  color: var(--pencil);
   font: var(--printed);
   letter-spacing: 0.08em;
   text-align: center;
@@ -92,12 +92,12 @@ dd p { margin: 0.15rem 0 0; font-size: 0.8125rem }
 .stamp strong { display: block; font-size: 1.5rem; font-weight: 800; letter-spacing: 0.03em; line-height: 1.05 }
 .stamp.wires, .stamp.doubt { color: var(--red-ink); rotate: -10deg }
 .stamp.wires strong, .stamp.doubt strong { font-size: 2.25rem }
-.stamp.stuck { color: #9a4e08 }
+.stamp.stuck { color: var(--amber-ink) }
 .stamp.ready { color: #1f6b3d; rotate: -4deg }
 
 .notice { margin: 0.6rem 0 0; padding: 0.3rem 0.6rem; border: 2px solid; color: var(--red-ink); font-size: 0.8125rem; font-weight: 700 }
-.notice.quiet { border: 1px dashed; color: #6b6450; font-weight: 400 }
-.notice.too-wide { color: #9a4e08 }
+.notice.quiet { border: 1px dashed; color: var(--pencil); font-weight: 400 }
+.notice.too-wide { color: var(--amber-ink) }
 
 footer { margin-top: 0.6rem; padding-top: 0.5rem; border-top: 1.5px solid var(--print); font-size: 0.6875rem; line-height: 1.35 }
 
