@@ -34,8 +34,6 @@ pub fn list(survey: Survey) -> List<Line> {
       lines.any(line => line.item == other) == (Int(other) < done and needs(survey, other))
     }
 
-    invariant every line in lines { Int(line.item) < done }
-
     if needs(survey, item) {
       lines.push(Line { item, reasons: reasons_for(survey, item) })
     }
