@@ -74,6 +74,16 @@ pub proof fn nothing_is_dropped_on_glass_or_people(survey: Survey, side: Stop, c
   claim if choice is :pavement | :road | :neighbour { zone(survey, side) != :drop }
 }
 
+pub proof fn wood_only_drops_once_the_way_is_cleared(survey: Survey, side: Stop) {
+  require zone(survey, side) is :drop | :guard
+  claim if survey.has(side, :beds) { survey.has(side, :beds_boarded) }
+  claim if survey.has(side, :fence) { survey.has(side, :fence_lifts) }
+  claim if survey.has(side, :cars) { survey.has(side, :cars_moved) }
+  claim if survey.has(side, :neighbour) { survey.has(side, :neighbour_agreed) }
+  claim if survey.has(side, :pavement) { survey.has(side, :pavement_closed) }
+  claim if survey.has(side, :road) { survey.has(side, :road_quiet) }
+}
+
 pub proof fn the_crew_can_do_what_the_plan_says(survey: Survey, side: Stop) {
   claim if zone(survey, side) == :lower { needs(survey, :lowering_rope) }
   claim if zone(survey, side) == :guard { needs(survey, :lookout) }
