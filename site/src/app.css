@@ -16,11 +16,25 @@ h1 { margin: 0; font-size: 1.75rem; line-height: 1.15 }
 hgroup p { margin: 0; color: #bcd2bb; font-size: 0.875rem }
 
 .toolbar { display: flex; gap: 0.4rem }
-.toolbar button { min-height: 2.5rem; border: 1px solid #fff3; background: #ffffff12; color: var(--cream); outline-color: white }
+
+.toolbar button {
+  min-height: 2.5rem;
+  border: 1px solid #fff3;
+  background: #ffffff12;
+  color: var(--cream);
+  outline-color: white;
+}
+
 .toolbar button:hover { background: #ffffff2b }
 
 .alert { margin-bottom: 1rem; background: var(--cream) }
-main { display: grid; grid-template-columns: minmax(0, 6fr) minmax(0, 7fr); gap: 1.75rem; align-items: start }
+
+main {
+  display: grid;
+  grid-template-columns: minmax(0, 6fr) minmax(0, 7fr);
+  gap: 1.75rem;
+  align-items: start;
+}
 
 @media (width < 60rem) {
   .desk { max-width: 44rem; padding-inline: 0.5rem }

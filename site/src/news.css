@@ -6,7 +6,14 @@
   overflow-y: auto;
 }
 
-p { display: grid; grid-template-columns: 4.25rem 1fr; margin: 0; font-size: 0.8125rem; line-height: 1.4 }
+p {
+  display: grid;
+  grid-template-columns: 4.25rem 1fr;
+  margin: 0;
+  font-size: 0.8125rem;
+  line-height: 1.4;
+}
+
 .added b { color: var(--leaf) }
 .removed b { color: var(--red-ink) }
 .kept b { color: var(--carbon) }

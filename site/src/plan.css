@@ -1,4 +1,13 @@
-.plan { width: 100%; max-width: 17rem; height: auto; margin: auto; fill: currentColor; font-weight: 700; text-anchor: middle }
+.plan {
+  width: 100%;
+  max-width: 17rem;
+  height: auto;
+  margin: auto;
+  fill: currentColor;
+  font-weight: 700;
+  text-anchor: middle;
+}
+
 pattern path { stroke: currentColor; stroke-width: 1.1 }
 .side { cursor: pointer }
 

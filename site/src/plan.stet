@@ -63,7 +63,7 @@ pub view Plan(survey: Survey, here: Stop, on.visit: Stop) {
         <path d="M-118-86H118M-118-81H118"/>
         <circle cx="-118" cy="-83.5" r="5"/>
         <circle cx="118" cy="-83.5" r="5"/>
-        <path class="bolt" d="M-84-108l-8 11h6l-2 9 9-12h-6z"/>
+        <path class="bolt" d="M-54-110l-8 11h6l-2 9 9-12h-6z"/>
       </g>
     }
   </svg>

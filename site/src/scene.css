@@ -17,7 +17,14 @@ text { fill: #66725e; font: 700 40px var(--font-heading); text-anchor: middle }
 .tree { scale: 0.85 }
 .tree.short { scale: 0.62 }
 .tree.tall { scale: 1.02 }
-.cuts { fill: none; stroke: #ff7a00; stroke-width: 3.5; stroke-dasharray: 6 6; filter: drop-shadow(0 0 1px white) }
+
+.cuts {
+  fill: none;
+  stroke: #ff7a00;
+  stroke-width: 3.5;
+  stroke-dasharray: 6 6;
+  filter: drop-shadow(0 0 1px white);
+}
 
 .overhead { fill: none; stroke: #26352b }
 .overhead.unsure { opacity: 0.5; stroke-dasharray: 4 7 }

@@ -28,9 +28,32 @@ header {
 }
 
 .firm { flex: 1; margin: 0; font: 700 1.7rem / 1.05 var(--font-heading) }
-h2 { margin: 0; font: var(--printed); font-size: 1.25rem; line-height: 1.1; letter-spacing: 0.06em; text-align: end; text-transform: uppercase }
-.serial { align-self: center; margin: 0; color: var(--red-ink); font: 1.25rem var(--font-heading); white-space: nowrap }
-header small { display: block; color: inherit; font: var(--printed); letter-spacing: 0.2em; text-transform: uppercase }
+
+h2 {
+  margin: 0;
+  font: var(--printed);
+  font-size: 1.25rem;
+  line-height: 1.1;
+  letter-spacing: 0.06em;
+  text-align: end;
+  text-transform: uppercase;
+}
+
+.serial {
+  align-self: center;
+  margin: 0;
+  color: var(--red-ink);
+  font: 1.25rem var(--font-heading);
+  white-space: nowrap;
+}
+
+header small {
+  display: block;
+  color: inherit;
+  font: var(--printed);
+  letter-spacing: 0.2em;
+  text-transform: uppercase;
+}
 
 h3 {
   margin: 0.8rem 0 0.6rem;
@@ -72,7 +95,15 @@ dd p { margin: 0.15rem 0 0; font-size: 0.8125rem }
 .zone.unsurveyed { border-style: dashed; color: var(--pencil) }
 
 .top { display: grid; grid-template-columns: minmax(0, 1fr) 14rem; gap: 0.5rem; margin-top: 0.3rem }
-.crown { display: grid; grid-template-columns: 17rem minmax(0, 1fr); align-items: center; gap: 1.25rem; border-bottom: 1px solid var(--ruling); break-inside: avoid }
+
+.crown {
+  display: grid;
+  grid-template-columns: 17rem minmax(0, 1fr);
+  align-items: center;
+  gap: 1.25rem;
+  border-bottom: 1px solid var(--ruling);
+  break-inside: avoid;
+}
 
 .stamp-box { display: grid; place-items: center; min-height: 5.75rem }
 
@@ -89,17 +120,38 @@ dd p { margin: 0.15rem 0 0; font-size: 0.8125rem }
   rotate: -7deg;
 }
 
-.stamp strong { display: block; font-size: 1.5rem; font-weight: 800; letter-spacing: 0.03em; line-height: 1.05 }
+.stamp strong {
+  display: block;
+  font-size: 1.5rem;
+  font-weight: 800;
+  letter-spacing: 0.03em;
+  line-height: 1.05;
+}
+
 .stamp.wires, .stamp.doubt { color: var(--red-ink); rotate: -10deg }
 .stamp.wires strong, .stamp.doubt strong { font-size: 2.25rem }
 .stamp.stuck { color: var(--amber-ink) }
 .stamp.ready { color: #1f6b3d; rotate: -4deg }
 
-.notice { margin: 0.6rem 0 0; padding: 0.3rem 0.6rem; border: 2px solid; color: var(--red-ink); font-size: 0.8125rem; font-weight: 700 }
+.notice {
+  margin: 0.6rem 0 0;
+  padding: 0.3rem 0.6rem;
+  border: 2px solid;
+  color: var(--red-ink);
+  font-size: 0.8125rem;
+  font-weight: 700;
+}
+
 .notice.quiet { border: 1px dashed; color: var(--pencil); font-weight: 400 }
 .notice.too-wide { color: var(--amber-ink) }
 
-footer { margin-top: 0.6rem; padding-top: 0.5rem; border-top: 1.5px solid var(--print); font-size: 0.6875rem; line-height: 1.35 }
+footer {
+  margin-top: 0.6rem;
+  padding-top: 0.5rem;
+  border-top: 1.5px solid var(--print);
+  font-size: 0.6875rem;
+  line-height: 1.35;
+}
 
 @container (width < 33rem) {
   .top, .crown { grid-template-columns: minmax(0, 1fr); gap: 0.25rem }
@@ -115,7 +167,7 @@ footer { margin-top: 0.6rem; padding-top: 0.5rem; border-top: 1.5px solid var(--
 }
 
 @media screen and (prefers-reduced-motion: no-preference) {
-  .stamp { animation: thump 0.22s cubic-bezier(0.6, 0, 1, 0.7) }
+  .stamp:not(.unchecked) { animation: thump 0.22s cubic-bezier(0.6, 0, 1, 0.7) }
 }
 
 @keyframes thump {
@@ -123,6 +175,14 @@ footer { margin-top: 0.6rem; padding-top: 0.5rem; border-top: 1.5px solid var(--
 }
 
 @media print {
-  .sheet { --paper: white; padding: 0.25rem; background: none; box-shadow: none; print-color-adjust: exact; zoom: 0.82 }
+  .sheet {
+    --paper: white;
+    padding: 0.25rem;
+    background: none;
+    box-shadow: none;
+    print-color-adjust: exact;
+    zoom: 0.82;
+  }
+
   .sheet::before { content: none }
 }

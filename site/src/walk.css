@@ -34,7 +34,15 @@
 .marker.done { border: none; background: var(--leaf); color: white }
 .name { font-size: 0.75rem }
 
-.stop { position: relative; display: flex; flex: 1; flex-direction: column; min-height: 0; margin: 0; padding: 0 }
+.stop {
+  position: relative;
+  display: flex;
+  flex: 1;
+  flex-direction: column;
+  min-height: 0;
+  margin: 0;
+  padding: 0;
+}
 
 header {
   display: flex;
@@ -49,13 +57,28 @@ header {
 
 h2 { margin: 0; font: 700 1.375rem / 1.25 var(--font-heading); outline: none }
 
-.verdict { margin: 0; padding: 0.1rem 0.65rem; border: 1px solid transparent; border-radius: 1rem; color: var(--forest); font-size: 0.8125rem; font-weight: 600 }
+.verdict {
+  margin: 0;
+  padding: 0.1rem 0.65rem;
+  border: 1px solid transparent;
+  border-radius: 1rem;
+  color: var(--forest);
+  font-size: 0.8125rem;
+  font-weight: 600;
+}
+
 .verdict.unsurveyed { border: 1px dashed; color: white }
 .verdict.drop { background: #cdeaa8 }
 .verdict.guard { background: #f8de7e }
 .verdict.lower { background: #ffb36b }
 
-.questions { display: grid; flex: 1; align-content: start; gap: 1.1rem; padding: 1rem 1.25rem 1.25rem }
+.questions {
+  display: grid;
+  flex: 1;
+  align-content: start;
+  gap: 1.1rem;
+  padding: 1rem 1.25rem 1.25rem;
+}
 
 .foot { position: sticky; bottom: 0 }
 
@@ -69,7 +92,15 @@ footer {
 }
 
 footer button { flex: none; min-height: 2.75rem }
-.left-to-do { flex: 1; margin: 0 0.5rem; color: var(--muted-foreground); font-size: 0.8125rem; line-height: 1.2; text-align: end }
+
+.left-to-do {
+  flex: 1;
+  margin: 0 0.5rem;
+  color: var(--muted-foreground);
+  font-size: 0.8125rem;
+  line-height: 1.2;
+  text-align: end;
+}
 
 /* Beside the sheet, the form stays in view and its questions scroll. */
 @media (width >= 60rem) and (height >= 36rem) {
