@@ -42,15 +42,23 @@ pub fn Survey.has_answered(self, stop: Stop, question: Question) -> Bool {
 }
 
 pub fn Survey.questions(self, stop: Stop) -> List<Question> {
+  claim every question: Question { result.has(question) == @asks(stop, question) }
+
   Question.all.filter(question => @asks(stop, question))
 }
 
 pub fn Survey.open_questions(self, stop: Stop) -> List<Question> {
+  claim every question: Question {
+    result.has(question) == (@asks(stop, question) and not @has_answered(stop, question))
+  }
+
   @questions(stop).filter(question => not @has_answered(stop, question))
 }
 
 // What has been chosen at a stop, in the order of the form.
 pub fn Survey.choices(self, stop: Stop) -> List<Choice> {
+  claim every choice: Choice { result.has(choice) == @has(stop, choice) }
+
   Choice.all.filter(choice => @has(stop, choice))
 }
 
