@@ -1,8 +1,10 @@
 // The firm's practice, written out a second time and proved of every survey. Each rule goes both
 // ways, so a row that's added to one of the firm's tables breaks a proof, as a lost row does. Don't
 // build these rules from those tables, or one slip would change both.
+import ./kit { Item }
 import ./questions { Choice, Question, Stop }
 import ./survey { Answer, Survey }
+import ./verdicts { is_stuck, stamp, zone }
 
 spec fn needs_lowering(survey: Survey, side: Stop) -> Bool {
   survey.has(side, :greenhouse)
@@ -53,4 +55,45 @@ pub proof fn what_contradicts_an_answer(a: Answer, b: Answer) {
       and a.stop == b.stop
       and a.choice.question == b.choice.question
       and not (is_one_of_several(a.choice) and is_one_of_several(b.choice)))
+}
+
+spec fn has_people_beneath(survey: Survey, side: Stop) -> Bool {
+  survey.has(side, :neighbour) or survey.has(side, :pavement) or survey.has(side, :road)
+}
+
+pub proof fn each_side_gets_its_shading(survey: Survey, side: Stop) {
+  spec may_drop = survey.is_done(side) and not needs_lowering(survey, side)
+  claim (zone(survey, side) == :lower) == needs_lowering(survey, side)
+  claim (zone(survey, side) == :guard) == (may_drop and has_people_beneath(survey, side))
+  claim (zone(survey, side) == :drop) == (may_drop and not has_people_beneath(survey, side))
+}
+
+spec fn platform_is_stuck(survey: Survey) -> Bool {
+  (any side: Stop { survey.has(side, :platform) })
+    and (survey.has(:access, :side_gate) or survey.has(:access, :through_house))
+}
+
+spec fn grinder_is_stuck(survey: Survey) -> Bool {
+  survey.has(:work, :grind_stump) and survey.has(:access, :through_house)
+}
+
+pub proof fn only_a_platform_or_a_grinder_gets_stuck(survey: Survey, item: Item) {
+  claim is_stuck(survey, item) == match item {
+    :platform => platform_is_stuck(survey)
+    :grinder => grinder_is_stuck(survey)
+    else => false
+  }
+}
+
+pub proof fn each_job_gets_its_stamp(survey: Survey) {
+  spec has_no_wires = survey.has(:overhead, :no_wires)
+  spec kit_fits = not platform_is_stuck(survey) and not grinder_is_stuck(survey)
+  spec is_complete = every stop: Stop { survey.is_done(stop) }
+  claim (stamp(survey) == :ready) == (has_no_wires and kit_fits and is_complete)
+  claim (stamp(survey) == :unfinished) == (has_no_wires and kit_fits and not is_complete)
+  claim (stamp(survey) == :stuck) == (has_no_wires and not kit_fits)
+  claim (stamp(survey) == :wires) == survey.has(:overhead, :wires)
+  claim (stamp(survey) == :doubt) == survey.has(:overhead, :wires_unsure)
+  claim (stamp(survey) == :unchecked) == not survey.has_answered(:overhead, :wires)
+  claim (stamp(survey) == :ready) == (stamp(survey).title == "Ready to load")
 }

@@ -120,6 +120,11 @@ pub table Choice       | question: Question | label: Str                     | n
 }
 
 pub fn Question.choices(self) -> List<Choice> {
+  claim every choice: Choice { result.has(choice) == (choice.question == self) }
+
+  // A question with nothing to tick would leave a survey unfinished for good.
+  claim not result.is_empty()
+
   Choice.all.filter(choice => choice.question == self)
 }
 
