@@ -47,10 +47,55 @@ pub fn list(survey: Survey) -> List<Line> {
 pub data Difference { added: List<Item> = [], removed: List<Item> = [], kept: List<Line> = [] }
 
 pub fn difference(before: Survey, after: Survey) -> Difference {
+  claim every item: Item {
+    result.added.has(item) == (needs(after, item) and not needs(before, item))
+  }
+
+  claim every item: Item {
+    result.removed.has(item) == (needs(before, item) and not needs(after, item))
+  }
+
+  claim every item: Item {
+    result.kept.any(line => line.item == item) == is_kept(before, after, item)
+  }
+
+  // A kept item is given just the reasons that it had before and still has.
+  claim every line in result.kept {
+    every answer: Answer {
+      line.reasons.has(answer)
+        == (calls_for(answer.choice, line.item)
+          and before.answers.has(answer)
+          and after.answers.has(answer))
+    }
+  }
+
+  // Each list is in the order of the loading list, so it names nothing twice.
+  claim is_in_order(result.added) and is_in_order(result.removed)
+  claim every i in 1..result.kept.size { Int(result.kept[i - 1].item) < Int(result.kept[i].item) }
+
   var found = Difference {}
-  for item in Item.all {
+  for done, item in Item.all {
+    invariant every other: Item {
+      found.added.has(other)
+        == (Int(other) < done and needs(after, other) and not needs(before, other))
+    }
+
+    invariant every other: Item {
+      found.removed.has(other)
+        == (Int(other) < done and needs(before, other) and not needs(after, other))
+    }
+
+    invariant every other: Item {
+      found.kept.any(line => line.item == other)
+        == (Int(other) < done and is_kept(before, after, other))
+    }
+
+    invariant is_in_order(found.added) and is_in_order(found.removed)
+
     earlier = reasons_for(before, item)
-    remaining = earlier.filter(answer => after.answers.has(answer))
+    remaining = still_given(earlier, after)
+    prove earlier.is_empty() == not needs(before, item)
+    prove (0 < remaining.size < earlier.size) == is_kept(before, after, item)
     if earlier.is_empty() {
       if needs(after, item) { found.added.push(item) }
     } else if not needs(after, item) {
@@ -61,4 +106,25 @@ pub fn difference(before: Survey, after: Survey) -> Difference {
   }
 
   found
+}
+
+fn still_given(answers: [Answer], survey: Survey) -> List<Answer> {
+  claim every it: Answer {
+    result.has(it) == (answers.has(it) and survey.answers.has(it))
+  }
+
+  claim (result.size > 0) == (any it in answers { survey.answers.has(it) })
+  claim (result.size < answers.size) == (any it in answers { not survey.answers.has(it) })
+
+  answers.filter(answer => survey.answers.has(answer))
+}
+
+spec fn is_kept(before: Survey, after: Survey, item: Item) -> Bool {
+  opaque
+  (any lost in before.answers { calls_for(lost.choice, item) and not after.answers.has(lost) })
+    and (any left in before.answers { calls_for(left.choice, item) and after.answers.has(left) })
+}
+
+spec fn is_in_order(items: [Item]) -> Bool {
+  every i in 1..items.size { Int(items[i - 1]) < Int(items[i]) }
 }

@@ -103,3 +103,12 @@ pub proof fn a_ready_job_has_no_surprises(survey: Survey, side: Stop) {
   prove survey.has_answered(:access, :way_in)
   prove not verdicts.is_stuck(survey, :platform)
 }
+
+// A surveyor who only reads the notes has the same list in her head as the crew has on paper.
+pub proof fn the_note_of_a_change_never_misleads(before: Survey, after: Survey, item: Item) {
+  spec note = loading.difference(before, after)
+  spec was_listed = loading.list(before).any(line => line.item == item)
+  spec is_listed = loading.list(after).any(line => line.item == item)
+  claim is_listed == (note.added.has(item) or (was_listed and not note.removed.has(item)))
+  claim if note.kept.any(line => line.item == item) { was_listed and is_listed }
+}
