@@ -3,7 +3,7 @@ import icons { Icon }
 import site
 import widgets/dialog
 import widgets/toasts
-import ./book { Job }
+import ./book { Book, Job }
 import ./example
 import ./job_book { JobBook }
 import ./pad
@@ -22,6 +22,9 @@ const config = site.Config {
     ],
   },
 }
+
+// Nothing on the page deletes a job without asking first.
+claim before Book.remove(_) { dialog.confirm returned true }
 
 view Page() {
   <div class="desk light">

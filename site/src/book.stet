@@ -30,15 +30,34 @@ pub fn Book.new() -> Book {
   Book { jobs, last_number: 1 }
 }
 
-pub fn Book.newest(self) -> Int { @jobs.keys().max() else panic("a book always has a job") }
+pub fn Book.newest(self) -> Int {
+  claim @jobs.has(result)
+  claim every number, _ in @jobs { number <= result }
 
-pub fn Book.find(self, job: Job) -> Int? {
-  @jobs.keys().first_where(number => @jobs.get(number) == job)
+  @jobs.keys().max() else panic("a book always has a job")
 }
 
 // Does nothing if the job has gone, as when another tab has just deleted it.
 pub fn Book.change(edit self, number: Int, make_change: fn(edit Job)) {
+  claim @jobs.has(number) == (old @jobs).has(number) and @last_number == old @last_number
+  claim every other: Int {
+    other == number or @jobs.get(other) == (old @jobs).get(other)
+  }
+
   if edit @jobs.get(number) is some(job) { make_change(edit job) }
+}
+
+// Returns the job's number. A sheet that is already just the same is used again, so a second press
+// doesn't waste one.
+pub fn Book.start(edit self, job: Job) -> Int {
+  spec has_a_twin = any _, other in old @jobs { other == job }
+  claim @jobs.get(result) == job
+  claim if has_a_twin { identical(self, old self) } else { result > old @last_number }
+  claim every other: Int {
+    other == result or @jobs.get(other) == (old @jobs).get(other)
+  }
+
+  @jobs.keys().first_where(number => @jobs.get(number) == job) else @add(job)
 }
 
 // Returns the job's number.

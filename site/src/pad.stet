@@ -85,9 +85,8 @@ pub fn open_job(chosen: Int) {
   walk_to(:work)
 }
 
-// A sheet that is already just the same is used again, so a second press doesn't waste one.
 pub fn start_job(fresh: Job) {
-  started = @saved.change(book => book.find(fresh) else book.add(fresh))
+  started = @saved.change(book => book.start(fresh))
   is_put_away = started != @number and @job != Job {} and not @saved.has_failed
   if is_put_away {
     toasts.show("Job {wording.serial(@number)} is saved under Jobs.")
