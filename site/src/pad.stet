@@ -50,7 +50,10 @@ pub fn undo_answer() {
   if not @history.undo(edit step) { return }
   (place, earlier) = take step
   walk_to(place)
-  change_survey(survey => survey = copy earlier)
+
+  // A tab that was frozen may not have heard of another tab's answers, and mustn't erase them.
+  seen = copy @current
+  change_survey(survey => if survey == seen { survey = copy earlier })
 }
 
 fn forget_changes() {

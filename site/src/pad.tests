@@ -59,3 +59,25 @@ test "a saved survey that contradicts itself is refused, and not shown as ready"
   expect tab.has_text(css(".alert"), "couldn't be read")
   expect tab.texts(css(".stamp")) == ["On hold wires not checked yet"]
 }
+
+// A phone freezes a tab that's in the background, and it misses what other tabs save meanwhile.
+test "a tab that missed the news of wires can't lift the hold, by Undo or by another answer" {
+  tab = open_tab("/")
+  answer_everything(tab)
+  text = tab.stored(:unsent, "job-book") else panic("nothing was saved")
+  tab.store(:unsent, "job-book", text.replace("no_wires", "wires"), is_heard: false)
+  expect tab.texts(css(".stamp")) == ["Ready to load survey complete"]
+
+  tab.click(each("Undo", "A side gate"))
+  expect tab.texts(css(".stamp")) == ["On hold overhead wires"] and tab.is_disabled("Undo")
+  tab.reload()
+  expect tab.texts(css(".stamp")) == ["On hold overhead wires"]
+}
+
+test "Undo works while the browser is too full to save" {
+  tab = open_tab("/")
+  answer(tab, "North", ["Open lawn"])
+  tab.set_storage_full(true)
+  answer(tab, "North", ["Pond", "In this tree", "Too heavy to hold", "Undo", "Undo"])
+  expect entry(tab, "North") == "Must be lowered pond (2 questions open)"
+}
