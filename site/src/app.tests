@@ -1,8 +1,13 @@
-import test_tabs { css, open_tab }
+import test_tabs { BrowserTab, css, open_tab }
 import ./helpers { answer }
 import ./questions { Stop }
+import ./verdicts { Stamp }
 
 with test_tabs
+
+// This is A4 inside its margins, in pixels.
+const paper_width = 718
+const paper_height = 1046
 
 test "every stop and the sheet fit a small phone" {
   set_time_limit(120s)
@@ -16,13 +21,17 @@ test "every stop and the sheet fit a small phone" {
     expect not tab.overflows_horizontally(css("html"))
     expect not tab.overflows_horizontally(css("#walk footer"))
   }
+
+  // Nothing is left off the sheet to make it fit.
+  on_phone = tab.texts(css("#sheet"))
+  tab.resize(1280, 800)
+  expect tab.texts(css("#sheet")) == on_phone
 }
 
 test "the example prints as the sheet alone, on one side of A4" {
   set_time_limit(120s)
-  (width, height) = (718, 1046)  // This is A4 inside its margins, in pixels.
   tab = open_tab("/")
-  tab.resize(width, height)
+  tab.resize(paper_width, paper_height)
   tab.click("Lift the crown")
   tab.click("Example")
   expect tab.is_visible(css("#walk")) and tab.is_visible("Print") and tab.is_visible(css(".toast"))
@@ -31,7 +40,47 @@ test "the example prints as the sheet alone, on one side of A4" {
   expect not (tab.is_visible(css("#walk"))
     or tab.is_visible("Print")
     or tab.is_visible(css(".toast")))
-  expect tab.is_visible(css(".stamp")) and tab.bounding_box(css("main")).height < F64(height)
+  expect tab.is_visible(css(".stamp")) and tab.bounding_box(css("main")).height < F64(paper_height)
+}
+
+const hold_notice =
+  "On hold for further checks. Nobody climbs or cuts until the wires have been checked."
+
+// Changes the example so that it gets the stamp, and returns the notices that it should then have.
+fn earn(tab: BrowserTab, stamp: Stamp) -> List<Text> {
+  match stamp {
+    :wires => answer(tab, "Wires", ["Yes, there are wires", "Power", "To the east"])
+    :doubt => answer(tab, "Wires", ["I can't be sure"])
+    :unchecked => answer(tab, "Wires", [css(".clear")])
+    :stuck => answer(tab, "North", ["Nothing I'd trust", "A platform, in small pieces"])
+    :unfinished => answer(tab, "West", ["Open lawn"])
+    :ready => {}
+  }
+
+  match stamp {
+    :wires | :doubt | :unchecked => [hold_notice]
+    :stuck => ["The tracked platform is too wide for the way in."]
+    :unfinished | :ready => []
+  }
+}
+
+test "every word of the sheet is printed, whatever its stamp" {
+  set_time_limit(120s)
+  stamp = each(Stamp.all)
+  tab = open_tab("/")
+  tab.click("Example")
+  notices = earn(tab, stamp)
+  on_screen = tab.texts(css("#sheet"))
+
+  tab.resize(paper_width, paper_height)
+  tab.set_printing(true)
+  expect tab.texts(css("#sheet")) == on_screen
+  expect tab.texts(css(".stamp")) == ["{stamp.title} {stamp.detail}"]
+  expect tab.texts(css(".notice")) == notices
+  expect tab.texts(css("[data-item=plywood]"))
+    == ["Plywood and blankets to cover the glass: greenhouse (north)"]
+  expect tab.bounding_boxes(css(".plan .quarter")).size == 4
+  expect tab.is_visible(css(".plan .wires")) == (stamp == :wires)
 }
 
 test "random clicks, typing and reloads never break the page" {
