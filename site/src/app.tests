@@ -1,6 +1,6 @@
 import test_tabs { BrowserTab, css, open_tab }
 import ./helpers { answer }
-import ./questions { Stop }
+import ./questions { Question, Stop }
 import ./verdicts { Stamp }
 
 with test_tabs
@@ -81,6 +81,35 @@ test "every word of the sheet is printed, whatever its stamp" {
     == ["Plywood and blankets to cover the glass: greenhouse (north)"]
   expect tab.bounding_boxes(css(".plan .quarter")).size == 4
   expect tab.is_visible(css(".plan .wires")) == (stamp == :wires)
+}
+
+test "with no signal, the page opens on its saved job and goes on saving" {
+  set_time_limit(120s)
+  tab = open_tab("/")
+  tab.click("Example")
+  tab.set_network(:offline)
+  tab.reload()
+  expect tab.texts(css(".stamp")) == ["Ready to load survey complete"]
+
+  answer(tab, "Wires", ["I can't be sure"])
+  tab.reload()
+  expect tab.texts(css(".stamp")) == ["On hold doubt about wires"]
+  tab.click("Jobs")
+  expect tab.texts(css("td:has(.badge)"))
+    == ["On hold doubt about wires", "On hold wires not checked yet"]
+}
+
+const public_files = embed "../public/"
+
+fn kept_files() -> List<Text> { config.offline?.files else [] }
+
+test "every file in public/ is kept for when there's no signal" {
+  expect kept_files().sorted() == public_files.map(((name, _)) => "{name}").sorted()
+}
+
+test "each thing that can lie beneath a side has a picture that's kept" {
+  thing = each(Question.beneath.choices())
+  expect kept_files().has("pictures/{thing.name}.svg")
 }
 
 test "random clicks, typing and reloads never break the page" {
