@@ -1,5 +1,8 @@
 import test_tabs { BrowserTab, css, open_tab }
 import ./helpers { answer, answer_everything, entry }
+import ./loading
+import ./questions { Choice }
+import ./survey { Answer }
 
 with test_tabs
 
@@ -94,4 +97,66 @@ test "the sheet notices an open question, and a machine that can't get in" {
 
   tab.click("A side gate")
   expect stamp(tab) == "Ready to load survey complete"
+}
+
+// The proofs know a choice by its name, and can't tell if it has been given another one's label.
+test "the words that are ticked on the form lead to the right words on the sheet" {
+  (thing, reply, words) = each(
+    ("Flower beds", "Yes, board them", "May drop flower beds; beds boarded over"),
+    ("Fence", "Yes, the panels lift out", "May drop fence; fence panels lift out"),
+    ("Parked cars", "Yes, before we arrive", "May drop parked cars; cars to be moved"),
+    ("Next door", "Yes, agreed", "Drop on lookout's call next door's garden; neighbour has agreed"),
+    ("Pavement", "Yes, there's a way round", "Drop on lookout's call pavement; pavement closed"),
+    ("Road", "Quiet enough to hold traffic", "Drop on lookout's call road; quiet road"),
+  )
+
+  tab = open_tab("/")
+  answer(tab, "West", [thing, reply])
+  expect entry(tab, "West") == words
+}
+
+// The proofs stop at the values, so this holds what's drawn against them.
+fn expect_drawn(tab: BrowserTab, survey: Survey, here: Stop) {
+  expect tab.texts(css(".prompt")) == survey.questions(here).map(it => "{it.prompt}")
+  expect tab.texts(css(".choice:has(:checked)")) == survey.choices(here).map(it => "{it.label}")
+  expect tab.texts(css(".zone")) == sides.map(side => "{verdicts.zone(survey, side).label}")
+
+  earned = verdicts.stamp(survey)
+  expect stamp(tab) == "{earned.title} {earned.detail}"
+  expect tab.is_visible(css(".hold")) == earned.is_hold
+
+  lines = loading.list(survey)
+  expect tab.texts(css(".kinds li"))
+    == lines.map(it => "{it.item.label} {it.item.purpose}: {wording.reasons(it.reasons)}")
+}
+
+// Ticks the choice, after whichever ones it takes to bring up its question.
+fn reach(tab: BrowserTab, edit survey: Survey, stop: Stop, choice: Choice) {
+  if not survey.asks(stop, choice.question) {
+    cause = Choice.all.first_where(it => questions.brings_up(it, choice.question)) else return
+    reach(tab, edit survey, stop, cause)
+    if not survey.has(stop, cause) { return }  // The choice belongs to another stop.
+  }
+
+  tab.click(choice.label)
+  survey.give(Answer { stop, choice })
+  expect_drawn(tab, survey, stop)
+}
+
+test "as every choice is ticked at every stop, the page shows what the rules work out" {
+  set_time_limit(120s)
+  tab = open_tab("/")
+  var survey = Survey(), ticked = Set<Choice>()
+  for stop in Stop.all {
+    answer(tab, stop.label, [])
+    for choice in Choice.all {
+      reach(tab, edit survey, stop, choice)
+      if survey.has(stop, choice) { ticked.add(choice) }
+    }
+
+    tab.reload()
+    expect_drawn(tab, survey, stop)
+  }
+
+  expect ticked.size == Choice.all.size
 }
