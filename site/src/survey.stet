@@ -38,6 +38,8 @@ pub fn Survey.asks(self, stop: Stop, question: Question) -> Bool {
 }
 
 pub fn Survey.has_answered(self, stop: Stop, question: Question) -> Bool {
+  claim result == (any choice: Choice { choice.question == question and @has(stop, choice) })
+
   @answers.any(it => it.stop == stop and it.choice.question == question)
 }
 
