@@ -8,33 +8,57 @@ The questions and the kit are the practice of Rook & Rowan, a made-up firm. They
 
 It's written in Stet, whose pages are experimental. These commands need Node 22.15 or later, and some tests need Chromium.
 
-    stet run --watch    # serves the page
-    stet test           # runs the tests
-    stet prove          # proves the claims
-    stet release        # writes the site to site/dist
+    stet run --watch       # serves the page
+    stet test --scripts    # runs the tests, and the scripts in test/
+    stet prove             # proves the claims
+    stet release           # writes the site to site/dist
 
 ## The rules
 
-These are proved of the code that works out the sheet, for every possible survey.
+### Proved
+
+These hold of the code that works out the sheet and keeps the book, for every possible survey.
 
 - **Open lawn ends the questions for its side.** A greenhouse brings up lowering and an anchor, and a pavement puts barriers and a lookout on the list.
+- **Each question is asked just when the firm's practice says.** A stump is only asked about for a tree that's coming down, the weight and the anchor where wood has to be lowered, a platform or a crane where there's no anchor, and so on for every question. Each has something to tick.
 - **Changing an answer removes what depended on it.** Any other answer stays exactly when it doesn't contradict the new one and its question is still asked. The other sides keep their answers and their kit.
+- **A question takes one answer at a time,** except that kinds of pruning go together, and so do things beneath a side other than lawn, and the sides that wires pass.
 - **The loading list has just what the answers call for.** Each item is there once, with every answer that calls for it.
+- **The note of a change is true to the list.** "Added" has just what came onto it, and "Taken off" just what left it. "Kept" has just the items that lost one reason and still have another from before, with the reasons that remain.
 - **An unanswered side is never clear.** With no answers it's "not surveyed", and while any of its questions is open it's either that or "must be lowered".
 - **Wires, or doubt about them, always put the job on hold.** Only the answer that there are none lifts the hold.
 - **Wood isn't dropped on anything that matters.** It's lowered over a greenhouse, a roof or a pond. Over beds, a fence, cars, next door, a pavement or a road, it drops only once an answer says that the way will be clear, and over the last three only on a lookout's call.
+- **No side is shaded more strictly than that.** It's only lowered over those first three, or where an answer says that the way won't be clear. Any other finished side may drop, and only waits for a lookout where people may come.
 - **The crew has what the plan needs:** a rope if any side is lowered, and a lookout if any side drops on a call.
-- **"Ready to load" means** that no question is open, that any lowering has an anchor strop, a platform or a crane, and that the platform and the stump grinder can get in if they're listed.
-- **Starting or deleting a job leaves the others as they were,** and a new job gets a number that hasn't been used.
+- **A job is "Ready to load" exactly when** there are no wires, no question is open and its kit fits. Any lowering then has an anchor strop, a platform or a crane. Otherwise a job with no wires says "Check access" if its kit doesn't fit, and "Unfinished" if it does.
+- **Only two things can fail to fit:** the platform through a side gate or the house, and the stump grinder through the house.
+- **Starting, changing or deleting a job leaves the others as they were.** A new job gets a number that the book hasn't used, unless a sheet that's just the same is already there to open.
+- **The page never deletes a job without a yes** in a dialog.
 
-The rest is only tested:
+### Where the proofs stop
 
-- which other kit each answer calls for, and the rest of the follow-up questions
-- that a complete survey does get stamped "Ready to load"
-- all that's drawn, including the plan, the stamp, the list and the note of what an answer changed
-- Undo, saving, two tabs at once, the phone's layout and the print layout.
+- They end at the values: a list of questions, a shading, a stamp, a loading list and a note. Passing a click to the rules, and drawing what they work out, is only tested.
+- They know a choice by its name in the code, and not by its words on the form.
+- The loading list is proved against the firm's table of kit. Apart from the items named above, that table is only tested, against a second copy.
+- practice.stet is a second copy of the firm's other rules. It catches a slip, but can't say that the practice is sound.
+- The proof about deleting rests on Stet's experimental model of a page. That the job which goes is the one that the dialog named is only tested.
 
-The released page keeps a copy of itself, so that it opens with no signal. That was only tried by hand, in Chromium.
+### Checked as the page runs
+
+- A saved book is refused if it has an answer to a question that isn't asked, two answers that contradict each other, no job, or a job whose number hasn't been given out yet.
+- The page may only load from its own site. The build also refuses code that uses Http.
+
+### Only tested
+
+| What | How |
+|-|-|
+| The form and the sheet | Every choice is ticked, and the questions, each side's verdict, the stamp and the loading list are compared with the proved values. The wording, the note of a change and the picture are checked on examples. |
+| The plan's shadings | test/ink.mjs reads each shading on each side from pixels, on a desk's screen, a phone and paper. It also checks that each text on those sheets leaves a mark. |
+| Printing | With each stamp, the print styles keep every word of the sheet, and the example fits on A4. A longer sheet's page breaks aren't tested, and nor is a real printer. |
+| Opening with no signal | test/no_signal.mjs stops the server, opens the built page again and loads its pictures. Another test compares the list of kept files with site/public. |
+| The rest | Examples cover Undo, saving, a full browser, two tabs, a tab that missed the other's save, and the phone's layout. |
+
+Chromium is the only real browser that the tests use. A browser has no lock on its storage, so if two tabs save within a few milliseconds, one change may be lost.
 
 ## Where the brief was silent
 
@@ -47,13 +71,14 @@ The released page keeps a copy of itself, so that it opens with no signal. That 
 
 ## The code
 
-It's all in site/src.
+The page is in site/src, with its tests. The scripts in test/ drive the built page in Chromium, and are in JavaScript since Stet's page tests can't read the screen's pixels.
 
 | Files | What they hold |
 |-|-|
 | questions, kit | The firm's practice, as tables |
 | survey, loading, verdicts, book | The rules, with their claims |
 | promises | The brief's promises, and the harm that must never happen |
+| practice | The firm's questions, shadings and stamps, stated again as claims |
 | pad | The state, and saving it |
 | walk, asking, details, scene, news | The form |
 | sheet, plan, loading_list, wording | The sheet |
