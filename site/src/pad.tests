@@ -46,15 +46,18 @@ test "two tabs on one job keep each other's answers, and their own places" {
   expect first.is_enabled("Undo") and second.is_disabled("Undo")
 }
 
-test "a saved survey that contradicts itself is refused, and not shown as ready" {
+test "a saved book that breaks a rule is refused, and not shown as ready" {
   tab = open_tab("/")
   answer_everything(tab)
   text = tab.stored(:unsent, "job-book") else panic("nothing was saved")
-  tab.store(
-    :unsent,
-    "job-book",
+  damaged = each(
     text.replace(`"answers":[`, `"answers":[{"stop":"overhead","choice":"wires"},`),
+    text.replace(`"answers":[`, `"answers":[{"stop":"north","choice":"crane"},`),
+    text.replace(`"last_number":1`, `"last_number":0`),
+    `{"jobs":[],"last_number":1}`,
   )
+
+  tab.store(:unsent, "job-book", damaged)
   tab.reload()
   expect tab.has_text(css(".alert"), "couldn't be read")
   expect tab.texts(css(".stamp")) == ["On hold wires not checked yet"]
