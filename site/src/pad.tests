@@ -1,5 +1,5 @@
 import messages
-import test_tabs { css, open_tab, wait }
+import test_tabs { css, open_tab, role, wait }
 import time
 import ./helpers { answer, answer_everything, entry }
 
@@ -83,4 +83,16 @@ test "Undo works while the browser is too full to save" {
   tab.set_storage_full(true)
   answer(tab, "North", ["Pond", "In this tree", "Too heavy to hold", "Undo", "Undo"])
   expect entry(tab, "North") == "Must be lowered pond (2 questions open)"
+}
+
+test "wires that couldn't be saved aren't lost without a word, once a notice has been dismissed" {
+  tab = open_tab("/")
+  answer_everything(tab)
+  tab.set_storage_full(true)
+  answer(tab, "Access", ["A side gate", "Dismiss"])
+  answer(tab, "Wires", ["Yes, there are wires"])
+  expect tab.is_visible(role(:alert))
+
+  tab.reload()
+  expect tab.browser_messages() == ["Leave site?"]
 }
