@@ -1,5 +1,5 @@
 import messages
-import test_tabs { css, open_tab, role, wait }
+import test_tabs { BrowserTab, css, open_tab, role, wait }
 import time
 import ./helpers { answer, answer_everything, entry }
 
@@ -89,10 +89,55 @@ test "wires that couldn't be saved aren't lost without a word, once a notice has
   tab = open_tab("/")
   answer_everything(tab)
   tab.set_storage_full(true)
-  answer(tab, "Access", ["A side gate", "Dismiss"])
+  answer(tab, "Work", ["Over 15m", "Dismiss"])
   answer(tab, "Wires", ["Yes, there are wires"])
   expect tab.is_visible(role(:alert))
 
   tab.reload()
   expect tab.browser_messages() == ["Leave site?"]
+}
+
+type Edit = give | withdraw | undo | write | start | delete
+
+// Changes the example, or the book that it's in.
+fn make(tab: BrowserTab, change: Edit) {
+  match change {
+    :give => answer(tab, "Wires", ["I can't be sure"])
+    :withdraw => answer(tab, "West", ["Open lawn"])
+    :undo => tab.click("Undo")
+    :write => {
+      answer(tab, "Details", [])
+      tab.type("Notes for the crew", "Wasps")
+    }
+    :start => tab.click("New job")
+    :delete => for label in ["Jobs", "Delete No. 0001", "Delete", "Close"] { tab.click(label) }
+  }
+}
+
+// The open sheet, and the book's list of jobs.
+fn shown_work(tab: BrowserTab) -> List<Text> {
+  tab.click("Jobs")
+  rows = tab.texts(css("tbody tr"))
+  tab.click("Close")
+  tab.texts(css("#sheet")) + rows
+}
+
+test "any change is saved once there's room, and until then the page warns of losing it" {
+  change = each(Edit.all)
+  (is_full_at_first, is_full_later) = each((false, false), (true, false), (true, true))
+  tab = open_tab("/")
+  answer(tab, "Work", ["Under 6m", "Example", "Lift the crown"])
+  before = shown_work(tab)
+  tab.set_storage_full(is_full_at_first)
+  make(tab, change)
+  if is_full_at_first { tab.click(css("#notices button")) }
+  tab.set_storage_full(is_full_later)
+  wait(10s)
+
+  after = shown_work(tab)
+  is_warning = tab.is_visible(role(:alert))
+  tab.reload()
+  is_lost = shown_work(tab) != after
+  expect after != before and is_lost == is_full_later
+  expect is_warning == is_lost and tab.browser_messages().has("Leave site?") == is_lost
 }
