@@ -66,6 +66,7 @@ Chromium is the only real browser that the tests use. A browser has no lock on i
 - A side can have several things beneath it, and the strictest decides its shading.
 - There's a third shading, "drop on lookout's call", for ground where people may come.
 - A removed answer doesn't come back if its question is asked again. Only Undo restores it, and Undo is forgotten at a reload, on opening a job, or when another tab saves.
+- While the browser won't save, the form says "Not saved", the page tries again every five seconds, and the browser asks before the tab is closed or reloaded. If another tab saves meanwhile, this one neither shows nor erases that work, and stays unsaved until it's reloaded.
 - The price is whatever the surveyor writes. The page doesn't work one out.
 - If any saved survey breaks the rules, the page says so and starts a fresh book. Stet's storage sets the old text aside at the next save, but the page has no way to bring it back. So a change to which answer brings up which question needs a plan for the surveys already saved.
 

@@ -1,5 +1,6 @@
 // The surveyor's pad: her saved jobs, the one that's open, and where she has got to on her walk.
 import locale
+import router
 import storage
 import extra/undo
 import widgets/toasts
@@ -18,6 +19,7 @@ live saved_number = storage.slot<Int?>("open-job", none, area: :session)
 live saved_stop = storage.slot("stop", Stop.work, area: :session)
 
 pub live is_unreadable = @saved.is_unreadable
+pub live is_unsaved = @saved.has_failed
 pub live jobs = @saved.value.jobs
 
 pub live number = if @saved_number.value is some(held) and @jobs.has(held) {
@@ -99,6 +101,23 @@ pub fn start_job(fresh: Job) {
 }
 
 pub fn delete_job(chosen: Int) { @saved.change(book => book.remove(chosen)) }
+
+// A slot only tries again at its next change, which a finished survey may never get.
+task save_when_possible {
+  run while @is_unsaved
+
+  loop {
+    await sleep(5s)
+    @saved.change(_ => {})
+    @saved_number.set(@number)
+  }
+}
+
+task guard_unsaved_work {
+  run while @is_unsaved
+
+  await router.ask_before_leaving("Your latest changes aren't saved. Leave anyway?")
+}
 
 // A tab holds on to its job while other tabs start new ones, and says so if that job is deleted.
 task hold_place {

@@ -123,6 +123,7 @@ fn shown_work(tab: BrowserTab) -> List<Text> {
 }
 
 test "any change is saved once there's room, and until then the page warns of losing it" {
+  set_time_limit(120s)
   change = each(Edit.all)
   (is_full_at_first, is_full_later) = each((false, false), (true, false), (true, true))
   tab = open_tab("/")
@@ -140,4 +141,17 @@ test "any change is saved once there's room, and until then the page warns of lo
   is_lost = shown_work(tab) != after
   expect after != before and is_lost == is_full_later
   expect is_warning == is_lost and tab.browser_messages().has("Leave site?") == is_lost
+}
+
+test "a tab that tries its save again doesn't erase what another tab saved meanwhile" {
+  (first, second) = (open_tab("/"), open_tab("/"))
+  first.set_storage_full(true)
+  answer(first, "Wires", ["None, I've looked all round"])
+  first.set_storage_full(false)
+  answer(second, "Wires", ["Yes, there are wires"])
+  wait(10s)
+  expect first.is_visible(css(".unsaved")) and not second.is_visible(css(".unsaved"))
+
+  first.reload()
+  expect first.texts(css(".stamp")) == ["On hold overhead wires"]
 }

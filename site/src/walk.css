@@ -82,6 +82,14 @@ h2 { margin: 0; font: 700 1.375rem / 1.25 var(--font-heading); outline: none }
 
 .foot { position: sticky; bottom: 0 }
 
+.unsaved {
+  margin: 0;
+  padding: 0.4rem 0.75rem;
+  background: var(--red-ink);
+  color: white;
+  font-size: 0.8125rem;
+}
+
 footer {
   display: flex;
   align-items: center;

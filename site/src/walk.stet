@@ -39,6 +39,11 @@ pub view Walk() {
     </tabs.Panel>
     <div class="foot">
       <News difference={pad.last_difference}/>
+      if pad.is_unsaved {
+        <p class="unsaved" role="alert">
+          <b>"Not saved."</b>" Print the sheet before you close or reload this page."
+        </p>
+      }
       <Steps/>
     </div>
   </section>
