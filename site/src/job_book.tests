@@ -82,3 +82,21 @@ test "a full browser still holds the job, and doesn't say that it was saved" {
   tab.click("New job")
   expect not tab.is_visible("Job No. 0002 is saved under Jobs.")
 }
+
+test "New job in two tabs gives two sheets, so one garden's answers can't lift the other's hold" {
+  (first, second) = (open_tab("/"), open_tab("/"))
+  first.click("New job")
+  second.click("New job")
+  answer(first, "Wires", ["Yes, there are wires"])
+  answer(second, "Wires", ["None, I've looked all round"])
+  expect first.texts(css(".stamp")) == ["On hold overhead wires"]
+}
+
+test "after the example and a real survey, the page opens again on the real one" {
+  tab = open_tab("/")
+  tab.click("Example")
+  tab.click("New job")
+  answer(tab, "Wires", ["Yes, there are wires"])
+  tab.close()
+  expect open_tab("/").texts(css(".stamp")) == ["On hold overhead wires"]
+}
