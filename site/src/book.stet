@@ -47,12 +47,16 @@ pub fn Book.change(edit self, number: Int, make_change: fn(edit Job)) {
   if edit @jobs.get(number) is some(job) { make_change(edit job) }
 }
 
-// Returns the job's number. A sheet that is already just the same is used again, so a second press
-// doesn't waste one.
-pub fn Book.start(edit self, job: Job) -> Int {
-  spec has_a_twin = any _, other in old @jobs { other == job }
+// Returns the job's number. `own` is the sheet that the caller started last. If that's still the
+// latest and just the same, it's used again, so a second press doesn't waste one.
+pub fn Book.start(edit self, job: Job, own: Int?) -> Int {
+  // Nobody is handed a sheet that someone else started, or one behind a later job.
+  claim result == own or not (old @jobs).has(result)
+  claim every number, _ in @jobs { number <= result }
+
+  spec is_repeated = own == old @last_number and (old @jobs).get(old @last_number) == job
   claim @jobs.get(result) == job
-  claim if has_a_twin { identical(self, old self) } else { result > old @last_number }
+  claim if is_repeated { identical(self, old self) } else { result > old @last_number }
   claim every other: Int {
     other == result or @jobs.get(other) == (old @jobs).get(other)
   }

@@ -90,8 +90,12 @@ pub fn open_job(chosen: Int) {
   walk_to(:work)
 }
 
+var last_started: Int? = none
+
 pub fn start_job(fresh: Job) {
-  started = @saved.change(book => book.start(fresh))
+  own = @last_started
+  started = @saved.change(book => book.start(fresh, own))
+  @last_started = started
   is_put_away = started != @number and @job != Job {} and not @saved.has_failed
   if is_put_away {
     toasts.show("Job {wording.serial(@number)} is saved under Jobs.")
