@@ -32,7 +32,7 @@ These hold of the code that works out the sheet and keeps the book, for every po
 - **The crew has what the plan needs:** a rope if any side is lowered, and a lookout if any side drops on a call.
 - **A job is "Ready to load" exactly when** there are no wires, no question is open and its kit fits. Any lowering then has an anchor strop, a platform or a crane. Otherwise a job with no wires says "Check access" if its kit doesn't fit, and "Unfinished" if it does.
 - **Only two things can fail to fit:** the platform through a side gate or the house, and the stump grinder through the house.
-- **Starting, changing or deleting a job leaves the others as they were.** A new job gets a number that the book hasn't used, unless a sheet that's just the same is already there to open.
+- **Starting, changing or deleting a job leaves the others as they were.** A new job is the latest in the book. It gets a number that the book hasn't used, unless the same tab started the latest sheet and that's still just the same.
 - **The page never deletes a job without a yes** in a dialog.
 
 ### Where the proofs stop

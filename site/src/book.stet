@@ -61,7 +61,7 @@ pub fn Book.start(edit self, job: Job, own: Int?) -> Int {
     other == result or @jobs.get(other) == (old @jobs).get(other)
   }
 
-  @jobs.keys().first_where(number => @jobs.get(number) == job) else @add(job)
+  if own == @last_number and @jobs.get(@last_number) == job { @last_number } else { @add(job) }
 }
 
 // Returns the job's number.
