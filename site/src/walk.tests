@@ -1,4 +1,4 @@
-import test_tabs { css, open_tab }
+import test_tabs { BrowserTab, css, open_tab }
 import ./helpers { answer, answer_everything }
 
 with test_tabs
@@ -55,4 +55,20 @@ test "the walk ends by going back for what was skipped" {
   tab.click("Yes, the panels lift out")
   answer(tab, "Details", ["See the sheet"])
   expect tab.is_focused(css("#sheet"))
+}
+
+// Whether all of the focused box can be seen, between the top of the questions and the form's foot.
+fn is_focus_in_sight(tab: BrowserTab) -> Bool {
+  box = tab.bounding_box(css("input:focus"))
+  top = max(0.0, tab.bounding_box(css(".questions")).y)
+  top <= box.y and box.y + box.height <= tab.bounding_box(css(".foot")).y
+}
+
+test "ticking one more thing beneath a side doesn't scroll that list away" {
+  set_time_limit(120s)
+  tab = open_tab("/")
+  tab.set_reduced_motion(true)
+  answer(tab, "North", ["Fence", "No, it stays up", "Too heavy to hold"])
+  tab.press_in("Pond", "space")
+  expect is_focus_in_sight(tab)
 }
