@@ -1,5 +1,7 @@
 import test_tabs { BrowserTab, css, open_tab }
 import ./helpers { answer, answer_everything }
+import ./questions { Choice }
+import ./survey { Answer, Survey }
 
 with test_tabs
 
@@ -71,4 +73,30 @@ test "ticking one more thing beneath a side doesn't scroll that list away" {
   answer(tab, "North", ["Fence", "No, it stays up", "Too heavy to hold"])
   tab.press_in("Pond", "space")
   expect is_focus_in_sight(tab)
+}
+
+test "whatever is ticked on a side stays in sight, in each of the form's layouts" {
+  set_time_limit(120s)
+  (width, height) = each((1280, 800), (1366, 650), (360, 560), (844, 340))
+  tab = open_tab("/")
+  tab.resize(width, height)
+  tab.set_reduced_motion(true)
+  answer(tab, "North", [])
+  var survey = Survey()
+  for choice in Choice.all {
+    if not survey.asks(:north, choice.question) { continue }
+    tab.press_in(choice.label, "space")
+    survey.give(Answer { stop: :north, choice })
+    expect is_focus_in_sight(tab)
+  }
+}
+
+test "the next question is brought into sight where there's room for both" {
+  set_time_limit(120s)
+  tab = open_tab("/")
+  tab.resize(390, 800)
+  tab.set_reduced_motion(true)
+  answer(tab, "North", ["Road"])
+  next = tab.bounding_box(css("#question-road"))
+  expect next.y + next.height <= tab.bounding_box(css(".foot")).y and is_focus_in_sight(tab)
 }
