@@ -74,7 +74,7 @@ legend .cause {
 
 /* Here the page scrolls, and a question has to come to rest above the form's sticky foot. */
 @media (width < 60rem) or (height < 36rem) {
-  fieldset, input { scroll-margin-bottom: 9rem }
+  fieldset, .choice, input { scroll-margin-bottom: 9rem }
 }
 
 @container (width < 28rem) {

@@ -41,12 +41,17 @@ view ChoiceBox(stop: Stop, choice: Choice) {
 
   fn tick() {
     pad.give(Answer { stop, choice })
+
+    // The form moves towards the next question, as far as it can with this choice still in sight.
     open = pad.current.open_questions(stop)
-    next = open.first_where(it => Int(it) > Int(choice.question)) else return
-    Window.scroll_into_view("question-{next.name}")
+    if open.first_where(it => Int(it) > Int(choice.question)) is some(next) {
+      Window.scroll_into_view("question-{next.name}")
+    }
+
+    Window.scroll_into_view("choice-{choice.name}")
   }
 
-  <label class="choice">
+  <label class="choice" id="choice-{choice.name}">
     if choice.question.takes_several {
       <input
         type="checkbox"

@@ -121,10 +121,6 @@ footer button { flex: none; min-height: 2.75rem }
   .questions { overflow-y: auto }
 }
 
-@media (prefers-reduced-motion: no-preference) {
-  .stop, .questions { scroll-behavior: smooth }
-}
-
 @media (width < 30rem) {
   .name { font-size: 0.6875rem }
   header, .questions { padding-inline: 0.75rem }
