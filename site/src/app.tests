@@ -83,6 +83,15 @@ test "every word of the sheet is printed, whatever its stamp" {
   expect tab.is_visible(css(".plan .wires")) == (stamp == :wires)
 }
 
+test "the sheet is printed even while the page is asking whether to delete a job" {
+  set_time_limit(120s)
+  tab = open_tab("/")
+  for label in ["Example", "Jobs", "Delete No. 0001"] { tab.click(label) }
+  expect tab.is_visible("Delete job No. 0001?")
+  tab.set_printing(true)
+  expect tab.is_visible(css("#sheet")) and not tab.is_visible("Delete job No. 0001?")
+}
+
 test "with no signal, the page opens on its saved job and goes on saving" {
   set_time_limit(120s)
   tab = open_tab("/")
