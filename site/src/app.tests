@@ -92,6 +92,18 @@ test "the sheet is printed even while the page is asking whether to delete a job
   expect tab.is_visible(css("#sheet")) and not tab.is_visible("Delete job No. 0001?")
 }
 
+test "the paper has the sheet and nothing else, whatever is open or has gone wrong" {
+  set_time_limit(120s)
+  dialogs = each(0..=2)
+  tab = open_tab("/")
+  tab.set_storage_full(each(false, true))
+  for label in ["Over 15m", "Example"] { tab.click(label) }
+  for label in ["Jobs", "Delete No. 0001"][..dialogs] { tab.click(label) }
+  on_sheet = tab.texts(css("#sheet"))
+  tab.set_printing(true)
+  expect tab.texts(css("body")) == on_sheet
+}
+
 test "with no signal, the page opens on its saved job and goes on saving" {
   set_time_limit(120s)
   tab = open_tab("/")
