@@ -41,3 +41,8 @@
 }
 
 @page { margin: 10mm }
+
+/* Stet's look would print an open dialog in place of the sheet. */
+@media print {
+  dialog { display: none }
+}
