@@ -40,7 +40,15 @@
   .toasts { --toasts-inset: auto 1rem 5rem auto }
 }
 
-@page { margin: 10mm }
+@page {
+  margin: 10mm;
+
+  @bottom-right {
+    content: "Page " counter(page) " of " counter(pages);
+    font: 700 8pt sans-serif;
+    vertical-align: top;
+  }
+}
 
 /* Stet's look would print an open dialog in place of the sheet. */
 @media print {

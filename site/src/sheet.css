@@ -153,6 +153,15 @@ footer {
   line-height: 1.35;
 }
 
+.running-foot {
+  margin: 0.4rem 0 0;
+  font: var(--printed);
+  letter-spacing: 0.08em;
+  text-transform: uppercase;
+}
+
+.running-foot.held { color: var(--red-ink) }
+
 @container (width < 33rem) {
   .top, .crown { grid-template-columns: minmax(0, 1fr); gap: 0.25rem }
   .stamp-box { order: -1; min-height: 7rem }
@@ -185,4 +194,8 @@ footer {
   }
 
   .sheet::before { content: none }
+
+  /* A table's foot is printed on every page. Chromium can lose a fixed line on a second print. */
+  .sheet { display: table; width: 100%; table-layout: fixed }
+  .running-foot { display: table-footer-group; line-height: 2.2; break-inside: avoid }
 }

@@ -12,6 +12,7 @@ import ./wording
 pub view Sheet(number: Int, job: Job, here: Stop, on.visit: Stop) {
   <article class="sheet" id="sheet" aria-label="Job sheet" tabindex="-1">
     survey = job.survey
+    stamp = verdicts.stamp(survey)
     <header>
       <p class="firm">"Rook & Rowan" <small>"Tree surgeons"</small></p>
       <h2>"Job sheet" <small>"Crew copy"</small></h2>
@@ -19,7 +20,7 @@ pub view Sheet(number: Int, job: Job, here: Stop, on.visit: Stop) {
     </header>
     <div class="top">
       <Particulars job={job}/>
-      <RubberStamp stamp={verdicts.stamp(survey)}/>
+      <RubberStamp stamp={stamp}/>
     </div>
     <Warnings survey={survey}/>
     <h3>"Where the branches land"</h3>
@@ -42,6 +43,9 @@ pub view Sheet(number: Int, job: Job, here: Stop, on.visit: Stop) {
       "These questions and this kit are Rook & Rowan's own practice, and not an industry standard. "
       "The crew still makes its own risk assessment on the day."
     </footer>
+    <p class="running-foot" class.held={stamp.is_hold}>
+      "{wording.serial(number)} · {stamp.title}: {stamp.detail}"
+    </p>
   </article>
 }
 
