@@ -38,13 +38,21 @@ pub fn Book.newest(self) -> Int {
 }
 
 // Does nothing if the job has gone, as when another tab has just deleted it.
-pub fn Book.change(edit self, number: Int, make_change: fn(edit Job)) {
+pub fn Book.change(edit self, number: Int, make_change: pure fn(edit Job)) {
   claim @jobs.has(number) == (old @jobs).has(number) and @last_number == old @last_number
   claim every other: Int {
     other == number or @jobs.get(other) == (old @jobs).get(other)
   }
 
+  // The job gets that change and no other.
+  claim if (old @jobs).get(number) is some(job) { @jobs.get(number) == changed(job, make_change) }
+
   if edit @jobs.get(number) is some(job) { make_change(edit job) }
+}
+
+fn changed(take job: Job, make_change: pure fn(edit Job)) -> Job {
+  make_change(edit job)
+  job
 }
 
 // Returns the job's number. `own` is the sheet that the caller started last. If that's still the
