@@ -13,6 +13,17 @@ It's written in Stet, whose pages are experimental. These commands need Node 22.
     stet prove             # proves the claims
     stet release           # writes the site to site/dist
 
+## Questions for the owner
+
+The brief doesn't settle these, and each can do harm as it's built. Please decide them before a release.
+
+1. **Can wires be both power and phone?** The form takes one kind, so ticking "Phone or broadband" after "Power" takes "Ring the electricity network" off the list, though the hold stays. It could take several, but after a rollback the older page couldn't read a book that had both.
+2. **Should a side that wires pass over ever say "May drop"?** It's shaded by what's beneath it, with the wires drawn across it and the job on hold. It could have a shading of its own.
+3. **Is the firm's kit right for these jobs?** A tree under 6m is "Ready to load" with an anchor in a nearby tree and no climbing kit. A crane that stands in the road brings no cones or traffic management. Either answer could call for that kit.
+4. **Should there be a way to get jobs out of the browser?** Clearing its data loses them all, and one damaged survey makes the whole book unreadable. The page could offer a backup file, or keep the jobs that it can still read.
+5. **Should the surveyor be able to change the date?** It's the day of the first tick, even one that was undone. It could be a field under Details.
+6. **Do two tabs need to save at the same instant?** If they save within a few milliseconds, one change is lost. Saving each job by itself would confine that to two tabs on one job, but the saved books would have to be moved over.
+
 ## The rules
 
 ### Proved
@@ -32,16 +43,16 @@ These hold of the code that works out the sheet and keeps the book, for every po
 - **The crew has what the plan needs:** a rope if any side is lowered, and a lookout if any side drops on a call.
 - **A job is "Ready to load" exactly when** there are no wires, no question is open and its kit fits. Any lowering then has an anchor strop, a platform or a crane. Otherwise a job with no wires says "Check access" if its kit doesn't fit, and "Unfinished" if it does.
 - **Only two things can fail to fit:** the platform through a side gate or the house, and the stump grinder through the house.
-- **Starting, changing or deleting a job leaves the others as they were.** A new job is the latest in the book. It gets a number that the book hasn't used, unless the same tab started the latest sheet and that's still just the same.
-- **The page never deletes a job without a yes** in a dialog.
+- **Starting, changing or deleting a job leaves the others as they were.** A changed job gets just the change that was asked for. A new job is the latest in the book. It gets a number that the book hasn't used, unless the same tab started the latest sheet and that's still just the same.
+- **The page never removes a job from the book without a yes** in a dialog.
 
 ### Where the proofs stop
 
 - They end at the values: a list of questions, a shading, a stamp, a loading list and a note. Passing a click to the rules, and drawing what they work out, is only tested.
-- They know a choice by its name in the code, and not by its words on the form.
+- They know a choice or a shading by its name in the code, and not by its words on the page.
 - The loading list is proved against the firm's table of kit. Apart from the items named above, that table is only tested, against a second copy.
 - practice.stet is a second copy of the firm's other rules. It catches a slip, but can't say that the practice is sound.
-- The proof about deleting rests on Stet's experimental model of a page. That the job which goes is the one that the dialog named is only tested.
+- The proof about deleting rests on Stet's experimental model of a page. That the job which goes is the one that the dialog named is only tested. No proof stops code from saving a whole new book over the old one, or from blanking a job.
 
 ### Checked as the page runs
 
@@ -54,11 +65,13 @@ These hold of the code that works out the sheet and keeps the book, for every po
 |-|-|
 | The form and the sheet | Every choice is ticked, and the questions, each side's verdict, the stamp and the loading list are compared with the proved values. The wording, the note of a change and the picture are checked on examples. |
 | The plan's shadings | test/ink.mjs reads each shading on each side from pixels, on a desk's screen, a phone and paper. It also checks that each text on those sheets leaves a mark. |
-| Printing | With each stamp, the print styles keep every word of the sheet, and the example fits on A4. A longer sheet's page breaks aren't tested, and nor is a real printer. |
+| Printing | With each stamp, the print styles keep every word of the sheet, and the example fits on A4. No dialog or warning of the page's is printed. test/long_sheet.mjs prints long sheets to PDF, and finds every item and note, with the job's number, its stamp and a page count on each page. A real printer isn't tested. |
 | Opening with no signal | test/no_signal.mjs stops the server, opens the built page again and loads its pictures. Another test compares the list of kept files with site/public. |
-| The rest | Examples cover Undo, saving, a full browser, two tabs, a tab that missed the other's save, and the phone's layout. |
+| A browser that won't save | Each kind of change is made with the storage full. It's there after a reload if room was made, and otherwise the page has warned of losing it. |
+| Scrolling | At four sizes of window, each choice on a side is still in sight once it's ticked. |
+| The rest | Examples cover Undo, saving, two tabs, a tab that missed the other's save, and the phone's layout. |
 
-Chromium is the only real browser that the tests use. A browser has no lock on its storage, so if two tabs save within a few milliseconds, one change may be lost.
+Chromium is the only real browser that the tests use.
 
 ## Where the brief was silent
 
@@ -68,11 +81,11 @@ Chromium is the only real browser that the tests use. A browser has no lock on i
 - A removed answer doesn't come back if its question is asked again. Only Undo restores it, and Undo is forgotten at a reload, on opening a job, or when another tab saves.
 - While the browser won't save, the form says "Not saved", the page tries again every five seconds, and the browser asks before the tab is closed or reloaded. If another tab saves meanwhile, this one neither shows nor erases that work, and stays unsaved until it's reloaded.
 - The price is whatever the surveyor writes. The page doesn't work one out.
-- If any saved survey breaks the rules, the page says so and starts a fresh book. Stet's storage sets the old text aside at the next save, but the page has no way to bring it back. So a change to which answer brings up which question needs a plan for the surveys already saved.
+- If any saved survey breaks the rules, the page says so and starts a fresh book. Stet's storage sets the old text aside at the next save, but the page has no way to bring it back. So a change to which answer brings up which question needs a plan for the surveys already saved, and `stet check` stops one that could make them unreadable.
 
 ## The code
 
-The page is in site/src, with its tests. The scripts in test/ drive the built page in Chromium, and are in JavaScript since Stet's page tests can't read the screen's pixels.
+The page is in site/src, with its tests. The scripts in test/ drive the built page in Chromium, and are in JavaScript since Stet's page tests can't read the screen's pixels or print to PDF.
 
 | Files | What they hold |
 |-|-|

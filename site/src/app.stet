@@ -23,7 +23,7 @@ const config = site.Config {
   },
 }
 
-// Nothing on the page deletes a job without asking first.
+// Nothing on the page removes a job from the book without asking first.
 claim before Book.remove(_) { dialog.confirm returned true }
 
 view Page() {
