@@ -30,3 +30,16 @@ test "Undo goes back to a slip of the thumb, and restores all that it cleared" {
   for _ in 0..3 { tab.click("Undo") }
   expect entry(tab, "North") == "Not surveyed (1 question open)" and tab.is_disabled("Undo")
 }
+
+test "wires can carry power and phone together, and each kind is unticked by itself" {
+  tab = open_tab("/")
+  tab.click("Example")
+  answer(tab, "Wires", ["Yes, there are wires", "Power", "Phone or broadband"])
+  expect entry(tab, "Wires") == "overhead wires; power line; phone line (1 question open)"
+  expect tab.is_visible("Ring the electricity network") and tab.is_visible("Ring the phone company")
+
+  answer(tab, "Wires", ["Can't tell", "Power"])
+  expect entry(tab, "Wires") == "overhead wires; phone line; unidentified line (1 question open)"
+  expect tab.texts(css(".news p")) == ["Kept Ring the electricity network: unidentified line"]
+  expect tab.is_visible("Ring the electricity network") and tab.is_visible("Ring the phone company")
+}
