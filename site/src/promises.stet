@@ -84,6 +84,20 @@ pub proof fn wood_only_drops_once_the_way_is_cleared(survey: Survey, side: Stop)
   claim if survey.has(side, :road) { survey.has(side, :road_quiet) }
 }
 
+pub proof fn no_kind_of_wire_is_forgotten(before: Survey, kind: Choice, other: Answer) {
+  require before.has(:overhead, :wires) and kind is :power_line | :phone_line | :unknown_line
+  spec line = Answer { stop: :overhead, choice: kind }
+  spec was_given = before.answers.has(other)
+  claim after_giving(before, line).answers.has(other) == (was_given or other == line)
+  claim after_withdrawing(before, line).answers.has(other) == (was_given and other != line)
+}
+
+pub proof fn whoever_owns_a_line_is_rung(survey: Survey) {
+  spec may_be_power = survey.has(:overhead, :power_line) or survey.has(:overhead, :unknown_line)
+  claim if may_be_power { needs(survey, :call_network) }
+  claim if survey.has(:overhead, :phone_line) { needs(survey, :call_phone_company) }
+}
+
 pub proof fn the_crew_can_do_what_the_plan_says(survey: Survey, side: Stop) {
   claim if zone(survey, side) == :lower { needs(survey, :lowering_rope) }
   claim if zone(survey, side) == :guard { needs(survey, :lookout) }
