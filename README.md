@@ -33,7 +33,8 @@ These hold of the code that works out the sheet and keeps the book, for every po
 - **Open lawn ends the questions for its side.** A greenhouse brings up lowering and an anchor, and a pavement puts barriers and a lookout on the list.
 - **Each question is asked just when the firm's practice says.** A stump is only asked about for a tree that's coming down, the weight and the anchor where wood has to be lowered, a platform or a crane where there's no anchor, and so on for every question. Each has something to tick.
 - **Changing an answer removes what depended on it.** Any other answer stays exactly when it doesn't contradict the new one and its question is still asked. The other sides keep their answers and their kit.
-- **A question takes one answer at a time,** except that kinds of pruning go together, and so do things beneath a side other than lawn, and the sides that wires pass.
+- **A question takes one answer at a time,** except that kinds of pruning go together, and so do things beneath a side other than lawn, kinds of wire, and the sides that wires pass.
+- **Ticking or unticking a kind of wire changes no other answer.** The electricity network is rung for power or a line that can't be told, and the phone company for a phone line.
 - **The loading list has just what the answers call for.** Each item is there once, with every answer that calls for it.
 - **The note of a change is true to the list.** "Added" has just what came onto it, and "Taken off" just what left it. "Kept" has just the items that lost one reason and still have another from before, with the reasons that remain.
 - **An unanswered side is never clear.** With no answers it's "not surveyed", and while any of its questions is open it's either that or "must be lowered".

@@ -41,11 +41,11 @@ pub proof fn just_the_right_questions_are_asked(survey: Survey, stop: Stop, ques
   claim survey.asks(stop, question) == should_ask(survey, stop, question)
 }
 
-// A kind of pruning, a thing under the tree, or a side that the wires pass.
+// A kind of pruning, a thing under the tree, a kind of wire, or a side that the wires pass.
 spec fn is_one_of_several(choice: Choice) -> Bool {
   choice is :reduce | :lift | :deadwood
     or (choice.question == :beneath and choice != :lawn)
-    or choice.question == :wire_sides
+    or choice.question is :wire_kind | :wire_sides
 }
 
 // The survey's own claims take `contradicts` on trust, so this says what it means.

@@ -35,7 +35,7 @@ pub table Question | prompt: Str                    | takes_several: Bool = fals
   anchor           | "Where is there a sound anchor for the rope?"
   machine          | "With no anchor, what will take the weight?"
   wires            | "Are there overhead wires in or near the crown?"
-  wire_kind        | "What do the wires carry?"
+  wire_kind        | "What do the wires carry?"     | true
   wire_sides       | "Which sides do they pass?"    | true
   way_in           | "What is the narrowest point on the way in?"
   wood             | "What happens to the wood?"

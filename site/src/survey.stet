@@ -105,6 +105,11 @@ pub fn Survey.withdraw(edit self, withdrawn: Answer) {
         and @asks(other.stop, other.choice.question))
   }
 
+  // An answer that brings up no question goes alone.
+  claim if (every question: Question { not brings_up(withdrawn.choice, question) }) {
+    every other in old @answers { other == withdrawn or @answers.has(other) }
+  }
+
   @answers = without_orphans(@answers.filter(other => other != withdrawn))
 }
 
