@@ -1,5 +1,5 @@
 import test_tabs { BrowserTab, css, open_tab }
-import ./helpers { answer }
+import ./helpers { answer, entry }
 
 with test_tabs
 
@@ -40,6 +40,31 @@ test "each quarter is shaded by its own side's answers" {
   spoken =
     "North: Must be lowered. East: Not surveyed. South: Drop on lookout's call. West: May drop."
   expect tab.attribute(css(".plan"), "aria-label") == "Plan of the crown. {spoken}"
+}
+
+test "a side that wires pass isn't to be cut, until that tick goes" {
+  tab = open_tab("/")
+  tab.click("Example")
+  answer(tab, "Wires", ["Yes, there are wires", "Power", "To the north", "To the west"])
+  expect entry(tab, "West") == "Wires: do not cut open lawn"
+  expect entry(tab, "North") == "Wires: do not cut greenhouse; heavy limbs; anchor in this tree"
+  expect tab.texts(css(".plan .caption")) == ["WIRES", "LOWER", "LOOKOUT", "WIRES"]
+  expect tab.texts(css("[data-item=plywood] .reason")) == ["to cover the glass: greenhouse (north)"]
+
+  tab.click("To the west")
+  expect entry(tab, "West") == "May drop open lawn"
+  tab.click("I can't be sure")
+  expect entry(tab, "North") == "Must be lowered greenhouse; heavy limbs; anchor in this tree"
+  expect tab.texts(css(".stamp")) == ["On hold doubt about wires"]
+}
+
+test "wires mark a side that hasn't been surveyed, and leave its question open" {
+  tab = open_tab("/")
+  answer(tab, "Wires", ["Yes, there are wires", "To the east"])
+  expect entry(tab, "East") == "Wires: do not cut (1 question open)"
+  for side in ["North", "South", "West"] {
+    expect entry(tab, side) == "Not surveyed (1 question open)"
+  }
 }
 
 test "a side's shading, its word and its wires all lie where a compass would put them" {

@@ -20,6 +20,13 @@ test "a branch only falls in the picture where the plan lets it" {
   expect tab.count(css(".log")) == 0
 }
 
+test "the form says not to cut under wires, and shows no branch coming down" {
+  tab = open_tab("/")
+  answer(tab, "Wires", ["Yes, there are wires", "To the east"])
+  answer(tab, "East", [each("Open lawn", "Pond", "Fence")])
+  expect tab.texts(css(".verdict")) == ["Wires: do not cut"] and tab.count(css(".log")) == 0
+}
+
 test "the picture has wires when they're seen or suspected" {
   tab = open_tab("/")
   answer(tab, "Wires", ["I can't be sure"])
