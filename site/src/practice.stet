@@ -61,6 +61,13 @@ spec fn has_people_beneath(survey: Survey, side: Stop) -> Bool {
   survey.has(side, :neighbour) or survey.has(side, :pavement) or survey.has(side, :road)
 }
 
+pub spec fn has_wires_above(survey: Survey, side: Stop) -> Bool {
+  (side == :north and survey.has(:overhead, :wires_north))
+    or (side == :east and survey.has(:overhead, :wires_east))
+    or (side == :south and survey.has(:overhead, :wires_south))
+    or (side == :west and survey.has(:overhead, :wires_west))
+}
+
 pub proof fn each_side_gets_its_shading(survey: Survey, side: Stop) {
   spec may_drop = survey.is_done(side) and not needs_lowering(survey, side)
   claim (zone(survey, side) == :lower) == needs_lowering(survey, side)

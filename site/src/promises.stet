@@ -2,6 +2,7 @@
 // and the wires outright, so that a slip in one of the firm's tables breaks a proof.
 import ./kit { Item, calls_for }
 import ./loading { needs }
+import ./practice { has_wires_above }
 import ./questions { Choice, Question, Stop }
 import ./survey { Answer, Survey }
 import ./verdicts { stamp, zone }
@@ -82,6 +83,11 @@ pub proof fn wood_only_drops_once_the_way_is_cleared(survey: Survey, side: Stop)
   claim if survey.has(side, :neighbour) { survey.has(side, :neighbour_agreed) }
   claim if survey.has(side, :pavement) { survey.has(side, :pavement_closed) }
   claim if survey.has(side, :road) { survey.has(side, :road_quiet) }
+}
+
+pub proof fn nothing_is_cut_under_wires(survey: Survey, side: Stop) {
+  claim if has_wires_above(survey, side) { zone(survey, side) is not :drop | :guard | :lower }
+  claim has_wires_above(survey, side) == (zone(survey, side).label == "Wires: do not cut")
 }
 
 pub proof fn no_kind_of_wire_is_forgotten(before: Survey, kind: Choice, other: Answer) {
