@@ -37,11 +37,12 @@ These hold of the code that works out the sheet and keeps the book, for every po
 - **Ticking or unticking a kind of wire changes no other answer.** The electricity network is rung for power or a line that can't be told, and the phone company for a phone line.
 - **The loading list has just what the answers call for.** Each item is there once, with every answer that calls for it.
 - **The note of a change is true to the list.** "Added" has just what came onto it, and "Taken off" just what left it. "Kept" has just the items that lost one reason and still have another from before, with the reasons that remain.
+- **A side reads "Wires: do not cut" exactly when it's ticked as one that wires pass,** whatever lies beneath it. Wood is then neither dropped nor lowered there. The shadings below are those of the other sides.
 - **An unanswered side is never clear.** With no answers it's "not surveyed", and while any of its questions is open it's either that or "must be lowered".
 - **Wires, or doubt about them, always put the job on hold.** Only the answer that there are none lifts the hold.
 - **Wood isn't dropped on anything that matters.** It's lowered over a greenhouse, a roof or a pond. Over beds, a fence, cars, next door, a pavement or a road, it drops only once an answer says that the way will be clear, and over the last three only on a lookout's call.
 - **No side is shaded more strictly than that.** It's only lowered over those first three, or where an answer says that the way won't be clear. Any other finished side may drop, and only waits for a lookout where people may come.
-- **The crew has what the plan needs:** a rope if any side is lowered, and a lookout if any side drops on a call.
+- **The crew has what the plan needs:** a rope if any side is lowered, and a lookout if any side drops on a call. A side under wires keeps the rope or the lookout that its ground calls for.
 - **A job is "Ready to load" exactly when** there are no wires, no question is open and its kit fits. Any lowering then has an anchor strop, a platform or a crane. Otherwise a job with no wires says "Check access" if its kit doesn't fit, and "Unfinished" if it does.
 - **Only two things can fail to fit:** the platform through a side gate or the house, and the stump grinder through the house.
 - **Starting, changing or deleting a job leaves the others as they were.** A changed job gets just the change that was asked for. A new job is the latest in the book. It gets a number that the book hasn't used, unless the same tab started the latest sheet and that's still just the same.
@@ -50,7 +51,7 @@ These hold of the code that works out the sheet and keeps the book, for every po
 ### Where the proofs stop
 
 - They end at the values: a list of questions, a shading, a stamp, a loading list and a note. Passing a click to the rules, and drawing what they work out, is only tested.
-- They know a choice or a shading by its name in the code, and not by its words on the page.
+- They know a choice or a shading by its name in the code, and not by its words on the page, apart from "Wires: do not cut".
 - The loading list is proved against the firm's table of kit. Apart from the items named above, that table is only tested, against a second copy.
 - practice.stet is a second copy of the firm's other rules. It catches a slip, but can't say that the practice is sound.
 - The proof about deleting rests on Stet's experimental model of a page. That the job which goes is the one that the dialog named is only tested. No proof stops code from saving a whole new book over the old one, or from blanking a job.

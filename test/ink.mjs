@@ -130,4 +130,12 @@ await withTab(async (tab) => {
     await expectSheet(tab, turned.map((it) => it.shading), [...hold, "Lowering rope and slings"]);
     for (const [i, side] of sides.entries()) await tab.click(side, turned[i].labels[0]);
   }
+
+  // Wires black out a side, whatever is beneath it.
+  for (const [i, side] of sides.entries()) await tab.click(side, ...grounds[i].labels);
+  const warnings = [...hold, "WIRES", "Wires: do not cut"];
+  await tab.click("Wires", "To the east", "To the west");
+  await expectSheet(tab, ["crosshatch", "solid", "stripes", "solid"], warnings);
+  await tab.click("To the north", "To the east", "To the south", "To the west");
+  await expectSheet(tab, ["solid", "dots", "solid", "grey"], warnings);
 });

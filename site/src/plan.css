@@ -9,6 +9,7 @@
 }
 
 pattern path { stroke: currentColor; stroke-width: 1.1 }
+.spark { fill: var(--paper); stroke: none }
 .side { cursor: pointer }
 
 .quarter { stroke: currentColor; stroke-width: 1.5; stroke-linejoin: round }

@@ -1,36 +1,37 @@
 // The crown as it's seen from above, with north at the top.
-import ./questions { Choice, Stop, sides }
+import ./questions { Stop, sides }
 import ./survey { Survey }
 import ./verdicts { Zone }
 
 // The north quarter, with a leafy edge. The other three are this one turned.
 const quarter = "M0 0L-65-65A19 19 0 0 1-42-82A19 19 0 0 1-14-91A19 19 0 0 1 14-91A19 19 0 0 1 42-82A19 19 0 0 1 65-65Z"
 
-// `x` and `y` make one step from the trunk towards the side, and `wires` is the choice that puts
-// wires over it.
-data Bearing { degrees: Int, x: Int, y: Int, wires: Choice }
+// `x` and `y` make one step from the trunk towards the side.
+data Bearing { degrees: Int, x: Int, y: Int }
 
 table bearing_of(side: Stop) -> Bearing {
-  :north => Bearing { degrees: 0, x: 0, y: -1, wires: :wires_north }
-  :east  => Bearing { degrees: 90, x: 1, y: 0, wires: :wires_east }
-  :south => Bearing { degrees: 180, x: 0, y: 1, wires: :wires_south }
-  :west  => Bearing { degrees: 270, x: -1, y: 0, wires: :wires_west }
+  :north => Bearing { degrees: 0, x: 0, y: -1 }
+  :east  => Bearing { degrees: 90, x: 1, y: 0 }
+  :south => Bearing { degrees: 180, x: 0, y: 1 }
+  :west  => Bearing { degrees: 270, x: -1, y: 0 }
   else   => panic("only a side has a bearing")
 }
 
 table caption(zone: Zone) -> Str {
-  :unsurveyed => "?"
-  :drop       => "DROP"
-  :guard      => "LOOKOUT"
-  :lower      => "LOWER"
+  :unsurveyed  => "?"
+  :drop        => "DROP"
+  :guard       => "LOOKOUT"
+  :lower       => "LOWER"
+  :under_wires => "WIRES"
 }
 
 // A side that isn't surveyed is greyed out, since bare paper would read as clear.
 table shading(zone: Zone) -> Literal {
-  :unsurveyed => "#c4bd9f"
-  :drop       => "url(#dots)"
-  :guard      => "url(#stripes)"
-  :lower      => "url(#crosshatch)"
+  :unsurveyed  => "#c4bd9f"
+  :drop        => "url(#dots)"
+  :guard       => "url(#stripes)"
+  :lower       => "url(#crosshatch)"
+  :under_wires => "url(#sparks)"
 }
 
 // `here` is where the surveyor stands, and `on.visit` hears of a click on a side.
@@ -58,7 +59,7 @@ pub view Plan(survey: Survey, here: Stop, on.visit: Stop) {
       </g>
     }
     <g class="trunk"><circle r="12"/><circle r="7.5" cx="0.5"/><circle r="3" cx="1"/></g>
-    for side in sides if survey.has(:overhead, bearing_of(side).wires) {
+    for side in sides if verdicts.is_under_wires(survey, side) {
       <g class="wires" transform="rotate({bearing_of(side).degrees})">
         <path d="M-118-86H118M-118-81H118"/>
         <circle cx="-118" cy="-83.5" r="5"/>
@@ -112,6 +113,10 @@ view Shadings() {
       patternTransform="rotate(45)"
     >
       <path d="M0 2h4M2 0v4"/>
+    </pattern>
+    <pattern id="sparks" width="16" height="18" patternUnits="userSpaceOnUse">
+      <rect width="16" height="18"/>
+      <path class="spark" d="M10 3l-6 7h4l-2 5 6-7h-4z"/>
     </pattern>
   </defs>
 }

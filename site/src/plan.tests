@@ -48,7 +48,7 @@ test "a side that wires pass isn't to be cut, until that tick goes" {
   answer(tab, "Wires", ["Yes, there are wires", "Power", "To the north", "To the west"])
   expect entry(tab, "West") == "Wires: do not cut open lawn"
   expect entry(tab, "North") == "Wires: do not cut greenhouse; heavy limbs; anchor in this tree"
-  expect tab.texts(css(".plan .caption")) == ["WIRES", "LOWER", "LOOKOUT", "WIRES"]
+  expect quarters(tab) == ["WIRES sparks", "LOWER crosshatch", "LOOKOUT stripes", "WIRES sparks"]
   expect tab.texts(css("[data-item=plywood] .reason")) == ["to cover the glass: greenhouse (north)"]
 
   tab.click("To the west")

@@ -69,8 +69,10 @@ pub spec fn has_wires_above(survey: Survey, side: Stop) -> Bool {
 }
 
 pub proof fn each_side_gets_its_shading(survey: Survey, side: Stop) {
-  spec may_drop = survey.is_done(side) and not needs_lowering(survey, side)
-  claim (zone(survey, side) == :lower) == needs_lowering(survey, side)
+  spec may_cut = not has_wires_above(survey, side)
+  spec may_drop = may_cut and survey.is_done(side) and not needs_lowering(survey, side)
+  claim (zone(survey, side) == :under_wires) == not may_cut
+  claim (zone(survey, side) == :lower) == (may_cut and needs_lowering(survey, side))
   claim (zone(survey, side) == :guard) == (may_drop and has_people_beneath(survey, side))
   claim (zone(survey, side) == :drop) == (may_drop and not has_people_beneath(survey, side))
 }

@@ -10,13 +10,13 @@ import ./verdicts { stamp, zone }
 pub proof fn lawn_ends_the_questions(survey: Survey, side: Stop) {
   require survey.has(side, :lawn)
   claim every question: Question { survey.asks(side, question) == (question == :beneath) }
-  claim zone(survey, side) == :drop
+  claim zone(survey, side) == :drop or has_wires_above(survey, side)
 }
 
 pub proof fn a_greenhouse_brings_up_lowering(survey: Survey, side: Stop) {
   require survey.has(side, :greenhouse)
   claim survey.asks(side, :weight) and survey.asks(side, :anchor)
-  claim zone(survey, side) == :lower
+  claim zone(survey, side) == :lower or has_wires_above(survey, side)
 }
 
 pub proof fn a_pavement_brings_barriers_and_a_lookout(survey: Survey, side: Stop) {
@@ -26,9 +26,12 @@ pub proof fn a_pavement_brings_barriers_and_a_lookout(survey: Survey, side: Stop
 
 pub proof fn an_unanswered_side_is_never_clear(survey: Survey, side: Stop, question: Question) {
   require side.is_side()
-  claim if survey.answers.all(it => it.stop != side) { zone(survey, side) == :unsurveyed }
+  claim if survey.answers.all(it => it.stop != side) {
+    zone(survey, side) is :unsurveyed | :under_wires
+  }
+
   claim if survey.asks(side, question) and not survey.has_answered(side, question) {
-    zone(survey, side) is :unsurveyed | :lower
+    zone(survey, side) is :unsurveyed | :lower | :under_wires
   }
 }
 
@@ -69,10 +72,12 @@ pub proof fn nothing_is_dropped_on_glass_or_people(survey: Survey, side: Stop, c
   require survey.has(side, choice)
   claim if choice is :greenhouse | :shed | :pond | :beds_delicate | :fence_stays | :cars_stay
       | :neighbour_not_agreed | :pavement_open | :road_busy {
-    zone(survey, side) == :lower
+    zone(survey, side) is :lower | :under_wires and needs(survey, :lowering_rope)
   }
 
-  claim if choice is :pavement | :road | :neighbour { zone(survey, side) != :drop }
+  claim if choice is :pavement | :road | :neighbour {
+    zone(survey, side) != :drop and needs(survey, :lookout)
+  }
 }
 
 pub proof fn wood_only_drops_once_the_way_is_cleared(survey: Survey, side: Stop) {

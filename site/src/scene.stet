@@ -55,7 +55,7 @@ view Beneath(things: List<Choice>) {
 // A piece comes off the limb in the way that the plan says, and none does until the plan knows.
 view CutBranch(zone: Zone) {
   match zone {
-    :unsurveyed => {}
+    :unsurveyed | :under_wires => {}
     :drop | :guard => {
       if zone == :guard { <Worker/> }
       <g transform="translate(208 {ground - 7})"><g class="falling"><Log/></g></g>

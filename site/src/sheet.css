@@ -91,6 +91,7 @@ dd p { margin: 0.15rem 0 0; font-size: 0.8125rem }
 
 .zone { padding: 0.05rem 0.35rem; border: 1.5px solid; text-transform: uppercase }
 .zone.lower { border-color: var(--carbon); background: var(--carbon); color: var(--paper) }
+.zone.under_wires { border-color: var(--red-ink); background: var(--red-ink); color: white }
 .zone.guard { background: #3a339422 }
 .zone.unsurveyed { border-style: dashed; color: var(--pencil) }
 

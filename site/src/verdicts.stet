@@ -9,15 +9,27 @@ pub table Zone | label: Str {
   drop         | "May drop"
   guard        | "Drop on lookout's call"
   lower        | "Must be lowered"
+  under_wires  | "Wires: do not cut"
+}
+
+pub fn is_under_wires(survey: Survey, side: Stop) -> Bool {
+  match side {
+    :north => survey.has(:overhead, :wires_north)
+    :east => survey.has(:overhead, :wires_east)
+    :south => survey.has(:overhead, :wires_south)
+    :west => survey.has(:overhead, :wires_west)
+    else => false
+  }
 }
 
 fn has_landing(survey: Survey, side: Stop, landing: Landing) -> Bool {
   survey.answers.any(it => it.stop == side and it.choice.landing == landing)
 }
 
-// The strictest thing on a side decides. No later answer can be stricter than lowering, so that
-// shows at once, while any kind of dropping waits for the side's last answer.
+// Wires come first, and then the strictest thing beneath. Nothing there is stricter than lowering,
+// so that shows at once, while any kind of dropping waits for the side's last answer.
 pub fn zone(survey: Survey, side: Stop) -> Zone {
+  if is_under_wires(survey, side) { return :under_wires }
   if has_landing(survey, side, :lower) { return :lower }
   if not survey.is_done(side) { return :unsurveyed }
   if has_landing(survey, side, :guard) { :guard } else { :drop }

@@ -71,6 +71,7 @@ h2 { margin: 0; font: 700 1.375rem / 1.25 var(--font-heading); outline: none }
 .verdict.drop { background: #cdeaa8 }
 .verdict.guard { background: #f8de7e }
 .verdict.lower { background: #ffb36b }
+.verdict.under_wires { border-color: white; background: var(--red-ink); color: white }
 
 .questions {
   display: grid;
