@@ -65,6 +65,33 @@ test "kit stays until the last side that needs it is cleared" {
   expect entry(tab, "East") == "Not surveyed (1 question open)"
 }
 
+test "an anchor in a nearby tree brings the kit to climb it, however small this tree is" {
+  tab = open_tab("/")
+  answer(tab, "Work", ["Example", "Under 6m"])
+  expect reason(tab, :climbing_kit) == ""
+  answer(tab, "North", ["In a tree nearby"])
+  expect reason(tab, :climbing_kit) == "to get into the crown: anchor in a nearby tree (north)"
+  answer(tab, "Work", ["Over 15m"])
+  expect reason(tab, :climbing_kit)
+    == "to get into the crown: tree over 15m, anchor in a nearby tree (north)"
+}
+
+test "a crane brings cones and traffic management, and the cones stay for a road" {
+  tab = open_tab("/")
+  tab.click("Example")
+  answer(tab, "East", ["Nothing I'd trust", "A crane, from the road"])
+  expect reason(tab, :cones) == "to warn drivers: lifted out by crane (east)"
+  expect reason(tab, :traffic_firm) == "for lights and the permit: lifted out by crane (east)"
+
+  answer(tab, "West", ["Road", "Quiet enough to hold traffic"])
+  answer(tab, "East", ["In this tree"])
+  expect tab.texts(css(".news p")) == [
+    "Taken off Book traffic management · Book the crane",
+    "Kept Cones and road signs: road (west)",
+  ]
+  expect reason(tab, :cones) == "to warn drivers: road (west)" and reason(tab, :traffic_firm) == ""
+}
+
 test "wires, doubt and a cleared answer each hold a job that is otherwise ready" {
   tab = open_tab("/")
   answer_everything(tab)
