@@ -114,6 +114,19 @@ pub proof fn the_crew_can_do_what_the_plan_says(survey: Survey, side: Stop) {
   claim if zone(survey, side) == :guard { needs(survey, :lookout) }
 }
 
+// These go by the list, so they cover any answer that comes to call for the same kit.
+pub proof fn no_kit_goes_without_what_it_takes_to_use_it(survey: Survey) {
+  claim if needs(survey, :speedline) or needs(survey, :long_ropes) { needs(survey, :climbing_kit) }
+  claim if needs(survey, :book_crane) { needs(survey, :traffic_firm) }
+  claim if needs(survey, :traffic_firm) or needs(survey, :stop_go_boards) { needs(survey, :cones) }
+}
+
+pub proof fn an_anchor_tree_is_climbed_and_drivers_are_warned(survey: Survey, side: Stop) {
+  claim if survey.has(side, :nearby_anchor) { needs(survey, :climbing_kit) }
+  claim if survey.has(side, :road) or survey.has(side, :crane) { needs(survey, :cones) }
+  claim if survey.has(side, :road_busy) or survey.has(side, :crane) { needs(survey, :traffic_firm) }
+}
+
 pub proof fn a_ready_job_has_no_surprises(survey: Survey, side: Stop) {
   require stamp(survey) == :ready
   claim survey.is_done(side) and needs(survey, :saws)
