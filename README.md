@@ -43,6 +43,7 @@ These hold of the code that works out the sheet and keeps the book, for every po
 - **Wood isn't dropped on anything that matters.** It's lowered over a greenhouse, a roof or a pond. Over beds, a fence, cars, next door, a pavement or a road, it drops only once an answer says that the way will be clear, and over the last three only on a lookout's call.
 - **No side is shaded more strictly than that.** It's only lowered over those first three, or where an answer says that the way won't be clear. Any other finished side may drop, and only waits for a lookout where people may come.
 - **The crew has what the plan needs:** a rope if any side is lowered, and a lookout if any side drops on a call. A side under wires keeps the rope or the lookout that its ground calls for.
+- **Kit goes out with what it takes to use it.** An anchor in a nearby tree, a speedline and long ropes each come with the climbing kits. A road or a crane brings cones, and a busy road or a crane brings traffic management.
 - **A job is "Ready to load" exactly when** there are no wires, no question is open and its kit fits. Any lowering then has an anchor strop, a platform or a crane. Otherwise a job with no wires says "Check access" if its kit doesn't fit, and "Unfinished" if it does.
 - **Only two things can fail to fit:** the platform through a side gate or the house, and the stump grinder through the house.
 - **Starting, changing or deleting a job leaves the others as they were.** A changed job gets just the change that was asked for. A new job is the latest in the book. It gets a number that the book hasn't used, unless the same tab started the latest sheet and that's still just the same.

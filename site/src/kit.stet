@@ -63,7 +63,7 @@ pub fn calls_for(choice: Choice, item: Item) -> Bool {
     :pruning_tools => choice is :reduce | :lift | :deadwood
     :felling_saw => choice is :dismantle
     :pole_saw => choice is :small | :lift
-    :climbing_kit => choice is :medium | :tall
+    :climbing_kit => choice is :medium | :tall | :nearby_anchor
     :long_ropes => choice is :tall
     :platform => choice is :platform
 
@@ -81,7 +81,7 @@ pub fn calls_for(choice: Choice, item: Item) -> Bool {
     :drill => choice is :fence_lifts
     :dust_sheets => choice is :beds_delicate | :cars_stay
     :barriers => choice is :pavement
-    :cones => choice is :road
+    :cones => choice is :road | :crane
     :stop_go_boards => choice is :road_quiet
 
     :chipper => choice is :take_all | :leave_logs
@@ -99,7 +99,7 @@ pub fn calls_for(choice: Choice, item: Item) -> Bool {
     :remind_cars => choice is :cars_moved
     :tell_neighbour => choice is :neighbour
     :footway_permit => choice is :pavement_closed
-    :traffic_firm => choice is :road_busy
+    :traffic_firm => choice is :road_busy | :crane
     :book_crane => choice is :crane
   }
 }

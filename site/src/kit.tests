@@ -24,9 +24,9 @@ table expected_kit(choice: Choice) -> List<Item> {
   :light                       => [:pulley]
   :heavy                       => [:bollard, :rope_hand]
   :own_anchor                  => [:anchor_strop]
-  :nearby_anchor               => [:anchor_strop, :speedline]
+  :nearby_anchor               => [:climbing_kit, :anchor_strop, :speedline]
   :platform                    => [:platform]
-  :crane                       => [:book_crane]
+  :crane                       => [:cones, :traffic_firm, :book_crane]
   :wires or :wires_unsure      => [:check_wires]
   :power_line or :unknown_line => [:call_network]
   :phone_line                  => [:call_phone_company]
