@@ -46,6 +46,31 @@ test "two tabs on one job keep each other's answers, and their own places" {
   expect first.is_enabled("Undo") and second.is_disabled("Undo")
 }
 
+// The first version of the page saved this, when wires could only be of one kind.
+const first_book: Str = embed "samples/first_book.json"
+
+test "a book from an older page opens with every answer and detail" {
+  open_tab("/").store(:unsent, "job-book", first_book)
+  tab = open_tab("/")
+  expect tab.count(css(".alert, .toast")) == 0
+  expect tab.texts(css(".stamp")) == ["On hold overhead wires"]
+  expect tab.texts(css("#sheet dd")) == [
+    "Mrs Achebe (example)",
+    "4 Mill Lane, Nether Coombe",
+    "Copper beech on the corner",
+    "Mar 1, 2027",
+    "£980 + VAT",
+    "crown reduction; tree over 15m",
+    "Must be lowered greenhouse; heavy limbs; anchor in this tree",
+    "Must be lowered fence; fence stays up; light branches; anchor in this tree",
+    "Drop on lookout's call pavement; pavement closed",
+    "Wires: do not cut open lawn",
+    "overhead wires; power line; to the west",
+    "in by a side gate; logs left, the rest chipped",
+    "Find the tortoise before starting.",
+  ]
+}
+
 test "a saved book that breaks a rule is refused, and not shown as ready" {
   tab = open_tab("/")
   answer_everything(tab)
