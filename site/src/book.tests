@@ -79,3 +79,75 @@ test "a damaged job is listed and kept until it's deleted, and the others open a
   expect listed_jobs(tab) == [rows[0], rows[2], rows[3]]
   expect tab.stored_keys(:unsent) == ["job-book"] and not stored_book(tab).contains("Cedar")
 }
+
+// Each is in the place of a whole job.
+const damage = [
+  stray_crane,
+  `{"survey":{"answers":[{"stop":"west","choice":"lawn"},{"stop":"west","choice":"pond"}]}}`,
+  `{"survey":{"answers":[{"stop":"west","choice":"trampoline"}]}}`,
+  `{"survey":{"answers":[{"stop":"up","choice":"lawn"}]}}`,
+  `{"survey":{"answers":[{"stop":"west"}]}}`,
+  `{"survey":{}}`,
+  `{"surveyed_on":"2027-02-30","details":{"notes":"\"Zoë\"\n🌳"}}`,
+  `{"details":{"price":640.5},"extra":[true,{"deep":null}]}`,
+  `"torn out"`,
+  `[]`,
+  `null`,
+]
+
+test "no damage to a job, wherever it is in the book, changes or hides another" {
+  set_time_limit(120s)
+  number = each(1..=3)
+  tab = open_three_jobs()
+  whole = stored_book(tab)
+  var jobs = stored_jobs(tab), rows = listed_jobs(tab)
+  rows[3 - number] = "No. 000{number} Can't be read"
+  for text in damage {
+    tab.store(:unsent, "job-book", whole)
+    overwrite(tab, number, text)
+    expect listed_jobs(tab) == rows
+    tab.reload()
+    expect listed_jobs(tab) == rows and tab.count(css(".alert")) == 0
+
+    // The next save writes them all back as they were.
+    tab.click("New job")
+    jobs[number] = text
+    var saved = stored_jobs(tab)
+    expect saved.swap_remove(4) is not none
+    expect saved == jobs
+  }
+}
+
+test "if no job can be read, there's a blank sheet under a new number" {
+  tab = open_three_jobs()
+  for number in 1..=3 { overwrite(tab, number, damage[number]) }
+  tab.reload()
+  expect tab.texts(css(".serial")) == ["No. 0004"] and tab.count(css(".alert, .item")) == 0
+
+  answer(tab, "North", ["Open lawn"])
+  tab.reload()
+  expect tab.texts(css(".serial")) == ["No. 0004"] and entry(tab, "North") == "May drop open lawn"
+
+  for label in ["Jobs", "Delete No. 0004", "Delete", "Close"] { tab.click(label) }
+  expect listed_jobs(tab) == [
+    "No. 0005 No name yet On hold wires not checked yet Open",
+    "No. 0003 Can't be read",
+    "No. 0002 Can't be read",
+    "No. 0001 Can't be read",
+  ]
+  for number in 1..=3 { expect stored_jobs(tab).get(number) == damage[number] }
+}
+
+test "a tab that missed the damage to its job writes on neither that nor another, and says why" {
+  tab = open_three_jobs()
+  damaged = stored_book(tab).replace(`"road"`, `"crane"`)
+  tab.store(:unsent, "job-book", damaged, is_heard: false)
+  match each(0..3) {
+    0 => tab.type("Notes for the crew", "Wasps")
+    1 => tab.click("Undo")
+    else => answer(tab, "North", ["Open lawn"])
+  }
+
+  expect stored_book(tab) == damaged and tab.is_disabled("Undo")
+  expect tab.is_visible("Job No. 0003 can't be read. This is No. 0002.")
+}
