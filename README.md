@@ -46,7 +46,8 @@ These hold of the code that works out the sheet and keeps the book, for every po
 - **Kit goes out with what it takes to use it.** An anchor in a nearby tree, a speedline and long ropes each come with the climbing kits. A road or a crane brings cones, and a busy road or a crane brings traffic management.
 - **A job is "Ready to load" exactly when** there are no wires, no question is open and its kit fits. Any lowering then has an anchor strop, a platform or a crane. Otherwise a job with no wires says "Check access" if its kit doesn't fit, and "Unfinished" if it does.
 - **Only two things can fail to fit:** the platform through a side gate or the house, and the stump grinder through the house.
-- **Starting, changing or deleting a job leaves the others as they were.** A changed job gets just the change that was asked for. A new job is the latest in the book. It gets a number that the book hasn't used, unless the same tab started the latest sheet and that's still just the same.
+- **A damaged job takes no other with it.** When a book can't be read whole, each job is read from its own text alone, or else that text is kept. Nothing in a job's JSON gets the book refused.
+- **Starting, changing or deleting a job leaves the others as they were,** damaged ones too. A changed job gets just the change that was asked for. A new job is the latest in the book. It gets a number that the book hasn't used, unless the same tab started the latest sheet and that's still just the same.
 - **The page never removes a job from the book without a yes** in a dialog.
 
 ### Where the proofs stop
@@ -55,11 +56,13 @@ These hold of the code that works out the sheet and keeps the book, for every po
 - They know a choice or a shading by its name in the code, and not by its words on the page, apart from "Wires: do not cut".
 - The loading list is proved against the firm's table of kit. Apart from the items named above, that table is only tested, against a second copy.
 - practice.stet is a second copy of the firm's other rules. It catches a slip, but can't say that the practice is sound.
+- Splitting a stored book into its jobs, and writing a damaged one back, are only tested.
 - The proof about deleting rests on Stet's experimental model of a page. That the job which goes is the one that the dialog named is only tested. No proof stops code from saving a whole new book over the old one, or from blanking a job.
 
 ### Checked as the page runs
 
-- A saved book is refused if it has an answer to a question that isn't asked, two answers that contradict each other, no job, or a job whose number hasn't been given out yet.
+- A saved job is damaged if it has an answer to a question that isn't asked, two answers that contradict each other, or a value of the wrong kind. Jobs lists it by its number as "Can't be read", and it can only be deleted. Until then its text is kept, and its number is never used again. If no job can be read, there's a blank sheet under a new number.
+- The book itself is broken if it isn't well-formed JSON with numbered jobs, or has no job, a number twice, or a number that hasn't been given out yet.
 - The page may only load from its own site. The build also refuses code that uses Http.
 
 ### Only tested
@@ -84,7 +87,8 @@ Chromium is the only real browser that the tests use.
 - A removed answer doesn't come back if its question is asked again. Only Undo restores it, and Undo is forgotten at a reload, on opening a job, or when another tab saves.
 - While the browser won't save, the form says "Not saved", the page tries again every five seconds, and the browser asks before the tab is closed or reloaded. If another tab saves meanwhile, this one neither shows nor erases that work, and stays unsaved until it's reloaded.
 - The price is whatever the surveyor writes. The page doesn't work one out.
-- If any saved survey breaks the rules, the page says so and starts a fresh book. Stet's storage sets the old text aside at the next save, but the page has no way to bring it back. So a change to which answer brings up which question needs a plan for the surveys already saved, and `stet check` stops one that could make them unreadable.
+- If the book itself is broken, the page says so and starts a fresh book. Stet's storage sets the old text aside at the next save, but the page has no way to bring it back.
+- A change to which answer brings up which question needs a plan for the surveys already saved, and `stet check` stops one that could make them unreadable.
 
 ## The code
 

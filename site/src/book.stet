@@ -1,5 +1,5 @@
 // The book of numbered job sheets. It's what the browser saves.
-import json { Json }
+import json { Json, RawJson }
 import time
 import ./survey { Survey }
 
@@ -17,12 +17,84 @@ pub data Job {
   survey: Survey = Survey(),
 }
 
-pub type Book { pub readonly jobs: Map<Int, Job>, last_number: Int }
+pub Job is Json
+
+// `damaged` has what was stored for each job that can't be read.
+pub type Book {
+  pub readonly jobs: Map<Int, Job>,
+  pub readonly damaged: Map<Int, RawJson> = Map(),
+  last_number: Int,
+}
   // There's always a sheet to write on, and no number is given out twice.
   claim @jobs.size > 0
   claim every number, _ in @jobs { number <= @last_number }
+  claim every number, _ in @damaged { number <= @last_number and not @jobs.has(number) }
 
-pub Book is Json
+// In storage a damaged job stays among the others, so use `from_text` and `to_text`.
+pub Book is Json { skip damaged }
+
+// A book whose jobs haven't been read.
+data StoredBook is Json { jobs: Map<Int, RawJson>, last_number: Int }
+
+pub fn from_text(text: Str) -> Book? {
+  json.try_decode<Book>(text) else read_each_job(try json.try_decode<StoredBook>(text))
+}
+
+pub fn to_text(book: Book) -> Text {
+  if book.damaged.is_empty() { return json.encode(book) }
+
+  var texts = book.jobs.map((number, job) => (number, json.encode_raw(job)))
+  for number, text in book.damaged { texts.push((number, text)) }
+
+  // Storage would take a damaged job that had moved for a loss, and keep a second copy of the book.
+  texts.sort_by(it => it.0)
+  json.encode(StoredBook { jobs: Map.of(texts, it => it), last_number: book.last_number })
+}
+
+fn read_job(stored: RawJson) -> Job? { json.try_decode<Job>(stored.text()) }
+
+fn read_each_job(stored: StoredBook) -> Book? {
+  // A book is only refused for its numbers, and never for what's in a job.
+  spec is_numbered = every number, _ in stored.jobs { number <= stored.last_number }
+  claim if stored.jobs.size > 0 and is_numbered and stored.last_number < Int.max_value() {
+    result is not none
+  }
+
+  // Each job is read from its own text alone, or else that text is kept.
+  claim if result is some(book) {
+    every number, text in stored.jobs {
+      book.jobs.get(number) == read_job(text)
+        and (book.jobs.has(number) or book.damaged.get(number) == text)
+    }
+  }
+
+  claim if result is some(book) { book.last_number >= stored.last_number }
+
+  var last_number = stored.last_number
+  if stored.jobs.is_empty() or stored.jobs.any((number, _) => number > last_number) { return none }
+
+  var jobs = Map<Int, Job>(), damaged = Map<Int, RawJson>()
+  for number, text in stored.jobs {
+    invariant every done, _ in jobs { stored.jobs.has(done) and not _rest.has(done) }
+    invariant every done, _ in damaged {
+      stored.jobs.has(done) and not _rest.has(done) and not jobs.has(done)
+    }
+
+    invariant every done, it in stored.jobs {
+      _rest.has(done)
+        or (jobs.get(done) == read_job(it) and (jobs.has(done) or damaged.get(done) == it))
+    }
+
+    if read_job(text) is some(job) { jobs[number] = job } else { damaged[number] = text }
+  }
+
+  if jobs.is_empty() {
+    last_number = try last_number.checked_add(1)
+    jobs[last_number] = Job {}
+  }
+
+  Book { jobs, damaged, last_number }
+}
 
 pub fn Book.new() -> Book {
   var jobs = Map<Int, Job>()
@@ -40,6 +112,7 @@ pub fn Book.newest(self) -> Int {
 // Does nothing if the job has gone, as when another tab has just deleted it.
 pub fn Book.change(edit self, number: Int, make_change: pure fn(edit Job)) {
   claim @jobs.has(number) == (old @jobs).has(number) and @last_number == old @last_number
+  claim identical(@damaged, old @damaged)
   claim every other: Int {
     other == number or @jobs.get(other) == (old @jobs).get(other)
   }
@@ -65,6 +138,7 @@ pub fn Book.start(edit self, job: Job, own: Int?) -> Int {
   spec is_repeated = own == old @last_number and (old @jobs).get(old @last_number) == job
   claim @jobs.get(result) == job
   claim if is_repeated { identical(self, old self) } else { result > old @last_number }
+  claim identical(@damaged, old @damaged)
   claim every other: Int {
     other == result or @jobs.get(other) == (old @jobs).get(other)
   }
@@ -76,17 +150,20 @@ pub fn Book.start(edit self, job: Job, own: Int?) -> Int {
 pub fn Book.add(edit self, job: Job) -> Int {
   claim result > old @last_number and @jobs.get(result) == job
   claim every number, other in old @jobs { @jobs.get(number) == other }
+  claim identical(@damaged, old @damaged)
 
   @last_number += 1
   @jobs[@last_number] = job
   @last_number
 }
 
-// Taking out the only job leaves a blank one under a new number.
+// Taking out the only job that can be read leaves a blank one under a new number.
 pub fn Book.remove(edit self, number: Int) {
-  claim not @jobs.has(number) and @last_number >= old @last_number
+  claim not @jobs.has(number) and not @damaged.has(number) and @last_number >= old @last_number
   claim every other, job in old @jobs { other == number or @jobs.get(other) == job }
+  claim every other, text in old @damaged { other == number or @damaged.get(other) == text }
 
+  _ = @damaged.swap_remove(number)
   if not @jobs.has(number) { return }
   if @jobs.size == 1 { _ = @add(Job {}) }
   _ = @jobs.swap_remove(number)

@@ -143,7 +143,7 @@ test "a tab that missed the damage to its job writes on neither that nor another
   damaged = stored_book(tab).replace(`"road"`, `"crane"`)
   tab.store(:unsent, "job-book", damaged, is_heard: false)
   match each(0..3) {
-    0 => tab.type("Notes for the crew", "Wasps")
+    0 => tab.type("Notes for the crew", "W")  // The tab leaves the job at the first letter.
     1 => tab.click("Undo")
     else => answer(tab, "North", ["Open lawn"])
   }

@@ -10,13 +10,14 @@ import ./pad
 import ./verdicts { Stamp }
 import ./wording
 
+// A job that can't be read has no stamp.
 data Row {
   number: Int,
   serial: Text,
   customer: Text,
-  address: Text,
-  surveyed_on: time.Date?,
-  stamp: Stamp,
+  address: Text = "",
+  surveyed_on: time.Date? = none,
+  stamp: Stamp? = none,
 }
 
 pub Row is fields.Fields
@@ -32,6 +33,10 @@ fn row_for(number: Int, job: Job) -> Row {
   }
 }
 
+fn damaged_row(number: Int) -> Row {
+  Row { number, serial: wording.serial(number), customer: "Can't be read" }
+}
+
 pub view JobBook(on.close) {
   live columns = [
     data_table.column("serial", "Job"),
@@ -40,7 +45,7 @@ pub view JobBook(on.close) {
     data_table.column("stamp", "Stamp", searchable: false),
     data_table.actions_column("Actions", width: 130),
   ]
-  live rows = pad.jobs.map((number, job) => row_for(number, job))
+  live rows = pad.jobs.map((number, job) => row_for(number, job)) + pad.damaged_numbers.map(damaged_row)
   live table = data_table.table(@rows, row => row.serial, @columns, default_sort: "-serial")
 
   <dialog.Dialog class="job-book" aria-label="Job book" on.close={on.close()}>
@@ -57,7 +62,7 @@ pub view JobBook(on.close) {
           "serial" => "{row.serial}"
           "surveyed_on" => if row.surveyed_on is some(day) { "{locale.date(day)}" }
           "customer" => <div>"{row.customer} " <small>{row.address}</small></div>
-          "stamp" => <StampBadge stamp={row.stamp}/>
+          "stamp" => if row.stamp is some(stamp) { <StampBadge stamp={stamp}/> }
           else => <Actions row={row} on.open={on.close()}/>
         }
       }
@@ -78,16 +83,18 @@ view StampBadge(stamp: Stamp) {
 
 view Actions(row: Row, on.open) {
   <div class="actions">
-    <button
-      class="small"
-      aria-label="Open {row.serial}"
-      on.click={
-        pad.open_job(row.number)
-        on.open()
-      }
-    >
-      "Open"
-    </button>
+    if pad.jobs.has(row.number) {
+      <button
+        class="small"
+        aria-label="Open {row.serial}"
+        on.click={
+          pad.open_job(row.number)
+          on.open()
+        }
+      >
+        "Open"
+      </button>
+    }
     <button class="small ghost icon" aria-label="Delete {row.serial}" on.click={ask_to_delete(row)}>
       <Icon name={icons.trash_2}/>
     </button>

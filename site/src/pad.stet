@@ -4,7 +4,7 @@ import router
 import storage
 import extra/undo
 import widgets/toasts
-import ./book { Book, Details, Job }
+import ./book { Book, Details, Job, from_text, to_text }
 import ./loading { Difference }
 import ./questions { Stop }
 import ./survey { Answer, Survey }
@@ -12,7 +12,14 @@ import ./wording
 
 // A survey can't be done again from the office, so it's kept in the area that outlasts a crash.
 // Undo is forgotten when another tab saves, or it would erase that tab's work.
-live saved = storage.slot("job-book", Book(), area: :unsent, on.outside_change: forget_changes())
+live saved = storage.slot(
+  "job-book",
+  Book(),
+  from_text: from_text,
+  to_text: to_text,
+  area: :unsent,
+  on.outside_change: forget_changes(),
+)
 
 // Each tab keeps its own place, and comes back to it after a reload.
 live saved_number = storage.slot<Int?>("open-job", none, area: :session)
@@ -21,6 +28,7 @@ live saved_stop = storage.slot("stop", Stop.work, area: :session)
 pub live is_unreadable = @saved.is_unreadable
 pub live is_unsaved = @saved.has_failed
 pub live jobs = @saved.value.jobs
+pub live damaged_numbers = @saved.value.damaged.keys()
 
 pub live number = if @saved_number.value is some(held) and @jobs.has(held) {
   held
@@ -123,12 +131,13 @@ task guard_unsaved_work {
   await router.ask_before_leaving("Your latest changes aren't saved. Leave anyway?")
 }
 
-// A tab holds on to its job while other tabs start new ones, and says so if that job is deleted.
+// A tab holds on to its job while other tabs start new ones, and says so if it has to leave it.
 task hold_place {
   restart on @number
 
   held = @saved_number.value else return @saved_number.set(@number)
   if held == @number { return }
-  toasts.show("Job {wording.serial(held)} was deleted. This is {wording.serial(@number)}.")
+  fate = if @damaged_numbers.has(held) { "can't be read" } else { "was deleted" }
+  toasts.show("Job {wording.serial(held)} {fate}. This is {wording.serial(@number)}.")
   open_job(@number)
 }

@@ -71,13 +71,28 @@ test "a book from an older page opens with every answer and detail" {
   ]
 }
 
-test "a saved book that breaks a rule is refused, and not shown as ready" {
+test "a saved job that breaks a rule isn't opened, or shown as ready" {
   tab = open_tab("/")
   answer_everything(tab)
   text = tab.stored(:unsent, "job-book") else panic("nothing was saved")
   damaged = each(
     text.replace(`"answers":[`, `"answers":[{"stop":"overhead","choice":"wires"},`),
     text.replace(`"answers":[`, `"answers":[{"stop":"north","choice":"crane"},`),
+  )
+
+  tab.store(:unsent, "job-book", damaged, is_heard: false)
+  tab.reload()
+  expect tab.is_visible("Job No. 0001 can't be read. This is No. 0002.")
+  expect tab.texts(css(".stamp")) == ["On hold wires not checked yet"]
+}
+
+test "a book that is itself broken is refused, and not shown as ready" {
+  tab = open_tab("/")
+  answer_everything(tab)
+  text = tab.stored(:unsent, "job-book") else panic("nothing was saved")
+  damaged = each(
+    text.first_bytes(text.size - 1),
+    text.replace(`"jobs":[`, `"jobs":[[1,{}],`),
     text.replace(`"last_number":1`, `"last_number":0`),
     `{"jobs":[],"last_number":1}`,
   )
