@@ -151,3 +151,9 @@ test "a tab that missed the damage to its job writes on neither that nor another
   expect stored_book(tab) == damaged and tab.is_disabled("Undo")
   expect tab.is_visible("Job No. 0003 can't be read. This is No. 0002.")
 }
+
+test "an open tab doesn't call the old jobs a fresh book" {
+  tab = open_three_jobs()
+  tab.store(:unsent, "job-book", "torn")
+  expect entry(tab, "Customer") == "Cedar" and not tab.has_text(css("body"), "fresh book")
+}
