@@ -87,7 +87,7 @@ Chromium is the only real browser that the tests use.
 - A removed answer doesn't come back if its question is asked again. Only Undo restores it, and Undo is forgotten at a reload, on opening a job, or when another tab saves.
 - While the browser won't save, the form says "Not saved", the page tries again every five seconds, and the browser asks before the tab is closed or reloaded. If another tab saves meanwhile, this one neither shows nor erases that work, and stays unsaved until it's reloaded.
 - The price is whatever the surveyor writes. The page doesn't work one out.
-- If the book itself is broken, the page says so and starts a fresh book. Stet's storage sets the old text aside at the next save, but the page has no way to bring it back.
+- If the book itself is broken, the page says so and starts a fresh book. Stet's storage sets the old text aside at the next save, but the page has no way to bring it back. A tab that was already open keeps its jobs, says that instead, and saves them again at its next change.
 - A change to which answer brings up which question needs a plan for the surveys already saved, and `stet check` stops one that could make them unreadable.
 
 ## The code

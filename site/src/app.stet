@@ -39,7 +39,12 @@ view Page() {
     </header>
     if pad.is_unreadable {
       <p class="alert danger" role="alert">
-        "The jobs that were saved in this browser couldn't be read, so this is a fresh book."
+        if pad.is_fresh {
+          "The jobs that were saved in this browser couldn't be read, so this is a fresh book."
+        } else {
+          "The book saved in this browser couldn't be read, but this tab still has its jobs. "
+          "Change any job to save them again."
+        }
       </p>
     }
     <main>

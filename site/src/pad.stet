@@ -26,6 +26,11 @@ live saved_number = storage.slot<Int?>("open-job", none, area: :session)
 live saved_stop = storage.slot("stop", Stop.work, area: :session)
 
 pub live is_unreadable = @saved.is_unreadable
+
+// A tab keeps its jobs if the stored book breaks, so a book is only fresh if the tab had none.
+var has_had_jobs = false
+pub live is_fresh = not @has_had_jobs or @saved.found is none
+
 pub live is_unsaved = @saved.has_failed
 pub live jobs = @saved.value.jobs
 pub live damaged_numbers = @saved.value.damaged.keys()
@@ -113,6 +118,12 @@ pub fn start_job(fresh: Job) {
 }
 
 pub fn delete_job(chosen: Int) { @saved.change(book => book.remove(chosen)) }
+
+task notice_jobs {
+  run while @saved.found is not none and not @is_unreadable
+
+  @has_had_jobs = true
+}
 
 // A slot only tries again at its next change, which a finished survey may never get.
 task save_when_possible {
