@@ -15,6 +15,12 @@ fn open_three_jobs() -> BrowserTab {
     tab.type("Customer's name", customer)
   }
 
+  // If filling in one job had wiped another, the tests would compare blanks with blanks.
+  for i, (customer, thing) in gardens {
+    text = stored_jobs(tab).get(i + 1) else panic("a job wasn't saved")
+    for part in ["2027-03-01", customer, thing.lower_ascii()] { expect text.contains(part) }
+  }
+
   tab
 }
 
@@ -187,4 +193,18 @@ test "the warning of a broken book says which jobs the tab has, until they're sa
   tab.store(:unsent, "job-book", none)
   tab.store(:unsent, "job-book", "torn")
   expect tab.texts(css(".alert")) == [fresh_warning] and tab.count(css(".zone.unsurveyed")) == 4
+}
+
+test "an answer, its Undo and a note leave the jobs on either side as they were" {
+  tab = open_three_jobs()
+  (jobs, rows) = (stored_jobs(tab), listed_jobs(tab))
+  open_job(tab, 2)
+  answer(tab, "Work", ["Lift the crown", "Undo"])
+  answer(tab, "Details", [])
+  tab.type("Notes for the crew", "Wasps")
+  for _ in 0..2 {
+    for number in [1, 3] { expect stored_jobs(tab).get(number) == jobs.get(number) }
+    expect listed_jobs(tab) == rows and entry(tab, "Notes") == "Wasps"
+    tab.reload()
+  }
 }
