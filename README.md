@@ -48,6 +48,7 @@ These hold of the code that works out the sheet and keeps the book, for every po
 - **Only two things can fail to fit:** the platform through a side gate or the house, and the stump grinder through the house.
 - **A damaged job takes no other with it.** When a book can't be read whole, each job is read from its own text alone, or else that text is kept. Nothing in a job's JSON gets the book refused.
 - **Starting, changing or deleting a job leaves the others as they were,** damaged ones too. A changed job gets just the change that was asked for. A new job is the latest in the book. It gets a number that the book hasn't used, unless the same tab started the latest sheet and that's still just the same.
+- **Only six small functions in pad.stet write to storage.** A save from anywhere else, of another job or of a whole new book, fails `stet check`.
 - **The page never removes a job from the book without a yes** in a dialog.
 
 ### Where the proofs stop
@@ -57,7 +58,8 @@ These hold of the code that works out the sheet and keeps the book, for every po
 - The loading list is proved against the firm's table of kit. Apart from the items named above, that table is only tested, against a second copy.
 - practice.stet is a second copy of the firm's other rules. It catches a slip, but can't say that the practice is sound.
 - Splitting a stored book into its jobs, and writing a damaged one back, are only tested.
-- The proof about deleting rests on Stet's experimental model of a page. That the job which goes is the one that the dialog named is only tested. No proof stops code from saving a whole new book over the old one, or from blanking a job.
+- The proof about deleting rests on Stet's experimental model of a page. That the job which goes is the one that the dialog named is only tested.
+- That each of the six saving functions makes just its one change, and that it's the job on show which gets an answer, is only tested.
 
 ### Checked as the page runs
 
@@ -74,6 +76,8 @@ These hold of the code that works out the sheet and keeps the book, for every po
 | Printing | With each stamp, the print styles keep every word of the sheet, and the example fits on A4. No dialog or warning of the page's is printed. test/long_sheet.mjs prints long sheets to PDF, and finds every item and note, with the job's number, its stamp and a page count on each page. A real printer isn't tested. |
 | Opening with no signal | test/no_signal.mjs stops the server, opens the built page again and loads its pictures. Another test compares the list of kept files with site/public. |
 | A browser that won't save | Each kind of change is made with the storage full. It's there after a reload if room was made, and otherwise the page has warned of losing it. |
+| Work on one job | The other jobs' stored text is compared after each choice, field and button of the form, each toolbar button, and opening, deleting, searching, reloading and a retried save. Two tabs also take such steps at random. |
+| Damaged and older books | Eleven kinds of damage are tried on each of three jobs, in an open tab and after a reload. So is a broken book. A book that the first version saved is read back in full. |
 | Scrolling | At four sizes of window, each choice on a side is still in sight once it's ticked. |
 | The rest | Examples cover Undo, saving, two tabs, a tab that missed the other's save, and the phone's layout. |
 

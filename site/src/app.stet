@@ -26,6 +26,16 @@ const config = site.Config {
 // Nothing on the page removes a job from the book without asking first.
 claim before Book.remove(_) { dialog.confirm returned true }
 
+// Nothing else can save, and none of these lets its caller get at the book, or at a second job.
+claim never uses Storage.set except [
+  pad.save_open_job,
+  pad.save_new_job,
+  pad.delete_job,
+  pad.save_again,
+  pad.save_number,
+  pad.save_stop,
+]
+
 view Page() {
   <div class="desk light">
     <header>

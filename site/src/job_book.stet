@@ -45,7 +45,8 @@ pub view JobBook(on.close) {
     data_table.column("stamp", "Stamp", searchable: false),
     data_table.actions_column("Actions", width: 130),
   ]
-  live rows = pad.jobs.map((number, job) => row_for(number, job)) + pad.damaged_numbers.map(damaged_row)
+  live rows =
+    pad.jobs.map((number, job) => row_for(number, job)) + pad.damaged_numbers.map(damaged_row)
   live table = data_table.table(@rows, row => row.serial, @columns, default_sort: "-serial")
 
   <dialog.Dialog class="job-book" aria-label="Job book" on.close={on.close()}>

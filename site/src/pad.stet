@@ -51,8 +51,27 @@ pub live can_undo = @history.can_undo()
 
 pub var last_difference = Difference {}
 
+// These six are all that may write to storage, as app.stet claims, so keep each to its one call.
+// The first takes no number, so that its callers can't reach another job.
+fn save_open_job(make_change: pure fn(edit Job)) {
+  open = @number
+  @saved.change(book => book.change(open, make_change))
+}
+
+fn save_new_job(fresh: Job, own: Int?) -> Int { @saved.change(book => book.start(fresh, own)) }
+
+pub fn delete_job(chosen: Int) { @saved.change(book => book.remove(chosen)) }
+
+fn save_again() {
+  @saved.change(_ => {})
+}
+
+fn save_number(open: Int) { @saved_number.set(open) }
+
+fn save_stop(next: Stop) { @saved_stop.set(next) }
+
 pub fn walk_to(next: Stop) {
-  @saved_stop.set(next)
+  save_stop(next)
   @last_difference = Difference {}
 }
 
@@ -83,22 +102,21 @@ fn change_undoably(make_change: pure fn(edit Survey)) {
 
 // A job is dated by its first answer.
 fn change_survey(make_change: pure fn(edit Survey)) {
-  (open, before, today) = (@number, copy @current, locale.local_date(Clock.now()))
-  @saved.change(book => book.change(open, it => {
+  (before, today) = (copy @current, locale.local_date(Clock.now()))
+  save_open_job(it => {
     make_change(edit it.survey)
     if it.surveyed_on is none { it.surveyed_on = today }
-  }))
+  })
 
   @last_difference = loading.difference(before, @current)
 }
 
 pub fn change_details(make_change: pure fn(edit Details)) {
-  open = @number
-  @saved.change(book => book.change(open, it => make_change(edit it.details)))
+  save_open_job(it => make_change(edit it.details))
 }
 
 pub fn open_job(chosen: Int) {
-  @saved_number.set(chosen)
+  save_number(chosen)
   forget_changes()
   walk_to(:work)
 }
@@ -106,8 +124,7 @@ pub fn open_job(chosen: Int) {
 var last_started: Int? = none
 
 pub fn start_job(fresh: Job) {
-  own = @last_started
-  started = @saved.change(book => book.start(fresh, own))
+  started = save_new_job(fresh, @last_started)
   @last_started = started
   is_put_away = started != @number and @job != Job {} and not @saved.has_failed
   if is_put_away {
@@ -116,8 +133,6 @@ pub fn start_job(fresh: Job) {
 
   open_job(started)
 }
-
-pub fn delete_job(chosen: Int) { @saved.change(book => book.remove(chosen)) }
 
 task notice_jobs {
   run while @saved.found is not none and not @is_unreadable
@@ -131,8 +146,8 @@ task save_when_possible {
 
   loop {
     await sleep(5s)
-    @saved.change(_ => {})
-    @saved_number.set(@number)
+    save_again()
+    save_number(@number)
   }
 }
 
@@ -146,7 +161,7 @@ task guard_unsaved_work {
 task hold_place {
   restart on @number
 
-  held = @saved_number.value else return @saved_number.set(@number)
+  held = @saved_number.value else return save_number(@number)
   if held == @number { return }
   fate = if @damaged_numbers.has(held) { "can't be read" } else { "was deleted" }
   toasts.show("Job {wording.serial(held)} {fate}. This is {wording.serial(@number)}.")

@@ -97,6 +97,7 @@ pub proof fn nothing_is_cut_under_wires(survey: Survey, side: Stop) {
 
 pub proof fn no_kind_of_wire_is_forgotten(before: Survey, kind: Choice, other: Answer) {
   require before.has(:overhead, :wires) and kind is :power_line | :phone_line | :unknown_line
+
   spec line = Answer { stop: :overhead, choice: kind }
   spec was_given = before.answers.has(other)
   claim after_giving(before, line).answers.has(other) == (was_given or other == line)
