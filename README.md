@@ -13,16 +13,14 @@ It's written in Stet, whose pages are experimental. These commands need Node 22.
     stet prove             # proves the claims
     stet release           # writes the site to site/dist
 
-## Questions for the owner
+## Limits
 
-The brief doesn't settle these, and each can do harm as it's built. Please decide them before a release.
+The owner has settled these, and the choices under "Where the brief was silent".
 
-1. **Can wires be both power and phone?** The form takes one kind, so ticking "Phone or broadband" after "Power" takes "Ring the electricity network" off the list, though the hold stays. It could take several, but after a rollback the older page couldn't read a book that had both.
-2. **Should a side that wires pass over ever say "May drop"?** It's shaded by what's beneath it, with the wires drawn across it and the job on hold. It could have a shading of its own.
-3. **Is the firm's kit right for these jobs?** A tree under 6m is "Ready to load" with an anchor in a nearby tree and no climbing kit. A crane that stands in the road brings no cones or traffic management. Either answer could call for that kit.
-4. **Should there be a way to get jobs out of the browser?** Clearing its data loses them all, and one damaged survey makes the whole book unreadable. The page could offer a backup file, or keep the jobs that it can still read.
-5. **Should the surveyor be able to change the date?** It's the day of the first tick, even one that was undone. It could be a field under Details.
-6. **Do two tabs need to save at the same instant?** If they save within a few milliseconds, one change is lost. Saving each job by itself would confine that to two tabs on one job, but the saved books would have to be moved over.
+- **The date is that of the first tick,** even one that was undone, and can't be changed.
+- **There's no backup file.** Clearing the browser's data loses every job.
+- **Two tabs that save at the same instant may lose one change.**
+- **An older page needn't read what this one saves.** It takes a book with two kinds of wire on a job, or with a damaged job, for a broken one.
 
 ## The rules
 
