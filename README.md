@@ -44,7 +44,7 @@ These hold of the code that works out the sheet and keeps the book, for every po
 - **Kit goes out with what it takes to use it.** An anchor in a nearby tree, a speedline and long ropes each come with the climbing kits. A road or a crane brings cones, and a busy road or a crane brings traffic management.
 - **A job is "Ready to load" exactly when** there are no wires, no question is open and its kit fits. Any lowering then has an anchor strop, a platform or a crane. Otherwise a job with no wires says "Check access" if its kit doesn't fit, and "Unfinished" if it does.
 - **Only two things can fail to fit:** the platform through a side gate or the house, and the stump grinder through the house.
-- **A damaged job takes no other with it.** When a book can't be read whole, each job is read from its own text alone, or else that text is kept. Nothing in a job's JSON gets the book refused.
+- **A damaged job takes no other with it.** When a book can't be read whole, each job is read from its own text alone, or else that text is kept. No value in a job gets the book refused.
 - **Starting, changing or deleting a job leaves the others as they were,** damaged ones too. A changed job gets just the change that was asked for. A new job is the latest in the book. It gets a number that the book hasn't used, unless the same tab started the latest sheet and that's still just the same.
 - **Only six small functions in pad.stet write to storage.** A save from anywhere else, of another job or of a whole new book, fails `stet check`.
 - **The page never removes a job from the book without a yes** in a dialog.
@@ -55,13 +55,13 @@ These hold of the code that works out the sheet and keeps the book, for every po
 - They know a choice or a shading by its name in the code, and not by its words on the page, apart from "Wires: do not cut".
 - The loading list is proved against the firm's table of kit. Apart from the items named above, that table is only tested, against a second copy.
 - practice.stet is a second copy of the firm's other rules. It catches a slip, but can't say that the practice is sound.
-- Splitting a stored book into its jobs, and writing a damaged one back, are only tested.
+- Splitting a stored book into its jobs, reading one job's text, and writing a damaged one back, are only tested.
 - The proof about deleting rests on Stet's experimental model of a page. That the job which goes is the one that the dialog named is only tested.
 - That each of the six saving functions makes just its one change, and that it's the job on show which gets an answer, is only tested.
 
 ### Checked as the page runs
 
-- A saved job is damaged if it has an answer to a question that isn't asked, two answers that contradict each other, or a value of the wrong kind. Jobs lists it by its number as "Can't be read", and it can only be deleted. Until then its text is kept, and its number is never used again. If no job can be read, there's a blank sheet under a new number.
+- A saved job is damaged if it has an answer to a question that isn't asked, two answers that contradict each other, or a value of the wrong kind. A date, detail or survey that is simply missing reads as blank. Jobs lists a damaged job by its number as "Can't be read", and it can only be deleted. Until then its text is kept, and its number is never used again. If no job can be read, there's a blank sheet under a new number.
 - The book itself is broken if it isn't well-formed JSON with numbered jobs, or has no job, a number twice, or a number that hasn't been given out yet.
 - The page may only load from its own site. The build also refuses code that uses Http.
 
@@ -75,7 +75,7 @@ These hold of the code that works out the sheet and keeps the book, for every po
 | Opening with no signal | test/no_signal.mjs stops the server, opens the built page again and loads its pictures. Another test compares the list of kept files with site/public. |
 | A browser that won't save | Each kind of change is made with the storage full. It's there after a reload if room was made, and otherwise the page has warned of losing it. |
 | Work on one job | The other jobs' stored text is compared after each choice, field and button of the form, each toolbar button, and opening, deleting, searching, reloading and a retried save. Two tabs also take such steps at random. |
-| Damaged and older books | Eleven kinds of damage are tried on each of three jobs, in an open tab and after a reload. So is a broken book. A book that the first version saved is read back in full. |
+| Damaged and older books | Eleven kinds of damage are tried on each of three jobs, in an open tab and after a reload. A broken book is tried both ways too. A book that the first version saved is read back in full. |
 | Scrolling | At four sizes of window, each choice on a side is still in sight once it's ticked. |
 | The rest | Examples cover Undo, saving, two tabs, a tab that missed the other's save, and the phone's layout. |
 
