@@ -24,6 +24,17 @@ The owner has settled these, and the choices under "Where the brief was silent".
 
 ## The rules
 
+### Several trees
+
+- A job has one to twelve trees, each with its own name, work, sides and wires. Access, the date and the other details are the job's.
+- A new tree gets the next number that the job has never used, and keeps it. Only undoing the adding frees that number. Removing a tree asks first, and the only tree can't be removed.
+- Undo takes back an answer, an adding or a removal, and shows where that happened.
+- The walk goes round each tree in number order, and then to Access. It ends by offering the first unfinished stop.
+- The sheet has a block for each tree, which is never split in print, and one loading list, with its reasons grouped by tree. A job whose only tree is T1 has no blocks, and no tree numbers on its sheet or in the note of a change.
+- The job has one stamp, which is the gravest that any tree or Access earns. Wires, doubt or no look at one tree holds the whole job.
+- Nothing that's done to one tree, in any tab, changes another, or takes off kit that another needs.
+- A job that was saved before there were several trees opens as T1. No job opens with a tree missing.
+
 ### Proved
 
 These hold of the code that works out the sheet and keeps the book, for every possible survey.
