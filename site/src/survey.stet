@@ -1,5 +1,5 @@
-// The answers that have been given about one tree. Everything on the sheet is worked out from
-// these.
+// The answers that have been given about one tree, or about the way in. Everything on the sheet is
+// worked out from these.
 import json { Json }
 import ./questions { Choice, Question, Stop, always_asks, are_rivals, brings_up }
 
@@ -111,6 +111,17 @@ pub fn Survey.withdraw(edit self, withdrawn: Answer) {
   }
 
   @answers = without_orphans(@answers.filter(other => other != withdrawn))
+}
+
+// Returns the answers at a stop, and then all the rest.
+pub fn Survey.split(self, stop: Stop) -> (Survey, Survey) {
+  claim every it: Answer { result.0.answers.has(it) == (@answers.has(it) and it.stop == stop) }
+  claim every it: Answer { result.1.answers.has(it) == (@answers.has(it) and it.stop != stop) }
+
+  (
+    Survey { answers: @answers.filter(it => it.stop == stop) },
+    Survey { answers: @answers.filter(it => it.stop != stop) },
+  )
 }
 
 // Drops the answers to questions that nothing brings up any more. One pass is enough, since a
