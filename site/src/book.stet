@@ -1,6 +1,7 @@
 // The book of numbered job sheets. It's what the browser saves.
 import json { Json, RawJson }
 import time
+import ./garden { Garden }
 import ./survey { Survey }
 
 pub data Details {
@@ -18,6 +19,8 @@ pub data Job {
 }
 
 pub Job is Json
+
+pub fn Job.garden(self) -> Garden { Garden.of_one_tree(@details.tree, @survey) }
 
 // `damaged` has what was stored for each job that can't be read.
 pub type Book {

@@ -1,4 +1,5 @@
 import test_tabs { BrowserTab, css }
+import ./garden { Garden }
 import ./questions { Choice, Stop }
 import ./survey { Answer, Survey }
 
@@ -14,6 +15,8 @@ pub fn surveyed(stops: [(Stop, List<Choice>)]) -> Survey {
 
   survey
 }
+
+pub fn one_tree(stops: [(Stop, List<Choice>)]) -> Garden { Garden.of_one_tree("", surveyed(stops)) }
 
 // Goes to a stop by its tab, and clicks each of the labels there.
 pub fn answer(tab: BrowserTab, stop: Str, labels: [Str]) {

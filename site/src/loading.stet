@@ -1,58 +1,99 @@
 // The loading list. It's never stored, so it can't fall out of step with the answers.
+import ./garden { Garden }
 import ./kit { Item, calls_for }
 import ./survey { Answer, Survey }
 
-// `reasons` has every answer that calls for the item, in the order of the form.
-pub data Line { key item: Item, reasons: List<Answer> }
+// An answer, and the number of the tree that it's about. One from Access has no tree.
+pub data Reason { tree: Int?, answer: Answer }
+
+// `reasons` has every answer that calls for the item, in the order of the walk.
+pub data Line { key item: Item, reasons: List<Reason> }
 
 pub fn needs(survey: Survey, item: Item) -> Bool {
   survey.answers.any(answer => calls_for(answer.choice, item))
 }
 
-pub fn reasons_for(survey: Survey, item: Item) -> List<Answer> {
-  claim every answer: Answer {
-    result.has(answer) == (survey.answers.has(answer) and calls_for(answer.choice, item))
-  }
+pub fn is_needed(garden: Garden, item: Item) -> Bool {
+  claim result == (any it: Reason { is_given(garden, it) and calls_for(it.answer.choice, item) })
 
-  reasons = survey.answers.filter(answer => calls_for(answer.choice, item))
-  reasons.sorted_by(answer => (Int(answer.stop), Int(answer.choice)))
+  needs(garden.access, item) or garden.trees.any((_, tree) => needs(tree.survey, item))
 }
 
-pub fn list(survey: Survey) -> List<Line> {
+pub fn trees_that_need(garden: Garden, item: Item) -> List<Int> {
+  claim every number: Int {
+    result.has(number) == (garden.trees.get(number) is some(tree) and needs(tree.survey, item))
+  }
+
+  garden.numbers().filter(number => needs(garden.trees[number].survey, item))
+}
+
+fn is_given(garden: Garden, reason: Reason) -> Bool {
+  number = reason.tree else return garden.access.answers.has(reason.answer)
+  garden.trees.get(number) is some(tree) and tree.survey.answers.has(reason.answer)
+}
+
+fn reasons_in(survey: Survey, tree: Int?, item: Item) -> List<Reason> {
+  claim every it: Reason {
+    result.has(it)
+      == (it.tree == tree and survey.answers.has(it.answer) and calls_for(it.answer.choice, item))
+  }
+
+  var answers = survey.answers.filter(answer => calls_for(answer.choice, item))
+  answers.sort_by(answer => (Int(answer.stop), Int(answer.choice)))
+  answers.map(answer => Reason { tree, answer })
+}
+
+pub fn reasons_for(garden: Garden, item: Item) -> List<Reason> {
+  claim every it: Reason {
+    result.has(it) == (is_given(garden, it) and calls_for(it.answer.choice, item))
+  }
+
+  garden.numbers().flat_map(number => reasons_in(garden.trees[number].survey, number, item))
+    + reasons_in(garden.access, none, item)
+}
+
+pub fn list(garden: Garden) -> List<Line> {
   // An item is listed exactly when some answer calls for it, and then only once.
-  claim every item: Item { result.any(line => line.item == item) == needs(survey, item) }
+  claim every item: Item {
+    result.any(line => line.item == item) == is_needed(garden, item)
+  }
+
   claim every i in 1..result.size { Int(result[i - 1].item) < Int(result[i].item) }
 
   // Each line gives all of its reasons, and has at least one.
   claim every line in result {
-    line.reasons == reasons_for(survey, line.item) and not line.reasons.is_empty()
+    line.reasons == reasons_for(garden, line.item) and not line.reasons.is_empty()
   }
 
   var lines = List<Line>()
   for done, item in Item.all {
     invariant every other: Item {
-      lines.any(line => line.item == other) == (Int(other) < done and needs(survey, other))
+      lines.any(line => line.item == other) == (Int(other) < done and is_needed(garden, other))
     }
 
-    if needs(survey, item) {
-      lines.push(Line { item, reasons: reasons_for(survey, item) })
+    if is_needed(garden, item) {
+      lines.push(Line { item, reasons: reasons_for(garden, item) })
     }
   }
 
   lines
 }
 
-// What a change of answer did to the list. `kept` has the items that lost one reason and stayed
-// for another that they already had.
-pub data Difference { added: List<Item> = [], removed: List<Item> = [], kept: List<Line> = [] }
+// `reasons` has those that the item had before and still has. `trees` has every tree that needs it
+// now, even one that has just swapped its reason for another.
+pub data Kept { key item: Item, reasons: List<Reason>, trees: List<Int> }
 
-pub fn difference(before: Survey, after: Survey) -> Difference {
+// What a change did to the list. `kept` has the items that lost one reason and stayed for another
+// that they already had.
+pub data Difference { added: List<Item> = [], removed: List<Item> = [], kept: List<Kept> = [] }
+
+pub fn difference(before: Garden, after: Garden) -> Difference {
   claim every item: Item {
-    result.added.has(item) == (needs(after, item) and not needs(before, item))
+    result.added.has(item) == (is_needed(after, item) and not is_needed(before, item))
   }
 
   claim every item: Item {
-    result.removed.has(item) == (needs(before, item) and not needs(after, item))
+    result.removed.has(item) == (is_needed(before, item) and not is_needed(after, item))
   }
 
   claim every item: Item {
@@ -61,13 +102,13 @@ pub fn difference(before: Survey, after: Survey) -> Difference {
 
   // A kept item is given just the reasons that it had before and still has.
   claim every line in result.kept {
-    every answer: Answer {
-      line.reasons.has(answer)
-        == (calls_for(answer.choice, line.item)
-          and before.answers.has(answer)
-          and after.answers.has(answer))
+    every it: Reason {
+      line.reasons.has(it)
+        == (calls_for(it.answer.choice, line.item) and is_given(before, it) and is_given(after, it))
     }
   }
+
+  claim every line in result.kept { line.trees == trees_that_need(after, line.item) }
 
   // Each list is in the order of the loading list, so it names nothing twice.
   claim is_in_order(result.added) and is_in_order(result.removed)
@@ -77,12 +118,12 @@ pub fn difference(before: Survey, after: Survey) -> Difference {
   for done, item in Item.all {
     invariant every other: Item {
       found.added.has(other)
-        == (Int(other) < done and needs(after, other) and not needs(before, other))
+        == (Int(other) < done and is_needed(after, other) and not is_needed(before, other))
     }
 
     invariant every other: Item {
       found.removed.has(other)
-        == (Int(other) < done and needs(before, other) and not needs(after, other))
+        == (Int(other) < done and is_needed(before, other) and not is_needed(after, other))
     }
 
     invariant every other: Item {
@@ -94,35 +135,36 @@ pub fn difference(before: Survey, after: Survey) -> Difference {
 
     earlier = reasons_for(before, item)
     remaining = still_given(earlier, after)
-    prove earlier.is_empty() == not needs(before, item)
+    prove earlier.is_empty() == not is_needed(before, item)
     prove (0 < remaining.size < earlier.size) == is_kept(before, after, item)
     if earlier.is_empty() {
-      if needs(after, item) { found.added.push(item) }
-    } else if not needs(after, item) {
+      if is_needed(after, item) { found.added.push(item) }
+    } else if not is_needed(after, item) {
       found.removed.push(item)
     } else if 0 < remaining.size < earlier.size {
-      found.kept.push(Line { item, reasons: remaining })
+      found.kept.push(Kept { item, reasons: remaining, trees: trees_that_need(after, item) })
     }
   }
 
   found
 }
 
-fn still_given(answers: [Answer], survey: Survey) -> List<Answer> {
-  claim every it: Answer {
-    result.has(it) == (answers.has(it) and survey.answers.has(it))
-  }
+fn still_given(reasons: [Reason], garden: Garden) -> List<Reason> {
+  claim every it: Reason { result.has(it) == (reasons.has(it) and is_given(garden, it)) }
+  claim (result.size > 0) == (any it in reasons { is_given(garden, it) })
+  claim (result.size < reasons.size) == (any it in reasons { not is_given(garden, it) })
 
-  claim (result.size > 0) == (any it in answers { survey.answers.has(it) })
-  claim (result.size < answers.size) == (any it in answers { not survey.answers.has(it) })
-
-  answers.filter(answer => survey.answers.has(answer))
+  reasons.filter(reason => is_given(garden, reason))
 }
 
-spec fn is_kept(before: Survey, after: Survey, item: Item) -> Bool {
+spec fn is_kept(before: Garden, after: Garden, item: Item) -> Bool {
   opaque
-  (any lost in before.answers { calls_for(lost.choice, item) and not after.answers.has(lost) })
-    and (any left in before.answers { calls_for(left.choice, item) and after.answers.has(left) })
+  (any lost: Reason {
+    calls_for(lost.answer.choice, item) and is_given(before, lost) and not is_given(after, lost)
+  })
+    and (any left: Reason {
+      calls_for(left.answer.choice, item) and is_given(before, left) and is_given(after, left)
+    })
 }
 
 spec fn is_in_order(items: [Item]) -> Bool {

@@ -1,11 +1,12 @@
 // The sheet's loading list, with a box for the crew to tick beside each item.
+import ./garden { Garden }
 import ./kit { Kind }
 import ./loading
-import ./survey { Survey }
 import ./wording
 
-pub view LoadingList(survey: Survey) {
-  live lines = loading.list(survey)
+pub view LoadingList(garden: Garden) {
+  live lines = loading.list(garden)
+  live is_numbered = wording.is_numbered(garden)
 
   if @lines.is_empty() {
     <p class="blank">
@@ -19,7 +20,7 @@ pub view LoadingList(survey: Survey) {
         for line in @lines if line.item.kind == kind {
           <li class="carbon" data-item={line.item}>
             <strong class="item">{line.item.label}</strong>
-            <p class="reason">"{line.item.purpose}: {wording.reasons(line.reasons)}"</p>
+            <p class="reason">"{line.item.purpose}: {wording.reasons(line.reasons, @is_numbered)}"</p>
           </li>
         }
       </ul>

@@ -3,7 +3,7 @@ import ./kit { Item }
 import ./loading { Difference }
 import ./wording
 
-pub view News(difference: Difference) {
+pub view News(difference: Difference, is_numbered: Bool) {
   <div class="news" role="status">
     if not difference.added.is_empty() {
       <p class="added"><b>"Added"</b>" {labels(difference.added)}"</p>
@@ -12,7 +12,12 @@ pub view News(difference: Difference) {
       <p class="removed"><b>"Taken off"</b>" {labels(difference.removed)}"</p>
     }
     for line in difference.kept {
-      <p class="kept"><b>"Kept"</b>" {line.item.label}: {wording.reasons(line.reasons)}"</p>
+      why = if is_numbered {
+        wording.tags(line.trees)
+      } else {
+        wording.reasons(line.reasons, false)
+      }
+      <p class="kept"><b>"Kept"</b>" {line.item.label}: {why}"</p>
     }
   </div>
 }

@@ -42,6 +42,8 @@ pub live number = if @saved_number.value is some(held) and @jobs.has(held) {
 }
 
 pub live job: Job = @jobs.get(@number) else panic("the open job is in the book")
+pub live garden = @job.garden()
+pub live is_numbered = wording.is_numbered(@garden)
 pub live current = @job.survey
 pub live stop = @saved_stop.value
 
@@ -102,13 +104,13 @@ fn change_undoably(make_change: pure fn(edit Survey)) {
 
 // A job is dated by its first answer.
 fn change_survey(make_change: pure fn(edit Survey)) {
-  (before, today) = (copy @current, locale.local_date(Clock.now()))
+  (before, today) = (copy @garden, locale.local_date(Clock.now()))
   save_open_job(it => {
     make_change(edit it.survey)
     if it.surveyed_on is none { it.surveyed_on = today }
   })
 
-  @last_difference = loading.difference(before, @current)
+  @last_difference = loading.difference(before, @garden)
 }
 
 pub fn change_details(make_change: pure fn(edit Details)) {

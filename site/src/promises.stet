@@ -1,5 +1,6 @@
 // The page's promises, proved for every survey that can exist. They name the greenhouse, the rope
 // and the wires outright, so that a slip in one of the firm's tables breaks a proof.
+import ./garden { Garden }
 import ./kit { Item, calls_for }
 import ./loading { needs }
 import ./practice { has_wires_above }
@@ -144,7 +145,7 @@ pub proof fn a_ready_job_has_no_surprises(survey: Survey, side: Stop) {
 }
 
 // A surveyor who only reads the notes has the same list in her head as the crew has on paper.
-pub proof fn the_note_of_a_change_never_misleads(before: Survey, after: Survey, item: Item) {
+pub proof fn the_note_of_a_change_never_misleads(before: Garden, after: Garden, item: Item) {
   spec note = loading.difference(before, after)
   spec was_listed = loading.list(before).any(line => line.item == item)
   spec is_listed = loading.list(after).any(line => line.item == item)

@@ -38,7 +38,7 @@ pub view Sheet(number: Int, job: Job, here: Stop, on.visit: Stop) {
       }
     </dl>
     <h3>"Loading list"</h3>
-    <LoadingList survey={survey}/>
+    <LoadingList garden={job.garden()}/>
     <footer>
       "These questions and this kit are Rook & Rowan's own practice, and not an industry standard. "
       "The crew still makes its own risk assessment on the day."

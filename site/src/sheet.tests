@@ -1,4 +1,5 @@
 import test_tabs { BrowserTab, css, open_tab }
+import ./garden { Garden }
 import ./helpers { answer, answer_everything, entry }
 import ./loading
 import ./questions { Choice }
@@ -152,9 +153,9 @@ fn expect_drawn(tab: BrowserTab, survey: Survey, here: Stop) {
   expect stamp(tab) == "{earned.title} {earned.detail}"
   expect tab.is_visible(css(".hold")) == earned.is_hold
 
-  lines = loading.list(survey)
+  lines = loading.list(Garden.of_one_tree("", survey))
   expect tab.texts(css(".kinds li"))
-    == lines.map(it => "{it.item.label} {it.item.purpose}: {wording.reasons(it.reasons)}")
+    == lines.map(it => "{it.item.label} {it.item.purpose}: {wording.reasons(it.reasons, false)}")
 }
 
 // Ticks the choice, after whichever ones it takes to bring up its question.

@@ -38,7 +38,7 @@ pub view Walk() {
       </div>
     </tabs.Panel>
     <div class="foot">
-      <News difference={pad.last_difference}/>
+      <News difference={pad.last_difference} is_numbered={pad.is_numbered}/>
       if pad.is_unsaved {
         <p class="unsaved" role="alert">
           <b>"Not saved."</b>" Print the sheet before you close or reload this page."

@@ -1,4 +1,6 @@
 // The phrases that the form, the sheet and the job book share.
+import ./garden { Garden }
+import ./loading { Reason }
 import ./questions { Stop }
 import ./survey { Answer, Survey }
 
@@ -7,8 +9,26 @@ pub fn summary(survey: Survey, stop: Stop) -> Text {
   survey.choices(stop).map(choice => choice.note).join("; ")
 }
 
+// A job whose only tree is T1 has no need to name it.
+pub fn is_numbered(garden: Garden) -> Bool { garden.trees.size > 1 or not garden.trees.has(1) }
+
+pub fn tag(tree: Int) -> Text { "T{tree}" }
+
+pub fn tags(trees: [Int]) -> Text { trees.map(tag).join(", ") }
+
+// Such as "T1 greenhouse (north); T2 pond (west)".
+pub fn reasons(given: [Reason], names_trees: Bool) -> Text {
+  var groups = List<Text>()
+  for tree in Set.of(given.map(it => it.tree)) {
+    words = notes(given.filter(it => it.tree == tree).map(it => it.answer))
+    groups.push(if names_trees and tree is some(number) { "{tag(number)} {words}" } else { words })
+  }
+
+  groups.join("; ")
+}
+
 // Such as "greenhouse (north), pond (east, west)". A thing on several sides is named once.
-pub fn reasons(answers: [Answer]) -> Text {
+fn notes(answers: [Answer]) -> Text {
   var parts = List<Text>()
   for choice in Set.of(answers.map(it => it.choice)) {
     sides = answers.filter(it => it.choice == choice and it.stop.is_side()).map(it => it.stop.name)
