@@ -6,6 +6,10 @@ const max_trees = 12
 
 pub data Tree { name: Text = "", survey: Survey }
 
+pub fn Tree.is_done(self) -> Bool {
+  Stop.all.all(stop => not stop.is_at_tree() or @survey.is_done(stop))
+}
+
 // Each tree is kept under the number that's tagged on its trunk.
 pub type Garden {
   pub readonly trees: Map<Int, Tree>,

@@ -20,7 +20,9 @@ pub view LoadingList(garden: Garden) {
         for line in @lines if line.item.kind == kind {
           <li class="carbon" data-item={line.item}>
             <strong class="item">{line.item.label}</strong>
-            <p class="reason">"{line.item.purpose}: {wording.reasons(line.reasons, @is_numbered)}"</p>
+            <p class="reason">
+              "{line.item.purpose}: {wording.reasons(line.reasons, @is_numbered)}"
+            </p>
           </li>
         }
       </ul>

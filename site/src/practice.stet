@@ -1,6 +1,7 @@
 // The firm's practice, written out a second time and proved of every survey. Each rule goes both
 // ways, so a row that's added to one of the firm's tables breaks a proof, as a lost row does. Don't
 // build these rules from those tables, or one slip would change both.
+import ./garden { Garden }
 import ./kit { Item }
 import ./questions { Choice, Question, Stop }
 import ./survey { Answer, Survey }
@@ -77,32 +78,43 @@ pub proof fn each_side_gets_its_shading(survey: Survey, side: Stop) {
   claim (zone(survey, side) == :drop) == (may_drop and not has_people_beneath(survey, side))
 }
 
-spec fn platform_is_stuck(survey: Survey) -> Bool {
-  (any side: Stop { survey.has(side, :platform) })
-    and (survey.has(:access, :side_gate) or survey.has(:access, :through_house))
+spec fn any_tree_has(garden: Garden, stop: Stop, choice: Choice) -> Bool {
+  any _, tree in garden.trees { tree.survey.has(stop, choice) }
 }
 
-spec fn grinder_is_stuck(survey: Survey) -> Bool {
-  survey.has(:work, :grind_stump) and survey.has(:access, :through_house)
+spec fn platform_is_stuck(garden: Garden) -> Bool {
+  (any side: Stop { any_tree_has(garden, side, :platform) })
+    and (garden.access.has(:access, :side_gate) or garden.access.has(:access, :through_house))
 }
 
-pub proof fn only_a_platform_or_a_grinder_gets_stuck(survey: Survey, item: Item) {
-  claim is_stuck(survey, item) == match item {
-    :platform => platform_is_stuck(survey)
-    :grinder => grinder_is_stuck(survey)
+spec fn grinder_is_stuck(garden: Garden) -> Bool {
+  any_tree_has(garden, :work, :grind_stump) and garden.access.has(:access, :through_house)
+}
+
+pub proof fn only_a_platform_or_a_grinder_gets_stuck(garden: Garden, item: Item) {
+  claim is_stuck(garden, item) == match item {
+    :platform => platform_is_stuck(garden)
+    :grinder => grinder_is_stuck(garden)
     else => false
   }
 }
 
-pub proof fn each_job_gets_its_stamp(survey: Survey) {
-  spec has_no_wires = survey.has(:overhead, :no_wires)
-  spec kit_fits = not platform_is_stuck(survey) and not grinder_is_stuck(survey)
-  spec is_complete = every stop: Stop { survey.is_done(stop) }
-  claim (stamp(survey) == :ready) == (has_no_wires and kit_fits and is_complete)
-  claim (stamp(survey) == :unfinished) == (has_no_wires and kit_fits and not is_complete)
-  claim (stamp(survey) == :stuck) == (has_no_wires and not kit_fits)
-  claim (stamp(survey) == :wires) == survey.has(:overhead, :wires)
-  claim (stamp(survey) == :doubt) == survey.has(:overhead, :wires_unsure)
-  claim (stamp(survey) == :unchecked) == not survey.has_answered(:overhead, :wires)
-  claim (stamp(survey) == :ready) == (stamp(survey).title == "Ready to load")
+pub proof fn each_job_gets_its_stamp(garden: Garden) {
+  spec has_wires = any_tree_has(garden, :overhead, :wires)
+  spec has_doubt = any_tree_has(garden, :overhead, :wires_unsure)
+  spec has_looked = every _, tree in garden.trees { tree.survey.has_answered(:overhead, :wires) }
+  spec has_no_wires = every _, tree in garden.trees { tree.survey.has(:overhead, :no_wires) }
+  spec kit_fits = not platform_is_stuck(garden) and not grinder_is_stuck(garden)
+  spec is_complete = garden.access.is_done(:access)
+    and (every _, tree in garden.trees {
+      every stop: Stop { stop == :access or tree.survey.is_done(stop) }
+    })
+
+  claim (stamp(garden) == :ready) == (has_no_wires and kit_fits and is_complete)
+  claim (stamp(garden) == :unfinished) == (has_no_wires and kit_fits and not is_complete)
+  claim (stamp(garden) == :stuck) == (has_no_wires and not kit_fits)
+  claim (stamp(garden) == :wires) == has_wires
+  claim (stamp(garden) == :doubt) == (has_doubt and not has_wires)
+  claim (stamp(garden) == :unchecked) == not (has_wires or has_doubt or has_looked)
+  claim (stamp(garden) == :ready) == (stamp(garden).title == "Ready to load")
 }

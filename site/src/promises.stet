@@ -36,11 +36,21 @@ pub proof fn an_unanswered_side_is_never_clear(survey: Survey, side: Stop, quest
   }
 }
 
-// Only a plain "no wires" lifts the hold.
-pub proof fn wires_or_doubt_hold_the_job(survey: Survey, stop: Stop) {
-  claim if survey.has(stop, :wires) or survey.has(stop, :wires_unsure) { stamp(survey).is_hold }
-  claim stamp(survey).is_hold == not survey.has(:overhead, :no_wires)
-  claim stamp(survey).is_hold == (stamp(survey).title == "On hold")
+// Only a plain "no wires" at every tree lifts the hold.
+pub proof fn wires_or_doubt_hold_the_job(garden: Garden, number: Int, stop: Stop) {
+  require garden.trees.has(number)
+
+  spec survey = garden.trees[number].survey
+  claim if survey.has(stop, :wires) or survey.has(stop, :wires_unsure) { stamp(garden).is_hold }
+  claim if not survey.has_answered(:overhead, :wires) { stamp(garden).is_hold }
+  claim stamp(garden).is_hold
+    == (any _, tree in garden.trees { not tree.survey.has(:overhead, :no_wires) })
+  claim stamp(garden).is_hold == (stamp(garden).title == "On hold")
+}
+
+pub proof fn the_hold_names_each_tree_that_may_have_wires(garden: Garden, number: Int) {
+  claim verdicts.held_by(garden).has(number)
+    == (garden.trees.get(number) is some(tree) and not tree.survey.has(:overhead, :no_wires))
 }
 
 pub proof fn a_change_keeps_what_another_side_needs(
@@ -129,19 +139,27 @@ pub proof fn an_anchor_tree_is_climbed_and_drivers_are_warned(survey: Survey, si
   claim if survey.has(side, :road_busy) or survey.has(side, :crane) { needs(survey, :traffic_firm) }
 }
 
-pub proof fn a_ready_job_has_no_surprises(survey: Survey, side: Stop) {
-  require stamp(survey) == :ready
-  claim survey.is_done(side) and needs(survey, :saws)
+pub proof fn a_ready_job_has_no_surprises(garden: Garden, number: Int, side: Stop) {
+  require stamp(garden) == :ready and garden.trees.has(number)
+
+  spec survey = garden.trees[number].survey
+  claim garden.survey_at(number, side).is_done(side) and needs(survey, :saws)
   claim if zone(survey, side) == :lower {
     needs(survey, :anchor_strop) or needs(survey, :platform) or needs(survey, :book_crane)
   }
 
-  claim if needs(survey, :platform) { survey.has(:access, :drive) }
-  claim if needs(survey, :grinder) { not survey.has(:access, :through_house) }
+  claim if needs(survey, :platform) { garden.access.has(:access, :drive) }
+  claim if needs(survey, :grinder) { not garden.access.has(:access, :through_house) }
 
-  prove survey.is_done(:access)
-  prove survey.has_answered(:access, :way_in)
-  prove not verdicts.is_stuck(survey, :platform)
+  prove garden.access.is_done(:access)
+  prove garden.access.has_answered(:access, :way_in)
+  prove not verdicts.is_stuck(garden, :platform)
+}
+
+// This carries what's promised above of one tree's kit over to the job's list.
+pub proof fn the_list_has_what_any_tree_needs(garden: Garden, item: Item) {
+  claim loading.list(garden).any(line => line.item == item)
+    == (needs(garden.access, item) or (any _, tree in garden.trees { needs(tree.survey, item) }))
 }
 
 // A surveyor who only reads the notes has the same list in her head as the crew has on paper.

@@ -20,6 +20,9 @@ pub const sides: List<Stop> = [:north, :east, :south, :west]
 
 pub fn Stop.is_side(self) -> Bool { self is :north | :east | :south | :west }
 
+// The others are visited once for the whole job.
+pub fn Stop.is_at_tree(self) -> Bool { self is not :access | :details }
+
 pub table Question | prompt: Str                    | takes_several: Bool = false {
   work             | "What work is wanted?"         | true
   stump            | "What happens to the stump?"

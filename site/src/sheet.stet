@@ -1,7 +1,9 @@
 // The crew's copy of the job sheet.
 import locale
 import ./book { Job }
+import ./garden { Garden }
 import ./kit { Item }
+import ./loading { trees_that_need }
 import ./loading_list { LoadingList }
 import ./plan { Plan }
 import ./questions { Stop, sides }
@@ -12,7 +14,7 @@ import ./wording
 pub view Sheet(number: Int, job: Job, here: Stop, on.visit: Stop) {
   <article class="sheet" id="sheet" aria-label="Job sheet" tabindex="-1">
     survey = job.survey
-    stamp = verdicts.stamp(survey)
+    stamp = verdicts.stamp(job.garden())
     <header>
       <p class="firm">"Rook & Rowan" <small>"Tree surgeons"</small></p>
       <h2>"Job sheet" <small>"Crew copy"</small></h2>
@@ -22,7 +24,7 @@ pub view Sheet(number: Int, job: Job, here: Stop, on.visit: Stop) {
       <Particulars job={job}/>
       <RubberStamp stamp={stamp}/>
     </div>
-    <Warnings survey={survey}/>
+    <Warnings garden={job.garden()}/>
     <h3>"Where the branches land"</h3>
     <div class="crown">
       <Plan survey={survey} here={here} on.visit={on.visit(value)}/>
@@ -84,16 +86,21 @@ view Entry(label: Str, children: view()) {
   </div>
 }
 
-view Warnings(survey: Survey) {
-  live stamp = verdicts.stamp(survey)
+view Warnings(garden: Garden) {
+  live stamp = verdicts.stamp(garden)
+  live is_numbered = wording.is_numbered(garden)
 
   if @stamp.is_hold {
     <p class="notice hold" class.quiet={@stamp == :unchecked}>
       "On hold for further checks. Nobody climbs or cuts until the wires have been checked."
+      if @is_numbered { " Held by {wording.tags(verdicts.held_by(garden))}." }
     </p>
   }
-  for item in Item.all if verdicts.is_stuck(survey, item) {
-    <p class="notice too-wide">"The {item.label.lower_ascii()} is too wide for the way in."</p>
+  for item in Item.all if verdicts.is_stuck(garden, item) {
+    trees = if @is_numbered { " ({wording.tags(trees_that_need(garden, item))})" } else { "" }
+    <p class="notice too-wide">
+      "The {item.label.lower_ascii()} is too wide for the way in{trees}."
+    </p>
   }
 }
 

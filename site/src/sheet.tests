@@ -149,11 +149,12 @@ fn expect_drawn(tab: BrowserTab, survey: Survey, here: Stop) {
   expect tab.texts(css(".choice:has(:checked)")) == survey.choices(here).map(it => "{it.label}")
   expect tab.texts(css(".zone")) == sides.map(side => "{verdicts.zone(survey, side).label}")
 
-  earned = verdicts.stamp(survey)
+  garden = Garden.of_one_tree("", survey)
+  earned = verdicts.stamp(garden)
   expect stamp(tab) == "{earned.title} {earned.detail}"
   expect tab.is_visible(css(".hold")) == earned.is_hold
 
-  lines = loading.list(Garden.of_one_tree("", survey))
+  lines = loading.list(garden)
   expect tab.texts(css(".kinds li"))
     == lines.map(it => "{it.item.label} {it.item.purpose}: {wording.reasons(it.reasons, false)}")
 }

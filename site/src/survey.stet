@@ -115,8 +115,13 @@ pub fn Survey.withdraw(edit self, withdrawn: Answer) {
 
 // Returns the answers at a stop, and then all the rest.
 pub fn Survey.split(self, stop: Stop) -> (Survey, Survey) {
-  claim every it: Answer { result.0.answers.has(it) == (@answers.has(it) and it.stop == stop) }
-  claim every it: Answer { result.1.answers.has(it) == (@answers.has(it) and it.stop != stop) }
+  claim every it: Answer {
+    result.0.answers.has(it) == (@answers.has(it) and it.stop == stop)
+  }
+
+  claim every it: Answer {
+    result.1.answers.has(it) == (@answers.has(it) and it.stop != stop)
+  }
 
   (
     Survey { answers: @answers.filter(it => it.stop == stop) },

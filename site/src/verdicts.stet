@@ -1,4 +1,5 @@
 // What the sheet concludes: how each side of the crown is shaded, and which stamp the job gets.
+import ./garden { Garden, Tree }
 import ./kit { Item }
 import ./loading
 import ./questions { Choice, Landing, Stop }
@@ -41,9 +42,9 @@ table is_too_wide(item: Item, way_in: Choice) -> Bool {
   _         | _                            => false
 }
 
-// Whether the item is on the list and can't get to the tree.
-pub fn is_stuck(survey: Survey, item: Item) -> Bool {
-  loading.needs(survey, item) and survey.answers.any(it => is_too_wide(item, it.choice))
+// Whether the item is on the list and can't get to the trees.
+pub fn is_stuck(garden: Garden, item: Item) -> Bool {
+  garden.access.answers.any(it => is_too_wide(item, it.choice)) and loading.is_needed(garden, item)
 }
 
 pub table Stamp | title: Str      | detail: Str             | is_hold: Bool = false {
@@ -55,12 +56,20 @@ pub table Stamp | title: Str      | detail: Str             | is_hold: Bool = fa
   ready         | "Ready to load" | "survey complete"
 }
 
-pub fn stamp(survey: Survey) -> Stamp {
-  if survey.has(:overhead, :wires) { return :wires }
-  if survey.has(:overhead, :wires_unsure) { return :doubt }
+// Until somebody has looked, the wires are in doubt too.
+fn is_held(tree: Tree) -> Bool { not tree.survey.has(:overhead, :no_wires) }
 
-  // Until somebody has looked, the wires are in doubt too.
-  if not survey.has(:overhead, :no_wires) { return :unchecked }
-  if Item.all.any(item => is_stuck(survey, item)) { return :stuck }
-  if Stop.all.all(stop => survey.is_done(stop)) { :ready } else { :unfinished }
+pub fn held_by(garden: Garden) -> List<Int> {
+  garden.numbers().filter(number => is_held(garden.trees[number]))
+}
+
+pub fn stamp(garden: Garden) -> Stamp {
+  trees = garden.trees
+  if trees.any((_, tree) => tree.survey.has(:overhead, :wires)) { return :wires }
+  if trees.any((_, tree) => tree.survey.has(:overhead, :wires_unsure)) { return :doubt }
+  if trees.any((_, tree) => is_held(tree)) { return :unchecked }
+  if Item.all.any(item => is_stuck(garden, item)) { return :stuck }
+
+  is_complete = garden.access.is_done(:access) and trees.all((_, tree) => tree.is_done())
+  if is_complete { :ready } else { :unfinished }
 }
