@@ -73,7 +73,7 @@ view Toolbar() {
     <button on.click={pad.start_job(example.job())}>
       <Icon name={icons.tree_deciduous}/>"Example"
     </button>
-    <button on.click={pad.start_job(Job {})}><Icon name={icons.plus}/>"New job"</button>
+    <button on.click={pad.start_job(Job())}><Icon name={icons.plus}/>"New job"</button>
     <button on.click={@is_book_open = true}><Icon name={icons.book_open}/>"Jobs"</button>
     <button on.click={Window.print()}><Icon name={icons.printer}/>"Print"</button>
   </div>

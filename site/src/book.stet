@@ -4,7 +4,43 @@ import time
 import ./garden { Garden }
 import ./survey { Survey }
 
-pub data Details {
+pub data Details { customer: Text = "", address: Text = "", price: Text = "", notes: Text = "" }
+
+// The garden has no default, so that a job which has lost its trees doesn't open as a blank one.
+pub data Job { surveyed_on: time.Date? = none, details: Details = Details {}, garden: Garden }
+
+pub fn Job.new() -> Job { Job { garden: Garden() } }
+
+pub Job is Json {
+  is_saved = true
+  version = 2
+
+  // Whatever takes this for a JobV1, as an older page does, then finds it damaged and keeps it.
+  // Under a new name the trees would be skipped, and lost at the next save.
+  garden as "survey"
+
+  fn upgrade(take old: JobV1) -> Job {
+    Job {
+      surveyed_on: old.surveyed_on,
+      details: Details {
+        customer: old.details.customer,
+        address: old.details.address,
+        price: old.details.price,
+        notes: old.details.notes,
+      },
+      garden: Garden.of_one_tree(old.details.tree, old.survey),
+    }
+  }
+}
+
+// This is how a job was saved when it could only have one tree.
+data JobV1 {
+  surveyed_on: time.Date? = none,
+  details: DetailsV1 = DetailsV1 {},
+  survey: Survey = Survey(),
+}
+
+data DetailsV1 {
   customer: Text = "",
   address: Text = "",
   tree: Text = "",
@@ -12,15 +48,7 @@ pub data Details {
   notes: Text = "",
 }
 
-pub data Job {
-  surveyed_on: time.Date? = none,
-  details: Details = Details {},
-  survey: Survey = Survey(),
-}
-
-pub Job is Json
-
-pub fn Job.garden(self) -> Garden { Garden.of_one_tree(@details.tree, @survey) }
+pub JobV1 is Json
 
 // `damaged` has what was stored for each job that can't be read.
 pub type Book {
@@ -34,7 +62,10 @@ pub type Book {
   claim every number, _ in @damaged { number <= @last_number and not @jobs.has(number) }
 
 // In storage a damaged job stays among the others, so use `from_text` and `to_text`.
-pub Book is Json { skip damaged }
+pub Book is Json {
+  is_saved = true
+  skip damaged
+}
 
 // A book whose jobs haven't been read.
 data StoredBook is Json { jobs: Map<Int, RawJson>, last_number: Int }
@@ -93,7 +124,7 @@ fn read_each_job(stored: StoredBook) -> Book? {
 
   if jobs.is_empty() {
     last_number = try last_number.checked_add(1)
-    jobs[last_number] = Job {}
+    jobs[last_number] = Job()
   }
 
   Book { jobs, damaged, last_number }
@@ -101,7 +132,7 @@ fn read_each_job(stored: StoredBook) -> Book? {
 
 pub fn Book.new() -> Book {
   var jobs = Map<Int, Job>()
-  jobs[1] = Job {}
+  jobs[1] = Job()
   Book { jobs, last_number: 1 }
 }
 
@@ -168,6 +199,6 @@ pub fn Book.remove(edit self, number: Int) {
 
   _ = @damaged.swap_remove(number)
   if not @jobs.has(number) { return }
-  if @jobs.size == 1 { _ = @add(Job {}) }
+  if @jobs.size == 1 { _ = @add(Job()) }
   _ = @jobs.swap_remove(number)
 }

@@ -126,6 +126,34 @@ test "no damage to a job, wherever it is in the book, changes or hides another" 
   }
 }
 
+// The page saved this book, and drew this sheet from it, when a job could only have one tree.
+const one_tree_book: Str = embed "samples/one_tree_book.json"
+const one_tree_sheet: Str = embed "samples/one_tree_sheet.txt"
+
+fn open_one_tree_book() -> BrowserTab {
+  open_tab("/").store(:unsent, "job-book", one_tree_book)
+  open_tab("/")
+}
+
+test "a job from before there were several trees has the same sheet, before and after it's saved" {
+  tab = open_one_tree_book()
+  for _ in 0..2 {
+    expect tab.count(css(".alert, .toast")) == 0
+      and tab.value("Which tree") == "Copper beech on the corner"
+    expect tab.texts(css("#sheet")) == [one_tree_sheet.lines().join(" ")]
+    expect listed_jobs(tab)[1] == "No. 0001 Can't be read" and stored_jobs(tab)[1] == stray_crane
+    answer(tab, "Work", ["Lift the crown", "Undo"])
+    tab.reload()
+  }
+}
+
+test "a job that's deleted from an upgraded book is left nowhere in storage" {
+  tab = open_one_tree_book()
+  if each(false, true) { tab.click("Lift the crown") }
+  for label in ["Jobs", "Delete No. 0002", "Delete"] { tab.click(label) }
+  expect tab.stored_keys(:unsent) == ["job-book"] and not stored_book(tab).contains("Achebe")
+}
+
 test "if no job can be read, there's a blank sheet under a new number" {
   tab = open_three_jobs()
   for number in 1..=3 { overwrite(tab, number, damage[number]) }

@@ -1,4 +1,4 @@
-// The last stop, where the surveyor writes down whose tree it is. All of it is optional.
+// What the surveyor writes down: which tree it is, and whose. All of it is optional.
 import ./pad { change_details }
 
 pub view DetailFields() {
@@ -30,14 +30,6 @@ pub view DetailFields() {
       />
     </label>
     <label class="whole">
-      "Which tree"
-      <input
-        placeholder="Such as the beech by the back wall"
-        value={@details.tree}
-        on.input={change_details(it => it.tree = copy value)}
-      />
-    </label>
-    <label class="whole">
       "Notes for the crew"
       <textarea
         placeholder="The dog, the gate code, where to park"
@@ -46,4 +38,15 @@ pub view DetailFields() {
       ></textarea>
     </label>
   </div>
+}
+
+pub view TreeName() {
+  <label>
+    "Which tree"
+    <input
+      placeholder="Such as the beech by the back wall"
+      value={pad.tree.name}
+      on.input={pad.name_tree(value)}
+    />
+  </label>
 }

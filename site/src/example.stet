@@ -1,5 +1,6 @@
 // A finished survey of a made-up garden, for someone who has no tree to hand.
 import ./book { Details, Job }
+import ./garden { Garden }
 import ./questions { Choice, Stop }
 import ./survey { Answer, Survey }
 
@@ -16,7 +17,6 @@ const walk: List<(Stop, List<Choice>)> = [
 const details = Details {
   customer: "Mrs Achebe (example)",
   address: "4 Mill Lane, Nether Coombe",
-  tree: "Copper beech on the corner",
   price: "£980 + VAT",
   notes: "Find the tortoise before starting.",
 }
@@ -27,5 +27,5 @@ pub fn job() -> Job {
     for choice in choices { survey.give(Answer { stop, choice }) }
   }
 
-  Job { details, survey }
+  Job { details, garden: Garden.of_one_tree("Copper beech on the corner", survey) }
 }

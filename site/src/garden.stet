@@ -1,4 +1,5 @@
 // The trees that one visit covers, and the way in to them.
+import json { Json }
 import ./questions { Stop }
 import ./survey { Answer, Survey }
 
@@ -23,6 +24,9 @@ pub type Garden {
   claim every _, tree in @trees {
     every answer in tree.survey.answers { answer.stop != :access }
   }
+
+// Reading refuses a saved garden that breaks the claims above, or has a number twice.
+pub Garden is Json
 
 pub fn Garden.new() -> Garden { Garden.of_one_tree("", Survey()) }
 

@@ -29,7 +29,7 @@ fn row_for(number: Int, job: Job) -> Row {
     customer: if job.details.customer.is_blank() { "No name yet" } else { job.details.customer },
     address: job.details.address,
     surveyed_on: job.surveyed_on,
-    stamp: verdicts.stamp(job.garden()),
+    stamp: verdicts.stamp(job.garden),
   }
 }
 

@@ -5,6 +5,7 @@ import storage
 import extra/undo
 import widgets/toasts
 import ./book { Book, Details, Job, from_text, to_text }
+import ./garden { Garden, Tree }
 import ./loading { Difference }
 import ./questions { Stop }
 import ./survey { Answer, Survey }
@@ -42,18 +43,20 @@ pub live number = if @saved_number.value is some(held) and @jobs.has(held) {
 }
 
 pub live job: Job = @jobs.get(@number) else panic("the open job is in the book")
-pub live garden = @job.garden()
+pub live garden = @job.garden
 pub live is_numbered = wording.is_numbered(@garden)
-pub live current = @job.survey
+pub live tree_number = @garden.numbers()[0]
+pub live tree: Tree = @garden.trees[@tree_number]
 pub live stop = @saved_stop.value
+pub live current: Survey = @garden.survey_at(@tree_number, @stop)
 
 // Undo goes back to the stop where the change was made, so that it never happens out of sight.
-var history = undo.History<(Stop, Survey)>.new()
+var history = undo.History<(Stop, Garden)>.new()
 pub live can_undo = @history.can_undo()
 
 pub var last_difference = Difference {}
 
-// These six are all that may write to storage, as app.stet claims, so keep each to its one call.
+// These six are all that may write to storage, as app.stet claims, so keep each to one purpose.
 // The first takes no number, so that its callers can't reach another job.
 fn save_open_job(make_change: pure fn(edit Job)) {
   open = @number
@@ -62,7 +65,12 @@ fn save_open_job(make_change: pure fn(edit Job)) {
 
 fn save_new_job(fresh: Job, own: Int?) -> Int { @saved.change(book => book.start(fresh, own)) }
 
-pub fn delete_job(chosen: Int) { @saved.change(book => book.remove(chosen)) }
+pub fn delete_job(chosen: Int) {
+  @saved.change(book => book.remove(chosen))
+
+  // Storage keeps a copy of an older page's book when it's upgraded, and the job may be in that.
+  _ = Storage.set(:unsent, "job-book.replaced", none)
+}
 
 fn save_again() {
   @saved.change(_ => {})
@@ -77,19 +85,25 @@ pub fn walk_to(next: Stop) {
   @last_difference = Difference {}
 }
 
-pub fn give(answer: Answer) { change_undoably(survey => survey.give(answer)) }
+pub fn give(answer: Answer) {
+  here = @tree_number
+  change_undoably(it => it.give(here, answer))
+}
 
-pub fn withdraw(answer: Answer) { change_undoably(survey => survey.withdraw(answer)) }
+pub fn withdraw(answer: Answer) {
+  here = @tree_number
+  change_undoably(it => it.withdraw(here, answer))
+}
 
 pub fn undo_answer() {
-  var step = (@stop, @current)
+  var step = (@stop, @garden)
   if not @history.undo(edit step) { return }
   (place, earlier) = take step
   walk_to(place)
 
   // A tab that was frozen may not have heard of another tab's answers, and mustn't erase them.
-  seen = copy @current
-  change_survey(survey => if survey == seen { survey = copy earlier })
+  seen = copy @garden
+  change_garden(it => if it == seen { it.go_back_to(earlier) })
 }
 
 fn forget_changes() {
@@ -97,20 +111,25 @@ fn forget_changes() {
   @last_difference = Difference {}
 }
 
-fn change_undoably(make_change: pure fn(edit Survey)) {
-  @history.record((@stop, @current))
-  change_survey(make_change)
+fn change_undoably(make_change: pure fn(edit Garden)) {
+  @history.record((@stop, @garden))
+  change_garden(make_change)
 }
 
 // A job is dated by its first answer.
-fn change_survey(make_change: pure fn(edit Survey)) {
+fn change_garden(make_change: pure fn(edit Garden)) {
   (before, today) = (copy @garden, locale.local_date(Clock.now()))
   save_open_job(it => {
-    make_change(edit it.survey)
+    make_change(edit it.garden)
     if it.surveyed_on is none { it.surveyed_on = today }
   })
 
   @last_difference = loading.difference(before, @garden)
+}
+
+pub fn name_tree(name: Str) {
+  here = @tree_number
+  save_open_job(it => it.garden.rename(here, name))
 }
 
 pub fn change_details(make_change: pure fn(edit Details)) {
@@ -128,7 +147,7 @@ var last_started: Int? = none
 pub fn start_job(fresh: Job) {
   started = save_new_job(fresh, @last_started)
   @last_started = started
-  is_put_away = started != @number and @job != Job {} and not @saved.has_failed
+  is_put_away = started != @number and @job != Job() and not @saved.has_failed
   if is_put_away {
     toasts.show("Job {wording.serial(@number)} is saved under Jobs.")
   }

@@ -7,10 +7,10 @@ with test_tabs
 
 test "the details go through to the sheet, and everything is still there after a reload" {
   tab = open_tab("/")
+  tab.type("Which tree", "Beech")
   answer(tab, "Details", [])
   tab.type("Customer's name", "Mrs Achebe")
   tab.type("Site address", "4 Mill Lane")
-  tab.type("Which tree", "Beech")
   tab.type("Price quoted", "£640")
   tab.type("Notes for the crew", "Mind the tortoise")
   answer(tab, "South", ["Greenhouse", "In this tree"])

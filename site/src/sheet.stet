@@ -1,7 +1,7 @@
 // The crew's copy of the job sheet.
 import locale
 import ./book { Job }
-import ./garden { Garden }
+import ./garden { Garden, Tree }
 import ./kit { Item }
 import ./loading { trees_that_need }
 import ./loading_list { LoadingList }
@@ -13,18 +13,19 @@ import ./wording
 
 pub view Sheet(number: Int, job: Job, here: Stop, on.visit: Stop) {
   <article class="sheet" id="sheet" aria-label="Job sheet" tabindex="-1">
-    survey = job.survey
-    stamp = verdicts.stamp(job.garden())
+    tree = job.garden.trees[job.garden.numbers()[0]]
+    survey = tree.survey
+    stamp = verdicts.stamp(job.garden)
     <header>
       <p class="firm">"Rook & Rowan" <small>"Tree surgeons"</small></p>
       <h2>"Job sheet" <small>"Crew copy"</small></h2>
       <p class="serial">{wording.serial(number)}</p>
     </header>
     <div class="top">
-      <Particulars job={job}/>
+      <Particulars job={job} tree={tree}/>
       <RubberStamp stamp={stamp}/>
     </div>
-    <Warnings garden={job.garden()}/>
+    <Warnings garden={job.garden}/>
     <h3>"Where the branches land"</h3>
     <div class="crown">
       <Plan survey={survey} here={here} on.visit={on.visit(value)}/>
@@ -34,13 +35,13 @@ pub view Sheet(number: Int, job: Job, here: Stop, on.visit: Stop) {
     </div>
     <dl>
       <StopEntry survey={survey} stop={:overhead}/>
-      <StopEntry survey={survey} stop={:access}/>
+      <StopEntry survey={job.garden.access} stop={:access}/>
       if not job.details.notes.is_blank() {
         <Entry label="Notes">{job.details.notes.trim()}</Entry>
       }
     </dl>
     <h3>"Loading list"</h3>
-    <LoadingList garden={job.garden()}/>
+    <LoadingList garden={job.garden}/>
     <footer>
       "These questions and this kit are Rook & Rowan's own practice, and not an industry standard. "
       "The crew still makes its own risk assessment on the day."
@@ -51,18 +52,18 @@ pub view Sheet(number: Int, job: Job, here: Stop, on.visit: Stop) {
   </article>
 }
 
-view Particulars(job: Job) {
+view Particulars(job: Job, tree: Tree) {
   <dl>
     <Entry label="Customer">{job.details.customer}</Entry>
     <Entry label="Site">{job.details.address}</Entry>
-    <Entry label="Tree">{job.details.tree}</Entry>
+    <Entry label="Tree">{tree.name}</Entry>
     <div class="pair">
       <Entry label="Surveyed">
         if job.surveyed_on is some(day) { {locale.date(day)} }
       </Entry>
       <Entry label="Price">{job.details.price}</Entry>
     </div>
-    <StopEntry survey={job.survey} stop={:work}/>
+    <StopEntry survey={tree.survey} stop={:work}/>
   </dl>
 }
 

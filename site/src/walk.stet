@@ -2,7 +2,7 @@
 import icons { Icon }
 import widgets/tabs
 import ./asking { QuestionCard }
-import ./details { DetailFields }
+import ./details { DetailFields, TreeName }
 import ./news { News }
 import ./pad
 import ./questions { Stop }
@@ -22,7 +22,7 @@ pub view Walk() {
       view label(stop) { <StopLabel stop={stop}/> }
     </tabs.Tabs>
     <tabs.Panel id="stops" class="stop" key={pad.stop}>
-      <Scene survey={pad.current} stop={pad.stop}/>
+      <Scene survey={pad.tree.survey} stop={pad.stop}/>
       <header>
         <h2 id="stop-heading" tabindex="-1">{pad.stop.heading}</h2>
         if pad.stop.is_side() {
@@ -31,6 +31,7 @@ pub view Walk() {
         }
       </header>
       <div class="questions">
+        if pad.stop == :work { <TreeName/> }
         for question in pad.current.questions(pad.stop) {
           <QuestionCard stop={pad.stop} question={question}/>
         }
@@ -53,7 +54,7 @@ view StopLabel(stop: Stop) {
   live is_done = if stop == :details {
     not pad.job.details.customer.is_blank()
   } else {
-    pad.current.is_done(stop)
+    pad.garden.survey_at(pad.tree_number, stop).is_done(stop)
   }
 
   live icon = match stop {
@@ -87,7 +88,8 @@ fn show_sheet() {
 // The walk ends by going back for anything that was skipped.
 view Steps() {
   live open = pad.current.open_questions(pad.stop).size
-  live skipped = Stop.all.filter(stop => not pad.current.is_done(stop))
+  live skipped =
+    Stop.all.filter(stop => not pad.garden.survey_at(pad.tree_number, stop).is_done(stop))
 
   <footer>
     if Stop.all.get(Int(pad.stop) - 1) is some(previous) {
