@@ -1,5 +1,9 @@
-import test_tabs { BrowserTab, css }
+import json
+import test_tabs { BrowserTab, css, open_tab }
+import ./book { Book, Job }
+import ./example
 import ./garden { Garden }
+import ./kit { Item }
 import ./questions { Choice, Stop }
 import ./survey { Answer, Survey }
 
@@ -35,4 +39,32 @@ pub fn answer_everything(tab: BrowserTab) {
 // What the sheet says beside a printed label.
 pub fn entry(tab: BrowserTab, label: Str) -> Text {
   tab.texts(css("[data-entry={label}] dd")).join("|")
+}
+
+pub fn stamp(tab: BrowserTab) -> Text { tab.texts(css(".stamp")).join("|") }
+
+pub fn reason(tab: BrowserTab, item: Item) -> Text {
+  tab.texts(css("[data-item={item.name}] .reason")).join("|")
+}
+
+// The example, with its tree's answers on each of that many trees.
+pub fn example_with_trees(count: Int) -> Job {
+  var job = example.job()
+  answers = copy job.garden.trees[1].survey.answers
+  for number in 2..=count {
+    expect job.garden.add() == number
+    for given in answers { job.garden.give(number, given) }
+  }
+
+  job
+}
+
+// Opens the page on the job, as No. 0002.
+pub fn open_on(job: Job) -> BrowserTab {
+  var book = Book()
+  _ = book.add(job)
+  first = open_tab("/")
+  first.store(:unsent, "job-book", json.encode(book))
+  first.close()
+  open_tab("/")
 }

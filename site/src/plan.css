@@ -8,6 +8,7 @@
   text-anchor: middle;
 }
 
+.shadings { position: absolute; fill: currentColor }
 pattern path { stroke: currentColor; stroke-width: 1.1 }
 .spark { fill: var(--paper); stroke: none }
 .side { cursor: pointer }

@@ -45,7 +45,6 @@ pub view Plan(survey: Survey, here: Stop, on.visit: Stop) {
     role="img"
     aria-label="Plan of the crown. {@description}"
   >
-    <Shadings/>
     for side in sides {
       // This is a short cut for the pointer. The keyboard has the form's tabs.
       <g
@@ -90,9 +89,10 @@ view Quarter(side: Stop, zone: Zone) {
   </g>
 }
 
-// The shadings differ in pattern and not in colour, so that they survive a photocopier.
-view Shadings() {
-  <defs>
+// The shadings differ in pattern and not in colour, so that they survive a photocopier. A sheet
+// draws them once, for all of its plans.
+pub view Shadings() {
+  <svg class="shadings carbon" width="0" height="0" aria-hidden="true">
     <pattern
       id="dots"
       width="9"
@@ -118,5 +118,5 @@ view Shadings() {
       <rect width="16" height="18"/>
       <path class="spark" d="M10 3l-6 7h4l-2 5 6-7h-4z"/>
     </pattern>
-  </defs>
+  </svg>
 }

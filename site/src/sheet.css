@@ -97,13 +97,19 @@ dd p { margin: 0.15rem 0 0; font-size: 0.8125rem }
 
 .top { display: grid; grid-template-columns: minmax(0, 1fr) 14rem; gap: 0.5rem; margin-top: 0.3rem }
 
+.block { break-inside: avoid }
+.block:has(h4) { margin-bottom: 0.6rem; border-bottom: 1.5px solid var(--print) }
+
+h4 { display: flex; align-items: baseline; gap: 0.6rem; margin: 0 }
+h4 b { flex: none; padding: 0 0.5rem; border: 2px solid; font: var(--printed); font-size: 1.125rem }
+h4 span { min-width: 0; font-size: 1rem; font-weight: 700; overflow-wrap: anywhere }
+
 .crown {
   display: grid;
   grid-template-columns: 17rem minmax(0, 1fr);
   align-items: center;
   gap: 1.25rem;
   border-bottom: 1px solid var(--ruling);
-  break-inside: avoid;
 }
 
 .stamp-box { display: grid; place-items: center; min-height: 5.75rem }

@@ -5,7 +5,7 @@ import ./garden { Garden, Tree }
 import ./kit { Item }
 import ./loading { trees_that_need }
 import ./loading_list { LoadingList }
-import ./plan { Plan }
+import ./plan { Plan, Shadings }
 import ./questions { Stop, sides }
 import ./survey { Survey }
 import ./verdicts { Stamp }
@@ -13,35 +13,37 @@ import ./wording
 
 pub view Sheet(number: Int, job: Job, here: Stop, on.visit: Stop) {
   <article class="sheet" id="sheet" aria-label="Job sheet" tabindex="-1">
-    tree = job.garden.trees[job.garden.numbers()[0]]
-    survey = tree.survey
-    stamp = verdicts.stamp(job.garden)
+    garden = job.garden
+    stamp = verdicts.stamp(garden)
     <header>
       <p class="firm">"Rook & Rowan" <small>"Tree surgeons"</small></p>
       <h2>"Job sheet" <small>"Crew copy"</small></h2>
       <p class="serial">{wording.serial(number)}</p>
     </header>
     <div class="top">
-      <Particulars job={job} tree={tree}/>
+      <Particulars job={job}/>
       <RubberStamp stamp={stamp}/>
     </div>
-    <Warnings garden={job.garden}/>
+    <Warnings garden={garden}/>
     <h3>"Where the branches land"</h3>
-    <div class="crown">
-      <Plan survey={survey} here={here} on.visit={on.visit(value)}/>
-      <dl class="sides">
-        for side in sides { <Side survey={survey} side={side}/> }
-      </dl>
-    </div>
+    <Shadings/>
+    for tree_number in garden.numbers() {
+      <TreeBlock
+        number={tree_number}
+        tree={garden.trees[tree_number]}
+        has_heading={wording.is_numbered(garden)}
+        here={here}
+        on.visit={on.visit(value)}
+      />
+    }
     <dl>
-      <StopEntry survey={survey} stop={:overhead}/>
-      <StopEntry survey={job.garden.access} stop={:access}/>
+      <StopEntry survey={garden.access} stop={:access}/>
       if not job.details.notes.is_blank() {
         <Entry label="Notes">{job.details.notes.trim()}</Entry>
       }
     </dl>
     <h3>"Loading list"</h3>
-    <LoadingList garden={job.garden}/>
+    <LoadingList garden={garden}/>
     <footer>
       "These questions and this kit are Rook & Rowan's own practice, and not an industry standard. "
       "The crew still makes its own risk assessment on the day."
@@ -52,19 +54,38 @@ pub view Sheet(number: Int, job: Job, here: Stop, on.visit: Stop) {
   </article>
 }
 
-view Particulars(job: Job, tree: Tree) {
+// A tree that has no heading of its own has its name and its work here.
+view Particulars(job: Job) {
+  live only_tree: Tree? = if wording.is_numbered(job.garden) { none } else { job.garden.trees[1] }
+
   <dl>
     <Entry label="Customer">{job.details.customer}</Entry>
     <Entry label="Site">{job.details.address}</Entry>
-    <Entry label="Tree">{tree.name}</Entry>
+    if @only_tree is some(tree) { <Entry label="Tree">{tree.name}</Entry> }
     <div class="pair">
       <Entry label="Surveyed">
         if job.surveyed_on is some(day) { {locale.date(day)} }
       </Entry>
       <Entry label="Price">{job.details.price}</Entry>
     </div>
-    <StopEntry survey={tree.survey} stop={:work}/>
+    if @only_tree is some(tree) { <StopEntry survey={tree.survey} stop={:work}/> }
   </dl>
+}
+
+view TreeBlock(number: Int, tree: Tree, has_heading: Bool, here: Stop, on.visit: Stop) {
+  <section class="block" data-tree={wording.tag(number)}>
+    if has_heading {
+      <h4><b>{wording.tag(number)}</b>" "<span class="carbon">{tree.name}</span></h4>
+      <dl><StopEntry survey={tree.survey} stop={:work}/></dl>
+    }
+    <div class="crown">
+      <Plan survey={tree.survey} here={here} on.visit={on.visit(value)}/>
+      <dl class="sides">
+        for side in sides { <Side survey={tree.survey} side={side}/> }
+      </dl>
+    </div>
+    <dl><StopEntry survey={tree.survey} stop={:overhead}/></dl>
+  </section>
 }
 
 // A new key brings the stamp down afresh.

@@ -1,17 +1,11 @@
 import test_tabs { BrowserTab, css, open_tab }
 import ./garden { Garden }
-import ./helpers { answer, answer_everything, entry }
+import ./helpers { answer, answer_everything, entry, example_with_trees, open_on, reason, stamp }
 import ./loading
 import ./questions { Choice }
 import ./survey { Answer }
 
 with test_tabs
-
-fn stamp(tab: BrowserTab) -> Text { tab.texts(css(".stamp")).join("|") }
-
-fn reason(tab: BrowserTab, item: Item) -> Text {
-  tab.texts(css("[data-item={item.name}] .reason")).join("|")
-}
 
 test "a blank sheet clears nothing and loads nothing" {
   tab = open_tab("/")
@@ -125,6 +119,26 @@ test "the sheet notices an open question, and a machine that can't get in" {
 
   tab.click("A side gate")
   expect stamp(tab) == "Ready to load survey complete"
+}
+
+test "each tree has a block of its own, and they share one list" {
+  var job = example_with_trees(3)
+  job.garden.remove(2)
+  job.garden.rename(3, "Apple")
+  job.garden.give(3, Answer { stop: :work, choice: :small })
+  job.garden.give(3, Answer { stop: :north, choice: :lawn })
+  job.garden.give(3, Answer { stop: :overhead, choice: :wires_unsure })
+  tab = open_on(job)
+  expect tab.texts(css(".block h4")) == ["T1 Copper beech on the corner", "T3 Apple"]
+  expect tab.texts(css(".top dt")) == ["Customer", "Site", "Surveyed", "Price"]
+  expect entry(tab, "Work") == "crown reduction; tree over 15m|crown reduction; tree under 6m"
+  expect entry(tab, "North")
+    == "Must be lowered greenhouse; heavy limbs; anchor in this tree|May drop open lawn"
+  expect tab.texts(css("[data-side=north] .caption")) == ["LOWER", "DROP"]
+  expect entry(tab, "Wires") == "no wires seen|doubt about wires"
+  expect entry(tab, "Access") == "in by a side gate; logs left, the rest chipped"
+  expect reason(tab, :lowering_rope)
+    == "so nothing falls free: T1 greenhouse (north), fence stays up (east); T3 fence stays up (east)"
 }
 
 // The proofs know a choice by its name, and can't tell if it has been given another one's label.
