@@ -33,7 +33,7 @@ claim never uses Storage.set except [
   pad.delete_job,
   pad.save_again,
   pad.save_number,
-  pad.save_stop,
+  pad.save_place,
 ]
 
 view Page() {
@@ -59,7 +59,7 @@ view Page() {
     }
     <main>
       <Walk/>
-      <Sheet number={pad.number} job={pad.job} here={pad.stop} on.visit={walk.show(value)}/>
+      <Sheet number={pad.number} job={pad.job} here={pad.place} on.visit={walk.show(value)}/>
     </main>
     <dialog.ConfirmDialog/>
     <toasts.ToastList/>

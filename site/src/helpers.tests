@@ -68,3 +68,10 @@ pub fn open_on(job: Job) -> BrowserTab {
   first.close()
   open_tab("/")
 }
+
+pub fn switch_to(tab: BrowserTab, tree: Str) { tab.click(css("[role=tab] .tag", text: tree)) }
+
+// The tree and the stop that are selected, such as "T2 North".
+pub fn place(tab: BrowserTab) -> Text {
+  tab.texts(css("[aria-selected=true] :is(.tag, .name)")).join(" ")
+}

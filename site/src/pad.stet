@@ -8,6 +8,7 @@ import ./book { Book, Details, Job, from_text, to_text }
 import ./garden { Garden, Tree }
 import ./loading { Difference }
 import ./questions { Stop }
+import ./route { Place }
 import ./survey { Answer, Survey }
 import ./wording
 
@@ -24,6 +25,7 @@ live saved = storage.slot(
 
 // Each tab keeps its own place, and comes back to it after a reload.
 live saved_number = storage.slot<Int?>("open-job", none, area: :session)
+live saved_tree = storage.slot<Int?>("open-tree", none, area: :session)
 live saved_stop = storage.slot("stop", Stop.work, area: :session)
 
 pub live is_unreadable = @saved.is_unreadable
@@ -45,13 +47,21 @@ pub live number = if @saved_number.value is some(held) and @jobs.has(held) {
 pub live job: Job = @jobs.get(@number) else panic("the open job is in the book")
 pub live garden = @job.garden
 pub live is_numbered = wording.is_numbered(@garden)
-pub live tree_number = @garden.numbers()[0]
+live first_tree = @garden.numbers()[0]
+
+pub live tree_number = if @saved_tree.value is some(held) and @garden.trees.has(held) {
+  held
+} else {
+  @first_tree
+}
+
 pub live tree: Tree = @garden.trees[@tree_number]
 pub live stop = @saved_stop.value
+pub live place = Place { tree: @tree_number, stop: @stop }
 pub live current: Survey = @garden.survey_at(@tree_number, @stop)
 
-// Undo goes back to the stop where the change was made, so that it never happens out of sight.
-var history = undo.History<(Stop, Garden)>.new()
+// Undo goes back to the place where the change was made, so that it never happens out of sight.
+var history = undo.History<(Place, Garden)>.new()
 pub live can_undo = @history.can_undo()
 
 pub var last_difference = Difference {}
@@ -78,10 +88,13 @@ fn save_again() {
 
 fn save_number(open: Int) { @saved_number.set(open) }
 
-fn save_stop(next: Stop) { @saved_stop.set(next) }
+fn save_place(next: Place) {
+  @saved_tree.set(next.tree)
+  @saved_stop.set(next.stop)
+}
 
-pub fn walk_to(next: Stop) {
-  save_stop(next)
+pub fn walk_to(next: Place) {
+  save_place(next)
   @last_difference = Difference {}
 }
 
@@ -96,10 +109,10 @@ pub fn withdraw(answer: Answer) {
 }
 
 pub fn undo_answer() {
-  var step = (@stop, @garden)
+  var step = (@place, @garden)
   if not @history.undo(edit step) { return }
-  (place, earlier) = take step
-  walk_to(place)
+  (changed_at, earlier) = take step
+  walk_to(changed_at)
 
   // A tab that was frozen may not have heard of another tab's answers, and mustn't erase them.
   seen = copy @garden
@@ -112,7 +125,7 @@ fn forget_changes() {
 }
 
 fn change_undoably(make_change: pure fn(edit Garden)) {
-  @history.record((@stop, @garden))
+  @history.record((@place, @garden))
   change_garden(make_change)
 }
 
@@ -139,7 +152,7 @@ pub fn change_details(make_change: pure fn(edit Details)) {
 pub fn open_job(chosen: Int) {
   save_number(chosen)
   forget_changes()
-  walk_to(:work)
+  walk_to(Place { tree: @first_tree, stop: :work })
 }
 
 var last_started: Int? = none
@@ -169,6 +182,7 @@ task save_when_possible {
     await sleep(5s)
     save_again()
     save_number(@number)
+    save_place(@place)
   }
 }
 

@@ -34,8 +34,9 @@ table shading(zone: Zone) -> Literal {
   :under_wires => "url(#sparks)"
 }
 
-// `here` is where the surveyor stands, and `on.visit` hears of a click on a side.
-pub view Plan(survey: Survey, here: Stop, on.visit: Stop) {
+// `here` is where the surveyor stands, if she's at this tree. `on.visit` hears of a click on a
+// side.
+pub view Plan(survey: Survey, here: Stop?, on.visit: Stop) {
   live description =
     sides.map(side => "{side.label}: {verdicts.zone(survey, side).label}.").join(" ")
 

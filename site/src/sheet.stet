@@ -7,11 +7,12 @@ import ./loading { trees_that_need }
 import ./loading_list { LoadingList }
 import ./plan { Plan, Shadings }
 import ./questions { Stop, sides }
+import ./route { Place }
 import ./survey { Survey }
 import ./verdicts { Stamp }
 import ./wording
 
-pub view Sheet(number: Int, job: Job, here: Stop, on.visit: Stop) {
+pub view Sheet(number: Int, job: Job, here: Place, on.visit: Place) {
   <article class="sheet" id="sheet" aria-label="Job sheet" tabindex="-1">
     garden = job.garden
     stamp = verdicts.stamp(garden)
@@ -32,8 +33,8 @@ pub view Sheet(number: Int, job: Job, here: Stop, on.visit: Stop) {
         number={tree_number}
         tree={garden.trees[tree_number]}
         has_heading={wording.is_numbered(garden)}
-        here={here}
-        on.visit={on.visit(value)}
+        here={if here.tree == tree_number { here.stop } else { none }}
+        on.visit={on.visit(Place { tree: tree_number, stop: value })}
       />
     }
     <dl>
@@ -72,7 +73,7 @@ view Particulars(job: Job) {
   </dl>
 }
 
-view TreeBlock(number: Int, tree: Tree, has_heading: Bool, here: Stop, on.visit: Stop) {
+view TreeBlock(number: Int, tree: Tree, has_heading: Bool, here: Stop?, on.visit: Stop) {
   <section class="block" data-tree={wording.tag(number)}>
     if has_heading {
       <h4><b>{wording.tag(number)}</b>" "<span class="carbon">{tree.name}</span></h4>

@@ -34,7 +34,7 @@
 .marker.done { border: none; background: var(--leaf); color: white }
 .name { font-size: 0.75rem }
 
-.stop {
+.tree-panel, .stop {
   position: relative;
   display: flex;
   flex: 1;

@@ -6,38 +6,16 @@ import ./details { DetailFields, TreeName }
 import ./news { News }
 import ./pad
 import ./questions { Stop }
+import ./route { Place }
 import ./scene { Scene }
+import ./trees { TreeBar }
 import ./verdicts
+import ./wording
 
 pub view Walk() {
   <section class="walk" id="walk" aria-label="Survey">
-    <tabs.Tabs
-      id="stops"
-      class="stops"
-      aria-label="Stops on the walk"
-      items={Stop.all}
-      selected={pad.stop}
-      on.select={pad.walk_to(value)}
-    >
-      view label(stop) { <StopLabel stop={stop}/> }
-    </tabs.Tabs>
-    <tabs.Panel id="stops" class="stop" key={pad.stop}>
-      <Scene survey={pad.tree.survey} stop={pad.stop}/>
-      <header>
-        <h2 id="stop-heading" tabindex="-1">{pad.stop.heading}</h2>
-        if pad.stop.is_side() {
-          zone = verdicts.zone(pad.current, pad.stop)
-          <p class="verdict {zone.name}" role="status">{zone.label}</p>
-        }
-      </header>
-      <div class="questions">
-        if pad.stop == :work { <TreeName/> }
-        for question in pad.current.questions(pad.stop) {
-          <QuestionCard stop={pad.stop} question={question}/>
-        }
-        if pad.stop == :details { <DetailFields/> }
-      </div>
-    </tabs.Panel>
+    <TreeBar/>
+    <tabs.Panel id="trees" class="tree-panel"><Stops/></tabs.Panel>
     <div class="foot">
       <News difference={pad.last_difference} is_numbered={pad.is_numbered}/>
       if pad.is_unsaved {
@@ -48,6 +26,47 @@ pub view Walk() {
       <Steps/>
     </div>
   </section>
+}
+
+view Stops() {
+  <tabs.Tabs
+    id="stops"
+    class="stops"
+    aria-label="Stops on the walk"
+    items={Stop.all}
+    selected={pad.stop}
+    on.select={pad.walk_to(Place { ..pad.place, stop: value })}
+  >
+    view label(stop) { <StopLabel stop={stop}/> }
+  </tabs.Tabs>
+
+  // Each tree's fields are its own, so that typing can't run on from one tree into another.
+  <tabs.Panel id="stops" class="stop" key={name_of(pad.place)}>
+    <Scene survey={pad.tree.survey} stop={pad.stop}/>
+    <header>
+      <h2 id="stop-heading" tabindex="-1">
+        if pad.is_numbered and pad.stop.is_at_tree() { "{wording.tag(pad.tree_number)} · " }
+        {pad.stop.heading}
+      </h2>
+      if pad.stop.is_side() {
+        zone = verdicts.zone(pad.current, pad.stop)
+        <p class="verdict {zone.name}" role="status">{zone.label}</p>
+      }
+    </header>
+    <div class="questions">
+      if pad.stop == :work { <TreeName/> }
+      for question in pad.current.questions(pad.stop) {
+        <QuestionCard stop={pad.stop} question={question}/>
+      }
+      if pad.stop == :details { <DetailFields/> }
+    </div>
+  </tabs.Panel>
+}
+
+// Such as "T2 South", or "Access".
+fn name_of(place: Place) -> Text {
+  if not (pad.is_numbered and place.stop.is_at_tree()) { return place.stop.label }
+  "{wording.tag(place.tree)} {place.stop.label}"
 }
 
 view StopLabel(stop: Stop) {
@@ -74,10 +93,10 @@ view StopLabel(stop: Stop) {
 }
 
 // Goes to a stop from outside its tab, and takes the eye and the keyboard along.
-pub fn show(stop: Stop) {
-  pad.walk_to(stop)
+pub fn show(place: Place) {
+  pad.walk_to(place)
   Window.focus("stop-heading")
-  Window.scroll_into_view("stops")
+  Window.scroll_into_view("tree-bar")
 }
 
 fn show_sheet() {
@@ -88,11 +107,10 @@ fn show_sheet() {
 // The walk ends by going back for anything that was skipped.
 view Steps() {
   live open = pad.current.open_questions(pad.stop).size
-  live skipped =
-    Stop.all.filter(stop => not pad.garden.survey_at(pad.tree_number, stop).is_done(stop))
+  live skipped = route.unfinished(pad.garden, pad.place)
 
   <footer>
-    if Stop.all.get(Int(pad.stop) - 1) is some(previous) {
+    if route.step(pad.garden, pad.place, -1) is some(previous) {
       <button class="ghost" aria-label="Back" on.click={show(previous)}>
         <Icon name={icons.chevron_left}/><span class="wide-only">"Back"</span>
       </button>
@@ -105,14 +123,15 @@ view Steps() {
     >
       <Icon name={icons.undo_2}/><span class="wide-only">"Undo"</span>
     </button>
-    if Stop.all.get(Int(pad.stop) + 1) is some(next) {
+    if route.step(pad.garden, pad.place, 1) is some(next) {
+      name: Text = if next.tree == pad.tree_number { next.stop.label } else { name_of(next) }
       if @open == 0 {
         <Onward status="Nothing more to ask here" class="primary" on.click={show(next)}>
-          "Next: {next.label}"
+          "Next: {name}"
         </Onward>
       } else {
         <Onward status="{@open.with_noun("question", "questions")} left here" on.click={show(next)}>
-          "Skip to {next.label}"
+          "Skip to {name}"
         </Onward>
       }
     } else if @skipped.first() is some(first) {
@@ -121,7 +140,7 @@ view Steps() {
         class="primary"
         on.click={show(first)}
       >
-        "Finish {first.label}"
+        "Finish {name_of(first)}"
       </Onward>
     } else {
       <Onward status="Every question answered" class="primary" on.click={show_sheet()}>

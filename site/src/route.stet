@@ -1,0 +1,32 @@
+// The order of the walk: round each tree in turn, and then back to the truck.
+import ./garden { Garden }
+import ./questions { Stop }
+
+// At Access and Details, `tree` is the one that the surveyor was at last.
+pub data Place { tree: Int, stop: Stop }
+
+// Coming from the truck, a tree begins at Work.
+pub fn Place.at_tree(self, tree: Int) -> Place {
+  Place { tree, stop: if @stop.is_at_tree() { @stop } else { :work } }
+}
+
+fn places(garden: Garden, here: Place) -> List<Place> {
+  claim every it: Place {
+    result.has(it)
+      == if it.stop.is_at_tree() { garden.trees.has(it.tree) } else { it.tree == here.tree }
+  }
+
+  stops = Stop.all.filter(stop => stop.is_at_tree())
+  garden.numbers().flat_map(tree => stops.map(stop => Place { tree, stop }))
+    + [Place { ..here, stop: :access }, Place { ..here, stop: :details }]
+}
+
+// The place that's so many stops further on, or further back if `stops` is negative.
+pub fn step(garden: Garden, here: Place, stops: Int) -> Place? {
+  all = places(garden, here)
+  all.get((try all.find(here)) + stops)
+}
+
+pub fn unfinished(garden: Garden, here: Place) -> List<Place> {
+  places(garden, here).filter(it => not garden.survey_at(it.tree, it.stop).is_done(it.stop))
+}

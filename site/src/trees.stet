@@ -1,0 +1,38 @@
+// The row of trees at the top of the form.
+import widgets/tabs
+import ./garden { Tree }
+import ./pad
+import ./wording
+
+pub view TreeBar() {
+  <div class="tree-bar" id="tree-bar">
+    <tabs.Tabs
+      id="trees"
+      class="trees"
+      aria-label="Trees"
+      items={pad.garden.numbers()}
+      selected={pad.tree_number}
+      on.select={pad.walk_to(pad.place.at_tree(value))}
+    >
+      view label(number) {
+        if pad.garden.trees.get(number) is some(tree) { <TreeTag number={number} tree={tree}/> }
+      }
+    </tabs.Tabs>
+  </div>
+}
+
+// Tabs says nothing of a press on the tree that's already selected.
+fn leave_truck() {
+  if not pad.stop.is_at_tree() { pad.walk_to(pad.place.at_tree(pad.tree_number)) }
+}
+
+view TreeTag(number: Int, tree: Tree) {
+  live is_done = tree.is_done()
+
+  <span class="tag" class.done={@is_done} role="presentation" on.click={leave_truck()}>
+    {wording.tag(number)}
+  </span>
+  <span class="sr-only">
+    if @is_done { ", done" } else { ", unfinished" }
+  </span>
+}
