@@ -143,8 +143,8 @@ pub fn Book.newest(self) -> Int {
   @jobs.keys().max() else panic("a book always has a job")
 }
 
-// Does nothing if the job has gone, as when another tab has just deleted it.
-pub fn Book.change(edit self, number: Int, make_change: pure fn(edit Job)) {
+// Does nothing and returns none if the job has gone, as when another tab has just deleted it.
+pub fn Book.change<R: Owned>(edit self, number: Int, make_change: pure fn(edit Job) -> R) -> R? {
   claim @jobs.has(number) == (old @jobs).has(number) and @last_number == old @last_number
   claim identical(@damaged, old @damaged)
   claim every other: Int {
@@ -154,11 +154,11 @@ pub fn Book.change(edit self, number: Int, make_change: pure fn(edit Job)) {
   // The job gets that change and no other.
   claim if (old @jobs).get(number) is some(job) { @jobs.get(number) == changed(job, make_change) }
 
-  if edit @jobs.get(number) is some(job) { make_change(edit job) }
+  if edit @jobs.get(number) is some(job) { some(make_change(edit job)) } else { none }
 }
 
-fn changed(take job: Job, make_change: pure fn(edit Job)) -> Job {
-  make_change(edit job)
+fn changed<R: Owned>(take job: Job, make_change: pure fn(edit Job) -> R) -> Job {
+  _ = make_change(edit job)
   job
 }
 

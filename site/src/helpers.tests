@@ -75,3 +75,15 @@ pub fn switch_to(tab: BrowserTab, tree: Str) { tab.click(css("[role=tab] .tag", 
 pub fn place(tab: BrowserTab) -> Text {
   tab.texts(css("[aria-selected=true] :is(.tag, .name)")).join(" ")
 }
+
+// The example, and an apple as T2 that's coming down. The form is left at T2's Wires.
+pub fn open_beech_and_apple() -> BrowserTab {
+  tab = open_tab("/")
+  for label in ["Example", "Add tree"] { tab.click(label) }
+  tab.type("Which tree", "Apple")
+  answer(tab, "Work", ["Take the tree down", "Grind it out", "Under 6m"])
+  answer(tab, "North", ["Greenhouse", "One person could hold them", "In this tree"])
+  for side in ["East", "South", "West"] { answer(tab, side, ["Open lawn"]) }
+  answer(tab, "Wires", ["None, I've looked all round"])
+  tab
+}

@@ -68,7 +68,7 @@ pub var last_difference = Difference {}
 
 // These six are all that may write to storage, as app.stet claims, so keep each to one purpose.
 // The first takes no number, so that its callers can't reach another job.
-fn save_open_job(make_change: pure fn(edit Job)) {
+fn save_open_job<R: Owned>(make_change: pure fn(edit Job) -> R) -> ignorable R? {
   open = @number
   @saved.change(book => book.change(open, make_change))
 }
@@ -98,17 +98,27 @@ pub fn walk_to(next: Place) {
   @last_difference = Difference {}
 }
 
-pub fn give(answer: Answer) {
-  here = @tree_number
-  change_undoably(it => it.give(here, answer))
+pub fn give(answer: Answer) { change_answers((it, here) => it.give(here, answer)) }
+
+pub fn withdraw(answer: Answer) { change_answers((it, here) => it.withdraw(here, answer)) }
+
+// A job is dated by its first answer.
+fn change_answers(make_change: pure fn(edit Garden, Int)) {
+  (here, today) = (@tree_number, locale.local_date(Clock.now()))
+  @history.record((@place, @garden))
+  save_with_note(it => {
+    make_change(edit it.garden, here)
+    if it.surveyed_on is none { it.surveyed_on = today }
+  })
 }
 
-pub fn withdraw(answer: Answer) {
-  here = @tree_number
-  change_undoably(it => it.withdraw(here, answer))
+// Returns the tree's number, or none if another tab has just filled the job or deleted it.
+pub fn add_tree() -> Int? {
+  @history.record((@place, @garden))
+  try save_open_job(it => it.garden.add())
 }
 
-pub fn undo_answer() {
+pub fn undo_change() {
   var step = (@place, @garden)
   if not @history.undo(edit step) { return }
   (changed_at, earlier) = take step
@@ -116,7 +126,7 @@ pub fn undo_answer() {
 
   // A tab that was frozen may not have heard of another tab's answers, and mustn't erase them.
   seen = copy @garden
-  change_garden(it => if it == seen { it.go_back_to(earlier) })
+  save_with_note(it => if it.garden == seen { it.garden.go_back_to(earlier) })
 }
 
 fn forget_changes() {
@@ -124,19 +134,9 @@ fn forget_changes() {
   @last_difference = Difference {}
 }
 
-fn change_undoably(make_change: pure fn(edit Garden)) {
-  @history.record((@place, @garden))
-  change_garden(make_change)
-}
-
-// A job is dated by its first answer.
-fn change_garden(make_change: pure fn(edit Garden)) {
-  (before, today) = (copy @garden, locale.local_date(Clock.now()))
-  save_open_job(it => {
-    make_change(edit it.garden)
-    if it.surveyed_on is none { it.surveyed_on = today }
-  })
-
+fn save_with_note(make_change: pure fn(edit Job)) {
+  before = copy @garden
+  save_open_job(make_change)
   @last_difference = loading.difference(before, @garden)
 }
 

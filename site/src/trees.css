@@ -25,3 +25,5 @@
 .tag::after { content: ""; position: absolute; inset: 0 }
 
 .tag.done { border: 1.5px solid var(--leaf); background: var(--leaf); color: white }
+
+.tree-bar > button { gap: 0.25rem; min-height: 2.75rem; padding-inline: 0.4rem; font-size: 0.8125rem }

@@ -1,10 +1,16 @@
 // The row of trees at the top of the form.
+import icons { Icon }
 import widgets/tabs
 import ./garden { Tree }
 import ./pad
+import ./route { Place }
 import ./wording
 
-pub view TreeBar() {
+pub view TreeBar(on.visit: Place) {
+  fn add_tree() {
+    if pad.add_tree() is some(tree) { on.visit(Place { tree, stop: :work }) }
+  }
+
   <div class="tree-bar" id="tree-bar">
     <tabs.Tabs
       id="trees"
@@ -18,6 +24,9 @@ pub view TreeBar() {
         if pad.garden.trees.get(number) is some(tree) { <TreeTag number={number} tree={tree}/> }
       }
     </tabs.Tabs>
+    <button class="ghost" disabled={not pad.garden.can_add()} on.click={add_tree()}>
+      <Icon name={icons.plus}/>"Add tree"
+    </button>
   </div>
 }
 

@@ -1,5 +1,7 @@
-import test_tabs { css }
-import ./helpers { answer, entry, example_with_trees, open_on, place, switch_to }
+import test_tabs { css, open_tab }
+import ./helpers {
+  answer, entry, example_with_trees, open_beech_and_apple, open_on, place, reason, stamp, switch_to,
+}
 
 with test_tabs
 
@@ -68,4 +70,89 @@ test "the walk ends by offering each unfinished stop in turn, and Access only on
   }
 
   answer(tab, "Details", ["See the sheet"])
+}
+
+const hold = "On hold for further checks. Nobody climbs or cuts until the wires have been checked."
+
+test "an added tree is blank and holds the job, and Undo frees its number" {
+  tab = open_tab("/")
+  tab.click("Example")
+  (sheet, items) = (tab.texts(css("#sheet")), tab.texts(css(".item")))
+  tab.click("Add tree")
+  expect place(tab) == "T2 Work"
+    and tab.count(css(":checked")) == 0
+    and tab.value("Which tree") == ""
+  expect stamp(tab) == "On hold wires not checked yet"
+  expect tab.texts(css(".notice")) == ["{hold} Held by T2."]
+  expect tab.texts(css("[data-tree=T2] .zone")) == List<Text>.filled(4, "Not surveyed")
+  expect tab.texts(css("[data-tree=T1] .caption")) == ["LOWER", "LOWER", "LOOKOUT", "DROP"]
+  expect tab.texts(css(".item")) == items and items.size == 17
+  expect reason(tab, :plywood) == "to cover the glass: T1 greenhouse (north)"
+  expect reason(tab, :barrow) == "as the truck stays outside: in by a side gate"
+
+  tab.click("Undo")
+  expect tab.texts(css("#sheet")) == sheet and not sheet[0].contains("T1")
+  expect stamp(tab) == "Ready to load survey complete"
+  expect place(tab) == "T1 Work" and tab.count(css(".toast")) == 0
+  tab.click("Add tree")
+  expect place(tab) == "T2 Work"
+}
+
+test "two finished trees make one job that's ready, with one list" {
+  tab = open_beech_and_apple()
+  expect stamp(tab) == "Ready to load survey complete" and tab.count(css(".item")) == 21
+  expect reason(tab, :lowering_rope)
+    == "so nothing falls free: T1 greenhouse (north), fence stays up (east); T2 greenhouse (north)"
+
+  tab.reload()
+  expect place(tab) == "T2 Wires"
+  tab.click("Next: Access")
+  expect tab.is_visible("Back to the truck") and tab.is_checked("A side gate")
+}
+
+test "the note names the trees that still need an item, and Undo goes back to the changed tree" {
+  tab = open_beech_and_apple()
+  tab.click(css("[data-tree=T1] [data-side=north] .caption"))
+  tab.click("Open lawn")
+  expect tab.texts(css(".news p")) == [
+    "Taken off Bollard and impact block · Second rope hand",
+    "Kept Lowering rope and slings: T1, T2",
+    "Kept Tag line: T2",
+    "Kept Anchor strop: T1, T2",
+    "Kept Plywood and blankets: T2",
+  ]
+
+  switch_to(tab, "T2")
+  tab.click("Undo")
+  expect place(tab) == "T1 North" and tab.is_checked("Greenhouse")
+}
+
+test "Undo leaves the names that were typed since" {
+  tab = open_on(example_with_trees(2))
+  tab.click("Lift the crown")
+  tab.type("Which tree", "Oak")
+  switch_to(tab, "T2")
+  tab.type("Which tree", "Ash")
+  tab.click("Undo")
+  expect tab.texts(css(".block h4")) == ["T1 Oak", "T2 Ash"]
+    and not tab.is_checked("Lift the crown")
+}
+
+test "the notices name their trees, and wires shade only their own tree" {
+  tab = open_beech_and_apple()
+  answer(tab, "Access", ["Through the house"])
+  expect stamp(tab) == "Check access kit won't fit"
+  expect tab.texts(css(".notice")) == ["The stump grinder is too wide for the way in (T2)."]
+
+  switch_to(tab, "T1")
+  answer(tab, "Wires", ["I can't be sure"])
+  switch_to(tab, "T2")
+  answer(tab, "Wires", ["Yes, there are wires", "Power", "To the west"])
+  expect stamp(tab) == "On hold overhead wires"
+  expect tab.texts(css(".hold")) == ["{hold} Held by T1, T2."]
+  expect entry(tab, "West") == "May drop open lawn|Wires: do not cut open lawn"
+  expect reason(tab, :check_wires)
+    == "before anyone is sent: T1 doubt about wires; T2 overhead wires"
+  tab.click("Jobs")
+  expect tab.texts(css("td:has(.badge)"))[0] == "On hold overhead wires"
 }

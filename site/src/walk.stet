@@ -14,7 +14,7 @@ import ./wording
 
 pub view Walk() {
   <section class="walk" id="walk" aria-label="Survey">
-    <TreeBar/>
+    <TreeBar on.visit={show(value)}/>
     <tabs.Panel id="trees" class="tree-panel"><Stops/></tabs.Panel>
     <div class="foot">
       <News difference={pad.last_difference} is_numbered={pad.is_numbered}/>
@@ -119,7 +119,7 @@ view Steps() {
       class="ghost"
       aria-label="Undo"
       disabled={not pad.can_undo}
-      on.click={pad.undo_answer()}
+      on.click={pad.undo_change()}
     >
       <Icon name={icons.undo_2}/><span class="wide-only">"Undo"</span>
     </button>
