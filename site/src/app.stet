@@ -5,6 +5,7 @@ import widgets/dialog
 import widgets/toasts
 import ./book { Book, Job }
 import ./example
+import ./garden { Garden }
 import ./job_book { JobBook }
 import ./pad
 import ./sheet { Sheet }
@@ -23,8 +24,9 @@ const config = site.Config {
   },
 }
 
-// Nothing on the page removes a job from the book without asking first.
+// Nothing on the page removes a job from the book, or a tree from a job, without asking first.
 claim before Book.remove(_) { dialog.confirm returned true }
+claim before Garden.remove(_) { dialog.confirm returned true }
 
 // Nothing else can save, and none of these lets its caller get at the book, or at a second job.
 claim never uses Storage.set except [

@@ -87,3 +87,8 @@ pub fn open_beech_and_apple() -> BrowserTab {
   answer(tab, "Wires", ["None, I've looked all round"])
   tab
 }
+
+pub fn remove_tree(tab: BrowserTab, tree: Str) {
+  switch_to(tab, tree)
+  for label in ["Remove tree", "Remove"] { tab.click(label) }
+}

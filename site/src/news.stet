@@ -1,4 +1,4 @@
-// Says what the last answer did to the loading list, which is often out of sight.
+// Says what the last change did to the loading list, which is often out of sight.
 import ./kit { Item }
 import ./loading { Difference }
 import ./wording

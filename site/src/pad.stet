@@ -118,6 +118,19 @@ pub fn add_tree() -> Int? {
   try save_open_job(it => it.garden.add())
 }
 
+// Another tab may have deleted the job, or removed a tree, while the surveyor was being asked.
+pub fn remove_tree(job_number: Int, chosen: Int) {
+  if job_number != @number or not @garden.can_remove(chosen) { return }
+  @history.record((@place.at_tree(chosen), @garden))
+  save_with_note(it => it.garden.remove(chosen))
+  go_to_first_tree()
+}
+
+// Staying at the same side would invite a tick that was meant for the tree which has gone.
+fn go_to_first_tree() {
+  save_place(Place { tree: @first_tree, stop: if @stop.is_at_tree() { :work } else { @stop } })
+}
+
 pub fn undo_change() {
   var step = (@place, @garden)
   if not @history.undo(edit step) { return }
@@ -192,13 +205,23 @@ task guard_unsaved_work {
   await router.ask_before_leaving("Your latest changes aren't saved. Leave anyway?")
 }
 
-// A tab holds on to its job while other tabs start new ones, and says so if it has to leave it.
+// A tab holds on to its job and its tree while other tabs add more, and says so if it has to leave.
 task hold_place {
-  restart on @number
+  restart on @number, @tree_number, @saved_tree.value
 
+  if @saved_number.value != @number { settle_on_job() }
+  if @saved_tree.value != @tree_number { settle_on_tree() }
+}
+
+fn settle_on_job() {
   held = @saved_number.value else return save_number(@number)
-  if held == @number { return }
   fate = if @damaged_numbers.has(held) { "can't be read" } else { "was deleted" }
   toasts.show("Job {wording.serial(held)} {fate}. This is {wording.serial(@number)}.")
   open_job(@number)
+}
+
+fn settle_on_tree() {
+  held = @saved_tree.value else return save_place(@place)
+  toasts.show("{wording.tag(held)} was removed. This is {wording.tag(@tree_number)}.")
+  go_to_first_tree()
 }

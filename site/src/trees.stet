@@ -1,5 +1,6 @@
 // The row of trees at the top of the form.
 import icons { Icon }
+import widgets/dialog
 import widgets/tabs
 import ./garden { Tree }
 import ./pad
@@ -27,7 +28,29 @@ pub view TreeBar(on.visit: Place) {
     <button class="ghost" disabled={not pad.garden.can_add()} on.click={add_tree()}>
       <Icon name={icons.plus}/>"Add tree"
     </button>
+    <button
+      class="ghost"
+      disabled={not pad.garden.can_remove(pad.tree_number)}
+      on.click={ask_to_remove(pad.number, pad.tree_number)}
+    >
+      <Icon name={icons.trash_2}/>"Remove tree"
+    </button>
   </div>
+}
+
+action ask_to_remove(job_number: Int, tree: Int) {
+  skip if running
+
+  name = if pad.tree.name.is_blank() { "" } else { " ({pad.tree.name.trim()})" }
+  if await dialog.confirm(
+    "Remove {wording.tag(tree)}{name}?",
+    "Its answers come off the sheet, and the other trees keep their numbers.",
+    accept: "Remove",
+    is_destructive: true,
+  ) {
+    pad.remove_tree(job_number, tree)
+    Window.focus("stop-heading")
+  }
 }
 
 // Tabs says nothing of a press on the tree that's already selected.

@@ -1,6 +1,10 @@
-import test_tabs { css, open_tab }
+import json
+import test_tabs { BrowserTab, css, open_tab }
+import ./book { Book }
+import ./garden { Garden }
 import ./helpers {
-  answer, entry, example_with_trees, open_beech_and_apple, open_on, place, reason, stamp, switch_to,
+  answer, entry, example_with_trees, open_beech_and_apple, open_on, place, reason, remove_tree,
+  stamp, switch_to,
 }
 
 with test_tabs
@@ -155,4 +159,112 @@ test "the notices name their trees, and wires shade only their own tree" {
     == "before anyone is sent: T1 doubt about wires; T2 overhead wires"
   tab.click("Jobs")
   expect tab.texts(css("td:has(.badge)"))[0] == "On hold overhead wires"
+}
+
+test "removing a tree asks first, takes off its kit, and can be undone" {
+  tab = open_beech_and_apple()
+  sheet = tab.texts(css("#sheet"))
+  switch_to(tab, "T1")
+  tab.click("Remove tree")
+  expect tab.is_visible("Remove T1 (Copper beech on the corner)?")
+  tab.click("Cancel")
+  expect tab.texts(css("#sheet")) == sheet
+
+  remove_tree(tab, "T1")
+  taken_off = [
+    "Handsaws and loppers", "Climbing and rescue kits", "60m ropes and throwline",
+    "Bollard and impact block", "Barriers and footway signs", "Lookout", "Second rope hand",
+    "Ask the council for a closure",
+  ]
+  expect tab.texts(css(".news .removed")) == ["Taken off {taken_off.join(" · ")}"]
+  expect tab.texts(css(".block h4")) == ["T2 Apple"] and tab.is_disabled("Remove tree")
+  expect place(tab) == "T2 Work" and tab.count(css(".toast")) == 0
+  expect reason(tab, :plywood) == "to cover the glass: T2 greenhouse (north)"
+  expect entry(tab, "Customer") == "Mrs Achebe (example)"
+  expect entry(tab, "Access") == "in by a side gate; logs left, the rest chipped"
+
+  tab.click("Undo")
+  expect tab.texts(css("#sheet")) == sheet and place(tab) == "T1 Wires"
+
+  // With only T1 left, the note is worded as it is for any such job.
+  remove_tree(tab, "T2")
+  expect tab.texts(css(".news .kept")).last() == "Kept Plywood and blankets: greenhouse (north)"
+  tab.reload()
+  tab.click("Add tree")
+  expect place(tab) == "T3 Work"
+}
+
+test "a tab says so if another removes its tree, and shows the first" {
+  first = open_beech_and_apple()
+  beech = first.texts(css("[data-tree=T1] .sides"))
+  answer(first, "South", ["Open lawn"])
+  switch_to(first, "T1")
+  answer(first, "Details", [])
+  expect stamp(first) == "Unfinished questions still open"
+  first.click("Finish T2 South")
+  expect place(first) == "T2 South"
+
+  remove_tree(open_tab("/"), "T2")
+  expect first.is_visible("T2 was removed. This is T1.") and place(first) == "T1 Work"
+  expect first.is_checked("Reduce the crown") and first.texts(css(".sides")) == beech
+  expect first.is_disabled("Undo")
+}
+
+test "a yes removes no other tree if the one that was named has gone, or its job has" {
+  first = open_on(example_with_trees(3))
+  for label in ["New job", "Add tree", "Add tree", "Remove tree"] { first.click(label) }
+  second = open_tab("/")
+  is_job_deleted = each(false, true)
+  if is_job_deleted {
+    for label in ["Jobs", "Delete No. 0003", "Delete"] { second.click(label) }
+  } else {
+    remove_tree(second, "T3")
+  }
+
+  first.click("Remove")
+  expect first.count(css(".block")) == if is_job_deleted { 3 } else { 2 }
+  expect first.is_disabled("Undo")
+}
+
+// Saves a change as another tab would, while this one is frozen. Returns what was stored.
+fn change_unheard(tab: BrowserTab, make_change: pure fn(edit Garden)) -> Text {
+  var book = json.decode<Book>(tab.stored(:unsent, "job-book") else panic("nothing was saved"))
+  _ = book.change(2, job => make_change(edit job.garden))
+  tab.store(:unsent, "job-book", json.encode(book), is_heard: false)
+  json.encode(book)
+}
+
+test "a tab that missed the removal of its tree writes on no other, and doesn't bring it back" {
+  tab = open_on(example_with_trees(3))
+  switch_to(tab, "T2")
+  tab.click("Lift the crown")
+  stored = change_unheard(tab, garden => garden.remove(2))
+  step = each(0..4)
+  match step {
+    0 => tab.type("Which tree", "A")
+    1 => tab.click("Undo")
+    2 => remove_tree(tab, "T2")
+    else => tab.click("Under 6m")
+  }
+
+  expect tab.stored(:unsent, "job-book") == stored and tab.is_disabled("Undo")
+  expect place(tab) == "T1 Work" and not tab.is_focused("Which tree")
+
+  // It's no news to someone who has just removed it too.
+  expect tab.is_visible("T2 was removed. This is T1.") == (step != 2)
+}
+
+test "a tab that missed a change can't reuse a number, add a thirteenth or remove the only tree" {
+  tab = open_on(example_with_trees(2))
+  _ = change_unheard(tab, garden => garden.remove(2))
+  remove_tree(tab, "T1")
+  expect tab.texts(css(".tag")) == ["T1"]
+
+  _ = change_unheard(tab, garden => _ = garden.add())
+  tab.click("Add tree")
+  expect place(tab) == "T4 Work" and tab.is_disabled("Undo")
+
+  _ = change_unheard(tab, garden => for _ in 0..9 { _ = garden.add() })
+  tab.click("Add tree")
+  expect place(tab) == "T4 Work" and tab.count(css(".tag")) == 12
 }
