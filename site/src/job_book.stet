@@ -14,6 +14,7 @@ import ./wording
 data Row {
   number: Int,
   serial: Text,
+  trees: Text = "",
   customer: Text,
   address: Text = "",
   surveyed_on: time.Date? = none,
@@ -23,9 +24,11 @@ data Row {
 pub Row is fields.Fields
 
 fn row_for(number: Int, job: Job) -> Row {
+  count = job.garden.trees.size
   Row {
     number,
     serial: wording.serial(number),
+    trees: if count > 1 { "{count} trees" } else { "" },
     customer: if job.details.customer.is_blank() { "No name yet" } else { job.details.customer },
     address: job.details.address,
     surveyed_on: job.surveyed_on,
@@ -39,7 +42,7 @@ fn damaged_row(number: Int) -> Row {
 
 pub view JobBook(on.close) {
   live columns = [
-    data_table.column("serial", "Job"),
+    data_table.column("serial", "Job", also_shows: ["trees"]),
     data_table.column("customer", "Customer", cell_class: "wrap", also_shows: ["address"]),
     data_table.column("surveyed_on", "Surveyed"),
     data_table.column("stamp", "Stamp", searchable: false),
@@ -60,7 +63,7 @@ pub view JobBook(on.close) {
     <data_table.Table table={@table} label="Jobs">
       view cell(row, field) {
         match field {
-          "serial" => "{row.serial}"
+          "serial" => <div>"{row.serial} " <small>{row.trees}</small></div>
           "surveyed_on" => if row.surveyed_on is some(day) { "{locale.date(day)}" }
           "customer" => <div>"{row.customer} " <small>{row.address}</small></div>
           "stamp" => if row.stamp is some(stamp) { <StampBadge stamp={stamp}/> }

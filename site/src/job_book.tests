@@ -2,7 +2,7 @@ import json
 import test_tabs { BrowserTab, css, open_tab, wait }
 import ./book { Book }
 import ./example
-import ./helpers { answer, entry }
+import ./helpers { answer, entry, open_beech_and_apple, remove_tree }
 
 with test_tabs
 
@@ -38,6 +38,17 @@ test "the book lists each job once with its stamp, and finds one by its address"
   tab.type(css("input[type=search]"), "mill")
   wait(1s)
   expect tab.texts(css("tbody .badge")) == ["Ready to load"]
+}
+
+test "the book counts a job's trees, unless it has only one" {
+  tab = open_beech_and_apple()
+  tab.click("Jobs")
+  expect tab.texts(css("tbody td:first-child")) == ["No. 0002 2 trees", "No. 0001"]
+
+  tab.click("Close")
+  remove_tree(tab, "T1")
+  tab.click("Jobs")
+  expect tab.texts(css("tbody td:first-child")) == ["No. 0002", "No. 0001"]
 }
 
 test "deleting asks first, and a deleted number isn't used again" {
