@@ -1,8 +1,11 @@
-.news:has(p) {
+.news { display: flex; flex-direction: column; min-height: 0 }
+
+.note {
   max-height: 7rem;
   padding: 0.4rem 1.25rem;
   border-top: 1px solid var(--edge);
   background: var(--paper);
+  outline-offset: -2px;
   overflow-y: auto;
 }
 
@@ -19,5 +22,5 @@ p {
 .kept b { color: var(--carbon) }
 
 @media (width < 30rem) {
-  .news:has(p) { padding-inline: 0.75rem }
+  .note { padding-inline: 0.75rem }
 }

@@ -5,19 +5,24 @@ import ./wording
 
 pub view News(difference: Difference, is_numbered: Bool) {
   <div class="news" role="status">
-    if not difference.added.is_empty() {
-      <p class="added"><b>"Added"</b>" {labels(difference.added)}"</p>
-    }
-    if not difference.removed.is_empty() {
-      <p class="removed"><b>"Taken off"</b>" {labels(difference.removed)}"</p>
-    }
-    for line in difference.kept {
-      why = if is_numbered {
-        wording.tags(line.trees)
-      } else {
-        wording.reasons(line.reasons, false)
-      }
-      <p class="kept"><b>"Kept"</b>" {line.item.label}: {why}"</p>
+    if difference != Difference {} {
+      // A long note scrolls, and a new one starts at its top.
+      <div class="note" role="group" aria-label="Note of the change" tabindex="0" key={difference}>
+        if not difference.added.is_empty() {
+          <p class="added"><b>"Added"</b>" {labels(difference.added)}"</p>
+        }
+        if not difference.removed.is_empty() {
+          <p class="removed"><b>"Taken off"</b>" {labels(difference.removed)}"</p>
+        }
+        for line in difference.kept {
+          why = if is_numbered {
+            wording.tags(line.trees)
+          } else {
+            wording.reasons(line.reasons, false)
+          }
+          <p class="kept"><b>"Kept"</b>" {line.item.label}: {why}"</p>
+        }
+      </div>
     }
   </div>
 }

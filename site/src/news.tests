@@ -1,5 +1,5 @@
 import test_tabs { css, open_tab }
-import ./helpers { answer, entry }
+import ./helpers { answer, entry, example_with_trees, open_on, remove_tree }
 
 with test_tabs
 
@@ -42,4 +42,25 @@ test "wires can carry power and phone together, and each kind is unticked by its
   expect entry(tab, "Wires") == "overhead wires; phone line; unidentified line (1 question open)"
   expect tab.texts(css(".news p")) == ["Kept Ring the electricity network: unidentified line"]
   expect tab.is_visible("Ring the electricity network") and tab.is_visible("Ring the phone company")
+}
+
+test "a long note and the buttons keep to a third of a phone, and all of it can be reached" {
+  set_time_limit(120s)
+  tab = open_on(example_with_trees(12))
+  tab.resize(375, 667)
+  tab.set_storage_full(each(false, true))
+  remove_tree(tab, "T5")
+  if tab.is_visible("Dismiss") { tab.click("Dismiss") }
+  (note, buttons) = (tab.bounding_box(css(".note")), tab.bounding_box(css("#walk footer")))
+  expect note.y >= 667.0 * 2.0 / 3.0 and buttons.y + buttons.height <= 667.0
+
+  expect tab.count(css(".news p")) == 14
+  tab.scroll_by(css(".note"), 0, 1000)
+  last = tab.bounding_box(css(".news p:last-child"))
+  expect note.y <= last.y and last.y + last.height <= note.y + note.height
+
+  // The next note starts at its top.
+  tab.click("Remove tree")
+  tab.click("Remove")
+  expect tab.bounding_box(css(".news p:first-child")).y >= tab.bounding_box(css(".note")).y
 }

@@ -25,5 +25,7 @@
 .tag::after { content: ""; position: absolute; inset: 0 }
 
 .tag.done { border: 1.5px solid var(--leaf); background: var(--leaf); color: white }
+.trees :global([aria-selected="true"]) .tag { outline: 3px solid var(--hi-vis) }
 
-.tree-bar > button { gap: 0.25rem; min-height: 2.75rem; padding-inline: 0.4rem; font-size: 0.8125rem }
+.buttons { display: flex; margin-left: auto }
+.buttons button { gap: 0.25rem; min-height: 2.75rem; padding-inline: 0.4rem; font-size: 0.8125rem }

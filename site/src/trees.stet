@@ -25,16 +25,18 @@ pub view TreeBar(on.visit: Place) {
         if pad.garden.trees.get(number) is some(tree) { <TreeTag number={number} tree={tree}/> }
       }
     </tabs.Tabs>
-    <button class="ghost" disabled={not pad.garden.can_add()} on.click={add_tree()}>
-      <Icon name={icons.plus}/>"Add tree"
-    </button>
-    <button
-      class="ghost"
-      disabled={not pad.garden.can_remove(pad.tree_number)}
-      on.click={ask_to_remove(pad.number, pad.tree_number)}
-    >
-      <Icon name={icons.trash_2}/>"Remove tree"
-    </button>
+    <div class="buttons">
+      <button class="ghost" disabled={not pad.garden.can_add()} on.click={add_tree()}>
+        <Icon name={icons.plus}/>"Add tree"
+      </button>
+      <button
+        class="ghost"
+        disabled={not pad.garden.can_remove(pad.tree_number)}
+        on.click={ask_to_remove(pad.number, pad.tree_number)}
+      >
+        <Icon name={icons.trash_2}/>"Remove tree"
+      </button>
+    </div>
   </div>
 }
 

@@ -6,6 +6,7 @@ import ./helpers {
   answer, entry, example_with_trees, open_beech_and_apple, open_on, place, reason, remove_tree,
   stamp, switch_to,
 }
+import ./survey { Answer }
 
 with test_tabs
 
@@ -267,4 +268,30 @@ test "a tab that missed a change can't reuse a number, add a thirteenth or remov
   _ = change_unheard(tab, garden => for _ in 0..9 { _ = garden.add() })
   tab.click("Add tree")
   expect place(tab) == "T4 Work" and tab.count(css(".tag")) == 12
+}
+
+test "each of twelve trees can be reached on a phone" {
+  set_time_limit(120s)
+  width = each(340, 375)
+  var job = example_with_trees(12)
+  job.garden.rename(12, "Llanfairpwllgwyngyll".repeat(5))
+  job.garden.give(11, Answer { stop: :overhead, choice: :wires })  // This gives the longest button.
+  tab = open_on(job)
+  tab.resize(width, 667)
+  answer(tab, "Wires", [])
+  for number in 1..=12 {
+    switch_to(tab, "T{number}")
+    expect place(tab) == "T{number} Wires"
+    for part in ["html", "#tree-bar", ".trees", "#walk footer"] {
+      expect not tab.overflows_horizontally(css(part))
+    }
+  }
+}
+
+test "twelve trees like the example's need its seventeen items, and fill the job" {
+  tab = open_on(example_with_trees(12))
+  expect tab.is_disabled("Add tree") and tab.count(css(".item")) == 17
+  remove_tree(tab, "T12")
+  tab.click("Add tree")
+  expect place(tab) == "T13 Work" and tab.is_disabled("Add tree")
 }

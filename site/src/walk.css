@@ -81,7 +81,7 @@ h2 { margin: 0; font: 700 1.375rem / 1.25 var(--font-heading); outline: none }
   padding: 1rem 1.25rem 1.25rem;
 }
 
-.foot { position: sticky; bottom: 0 }
+.foot { position: sticky; bottom: 0; display: flex; flex-direction: column }
 
 .unsaved {
   margin: 0;
@@ -125,6 +125,10 @@ footer button { flex: none; min-height: 2.75rem }
 @media (width < 30rem) {
   .name { font-size: 0.6875rem }
   header, .questions { padding-inline: 0.75rem }
+  h2 { font-size: 1.125rem }
+
+  /* It's the note that gives way. */
+  .foot { max-height: 33dvh }
 }
 
 @media print {
