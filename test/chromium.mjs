@@ -113,11 +113,11 @@ class Tab {
     await this.waitUntil(() => document.querySelector("#sheet") !== null);
   }
 
-  // Clicks each button, choice or stop in turn, by its whole text.
+  // Clicks each button, choice, tree or stop in turn, by its whole text.
   async click(...labels) {
     await this.run(async (labels) => {
       for (const label of labels) {
-        const controls = [...document.querySelectorAll("button, label, [role=tab] .name")];
+        const controls = [...document.querySelectorAll("button, label, [role=tab] span")];
         const control = controls.find((it) => it.textContent.trim() === label);
         if (!control) throw new Error(`There's no "${label}" to click`);
         control.click();

@@ -60,3 +60,54 @@ await withTab(async (tab) => {
 
   await expectWholePages(tab, "Unfinished");
 });
+
+function nameTree(name) {
+  const field = document.querySelector(".questions > label input");
+  field.value = name;
+  field.dispatchEvent(new InputEvent("input", { bubbles: true }));
+}
+
+// All of a block's words come after its heading and before the next, on that same page. They're
+// looked for one by one, since the carbon's shadow puts each line in the PDF twice.
+async function expectWholeBlocks(tab) {
+  const blocks = await tab.run(
+    () => [...document.querySelectorAll(".block")].map((it) => it.innerText.split(/\s+/)),
+  );
+
+  for (const paper of papers) {
+    const pages = (await print(tab, paper)).map(squeezed);
+    const pieces = pages.flatMap((page) => page.match(/t\d+beech.*?(?=t\d+beech|$)/g) ?? []);
+    assert.deepEqual([blocks.length, pieces.length], [12, 12]);
+    for (const [i, words] of blocks.entries()) {
+      assert.deepEqual(words.filter((it) => !has(pieces[i], it)), [], `${words[0]} is split`);
+    }
+  }
+}
+
+await withTab(async (tab) => {
+  await tab.click("Example");
+  await tab.run(nameTree, "Beech");
+  for (let number = 2; number <= 12; number++) {
+    await tab.click("Add tree", "Reduce the crown", "Over 15m");
+    await tab.run(nameTree, "Beech");
+    await tab.click("North", "Greenhouse", "Too heavy to hold", "In this tree");
+    await tab.click("East", "Fence", "No, it stays up");
+    await tab.click("One person could hold them", "In this tree");
+    await tab.click("South", "Pavement", "Yes, there's a way round", "West", "Open lawn");
+    await tab.click("Wires", "None, I've looked all round");
+  }
+
+  await expectWholePages(tab, "Ready to load");
+  await expectWholeBlocks(tab);
+
+  // Taller blocks break the pages elsewhere, and the reasons run to many lines.
+  for (let number = 1; number <= 12; number++) {
+    await tab.click(`T${number}`);
+    for (const side of ["North", "East", "South", "West"]) {
+      await tab.click(side, "Shed or roof", "Pond");
+    }
+  }
+
+  await expectWholePages(tab, "Unfinished");
+  await expectWholeBlocks(tab);
+});
