@@ -33,7 +33,7 @@ pub Job is Json {
   }
 }
 
-// This is how a job was saved when it could only have one tree.
+// This is how every job was saved when it could only have one tree.
 data JobV1 {
   surveyed_on: time.Date? = none,
   details: DetailsV1 = DetailsV1 {},
@@ -75,14 +75,31 @@ pub fn from_text(text: Str) -> Book? {
 }
 
 pub fn to_text(book: Book) -> Text {
-  if book.damaged.is_empty() { return json.encode(book) }
-
-  var texts = book.jobs.map((number, job) => (number, json.encode_raw(job)))
+  var texts = book.jobs.map((number, job) => (number, write_job(job)))
   for number, text in book.damaged { texts.push((number, text)) }
 
-  // Storage would take a damaged job that had moved for a loss, and keep a second copy of the book.
-  texts.sort_by(it => it.0)
+  // Storage would take a job that had moved for a loss, and keep a second copy of the book. Only a
+  // damaged one has forgotten its place.
+  if not book.damaged.is_empty() { texts.sort_by(it => it.0) }
   json.encode(StoredBook { jobs: Map.of(texts, it => it), last_number: book.last_number })
+}
+
+// A job that has only ever had T1 keeps its old form. Storage would take an upgrade of the whole
+// book for a loss, and its second copy could leave no room to save the first.
+fn write_job(job: Job) -> RawJson {
+  if job.garden.last_number > 1 { return json.encode_raw(job) }
+
+  json.encode_raw(JobV1 {
+    surveyed_on: job.surveyed_on,
+    details: DetailsV1 {
+      customer: job.details.customer,
+      address: job.details.address,
+      tree: job.garden.trees[1].name,
+      price: job.details.price,
+      notes: job.details.notes,
+    },
+    survey: job.garden.trees[1].survey.joined(job.garden.access),
+  })
 }
 
 fn read_job(stored: RawJson) -> Job? { json.try_decode<Job>(stored.text()) }

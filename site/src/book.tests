@@ -131,7 +131,7 @@ const one_tree_book: Str = embed "samples/one_tree_book.json"
 const one_tree_sheet: Str = embed "samples/one_tree_sheet.txt"
 
 fn open_one_tree_book() -> BrowserTab {
-  open_tab("/").store(:unsent, "job-book", one_tree_book)
+  open_tab("/").store(:unsent, "job-book", one_tree_book.trim())
   open_tab("/")
 }
 
@@ -143,15 +143,20 @@ test "a job from before there were several trees has the same sheet, before and 
     expect tab.texts(css("#sheet")) == [one_tree_sheet.lines().join(" ")]
     expect listed_jobs(tab)[1] == "No. 0001 Can't be read" and stored_jobs(tab)[1] == stray_crane
     answer(tab, "Work", ["Lift the crown", "Undo"])
+    expect stored_book(tab) == one_tree_book.trim() and tab.stored_keys(:unsent) == ["job-book"]
     tab.reload()
   }
 }
 
-test "a job that's deleted from an upgraded book is left nowhere in storage" {
-  tab = open_one_tree_book()
-  if each(false, true) { tab.click("Lift the crown") }
-  for label in ["Jobs", "Delete No. 0002", "Delete"] { tab.click(label) }
-  expect tab.stored_keys(:unsent) == ["job-book"] and not stored_book(tab).contains("Achebe")
+test "an older book is saved with no second copy, in whatever order deletions left it" {
+  tab = open_three_jobs()
+  jobs = stored_jobs(tab)
+  tab.store(:unsent, "job-book", "\{\"jobs\":[[3,{jobs[3]}],[2,{jobs[2]}]],\"last_number\":3\}")
+  for _ in 0..2 {
+    tab.reload()
+    tab.click("Add tree")
+    expect tab.stored_keys(:unsent) == ["job-book"]
+  }
 }
 
 test "if no job can be read, there's a blank sheet under a new number" {

@@ -75,12 +75,7 @@ fn save_open_job<R: Owned>(make_change: pure fn(edit Job) -> R) -> ignorable R? 
 
 fn save_new_job(fresh: Job, own: Int?) -> Int { @saved.change(book => book.start(fresh, own)) }
 
-pub fn delete_job(chosen: Int) {
-  @saved.change(book => book.remove(chosen))
-
-  // Storage keeps a copy of an older page's book when it's upgraded, and the job may be in that.
-  _ = Storage.set(:unsent, "job-book.replaced", none)
-}
+pub fn delete_job(chosen: Int) { @saved.change(book => book.remove(chosen)) }
 
 fn save_again() {
   @saved.change(_ => {})

@@ -129,6 +129,15 @@ pub fn Survey.split(self, stop: Stop) -> (Survey, Survey) {
   )
 }
 
+// This is the reverse of `split`.
+pub fn Survey.joined(self, other: Survey) -> Survey {
+  proved require every a in @answers {
+    every b in other.answers { a.stop != b.stop }
+  }
+
+  Survey { answers: @answers + other.answers }
+}
+
 // Drops the answers to questions that nothing brings up any more. One pass is enough, since a
 // question comes after its causes.
 fn without_orphans(answers: [Answer]) -> List<Answer> {
