@@ -1,5 +1,6 @@
 import random
 import test_tabs { BrowserTab, css, open_tab, wait }
+import ./example
 import ./helpers { answer, entry }
 import ./questions { Question, Stop }
 
@@ -148,6 +149,57 @@ test "a job from before there were several trees has the same sheet, before and 
   }
 }
 
+const blank_tree = `[2,{"name":"","survey":{"answers":[]}}]`
+
+test "a tree that's added to an older job is saved, and damage to it is damage to the job" {
+  tab = open_one_tree_book()
+  tab.click("Add tree")
+  tab.reload()
+  expect tab.texts(css(".block h4")) == ["T1 Copper beech on the corner", "T2"]
+  expect stored_jobs(tab)[1] == stray_crane
+
+  with_crane = blank_tree.replace("[]", `[{"stop":"north","choice":"crane"}]`)
+  overwrite(tab, 2, stored_jobs(tab)[2].replace(blank_tree, with_crane))
+  tab.reload()
+  expect listed_jobs(tab)[1..] == ["No. 0002 Can't be read", "No. 0001 Can't be read"]
+}
+
+test "a job whose trees are damaged, lost or misnumbered is kept unread" {
+  var book = Book()
+  _ = book.add(example.job())
+  _ = book.change(2, job => job.garden.add())
+  whole = to_text(book)
+  job = json.parse(whole).at("jobs").item(1).item(1).raw()
+  trees = json.parse(job.text()).at("survey").at("trees").json()
+  thirteen = List.filled_by(13, i => blank_tree.replace("2", "{i + 1}")).join(",")
+  (part, torn) = each(
+    (trees[..], "[]"),
+    (trees, "[{thirteen}]"),
+    (blank_tree, blank_tree.replace("2", "1")),
+    (blank_tree, blank_tree.replace("2", "0")),
+    (blank_tree, blank_tree.replace("2", "14")),
+    (blank_tree, blank_tree.replace("[]", `[{"stop":"access","choice":"drive"}]`)),
+    (blank_tree, `[2,{"name":"Apple"}]`),
+    (blank_tree, `[2,null]`),
+    (blank_tree, `null`),
+    (`"name":""`, `"name":7`),
+    (`"access","choice":"side_gate"`, `"overhead","choice":"no_wires"`),
+    (`"access":`, `"acess":`),
+    (`"trees"`, `"tres"`),
+    (`"survey":{"trees"`, `"survy":{"trees"`),
+    (`"stet_version":2,`, ""),
+    (`"stet_version":2`, `"stet_version":3`),
+  )
+
+  // This leaves numbers to spare, so that thirteen trees are refused for being too many.
+  sound = job.text().replace(`"last_number":2`, `"last_number":13`)
+  expect from_text(whole.replace(job.text(), sound))?.jobs.size == 2
+
+  text = whole.replace(job.text(), sound.replace(part, torn))
+  found = from_text(text) else panic("the whole book was refused")
+  expect found.jobs.keys() == [1] and found.damaged.keys() == [2] and to_text(found) == text
+}
+
 test "an older book is saved with no second copy, in whatever order deletions left it" {
   tab = open_three_jobs()
   jobs = stored_jobs(tab)
@@ -290,7 +342,19 @@ test "nothing that can be pressed or typed on the form changes another job" {
   }
 }
 
-type Step = tick | undo | write | visit | search | retry | reload | toolbar | open | spare | delete
+type Step =
+  | tick
+  | undo
+  | write
+  | visit
+  | search
+  | retry
+  | reload
+  | toolbar
+  | open
+  | spare
+  | delete
+  | replant
 
 // Returns the number of the one job that the step may change or delete.
 fn take_step(tab: BrowserTab, step: Step, pick: Int) -> Int? {
@@ -332,11 +396,12 @@ fn take_step(tab: BrowserTab, step: Step, pick: Int) -> Int? {
       wait(10s)
     }
     :reload => tab.reload()
+    :replant => for label in ["Add tree", "Remove tree", "Remove"] { tab.click(label) }
   }
 
   if tab.is_visible("Close") { tab.click("Close") }
   match step {
-    :tick | :undo | :write | :retry => open
+    :tick | :undo | :write | :retry | :replant => open
     :delete => chosen
     else => none
   }

@@ -137,7 +137,7 @@ test "wires that couldn't be saved aren't lost without a word, once a notice has
   expect tab.browser_messages() == ["Leave site?"]
 }
 
-type Edit = give | withdraw | undo | write | start | delete
+type Edit = give | withdraw | undo | write | start | delete | add_tree | remove_tree
 
 // Changes the example, or the book that it's in.
 fn make(tab: BrowserTab, change: Edit) {
@@ -148,6 +148,11 @@ fn make(tab: BrowserTab, change: Edit) {
     :write => {
       answer(tab, "Details", [])
       tab.type("Notes for the crew", "Wasps")
+    }
+    :add_tree => tab.click("Add tree")
+    :remove_tree => {
+      tab.click("Add tree")
+      helpers.remove_tree(tab, "T1")
     }
     :start => tab.click("New job")
     :delete => for label in ["Jobs", "Delete No. 0001", "Delete", "Close"] { tab.click(label) }

@@ -1,4 +1,5 @@
 import json
+import random
 import test_tabs { BrowserTab, css, open_tab }
 import ./book { Book }
 import ./garden { Garden }
@@ -294,4 +295,37 @@ test "twelve trees like the example's need its seventeen items, and fill the job
   remove_tree(tab, "T12")
   tab.click("Add tree")
   expect place(tab) == "T13 Work" and tab.is_disabled("Add tree")
+}
+
+// What the sheet says of each tree, by its tag.
+fn blocks(tab: BrowserTab) -> Map<Text, Text> {
+  Map.of(tab.texts(css(".block")), text => ("{text.cut(' ').0}", text))
+}
+
+// T1 and T2 are never removed, so that the sheet always has headings.
+test "random work on a tree, in either of two tabs, leaves every other tree as it was" {
+  set_time_limit(120s)
+  var dice = random.new(each(1..=2))
+  tabs = [open_on(example_with_trees(3)), open_tab("/")]
+  for turn in 0..25 {
+    tab = tabs[dice.below(2)]
+    before = blocks(tab)
+    tree = before.keys()[dice.below(before.size)]
+    switch_to(tab, tree)
+    match dice.below(6) {
+      0 => answer(tab, "North", ["Pond"])
+      1 => answer(tab, "Wires", ["Yes, there are wires", "To the west"])
+      2 => answer(tab, "East", ["Open lawn", "Road", "Undo"])
+      3 => {
+        answer(tab, "Work", [])
+        tab.type("Which tree", "{turn}")
+      }
+      4 if tree != "T1" and tree != "T2" => remove_tree(tab, tree)
+      else => tab.click("Add tree")
+    }
+
+    after = blocks(tabs[0])
+    expect blocks(tabs[1]) == after
+    for other, text in before { expect other == tree or after.get(other) == text }
+  }
 }
