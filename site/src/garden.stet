@@ -1,14 +1,16 @@
 // The trees that one visit covers, and the way in to them.
 import json { Json }
 import ./questions { Stop }
-import ./survey { Answer, Survey }
+import ./survey { Answer, Survey, after_giving, after_withdrawing }
 
 const max_trees = 12
 
 pub data Tree { name: Text = "", survey: Survey }
 
 pub fn Tree.is_done(self) -> Bool {
-  Stop.all.all(stop => not stop.is_at_tree() or @survey.is_done(stop))
+  claim result == (every stop: Stop { stop == :access or @survey.is_done(stop) })
+
+  Stop.all.all(stop => stop == :access or @survey.is_done(stop))
 }
 
 // Each tree is kept under the number that's tagged on its trunk.
@@ -59,6 +61,11 @@ pub fn Garden.survey_at(self, number: Int, stop: Stop) -> read Survey {
 // Like `withdraw` and `rename`, this leaves the trees alone if that one has gone, as when another
 // tab has just removed it.
 pub fn Garden.give(edit self, number: Int, answer: Answer) {
+  claim if (old @trees).has(number) {
+    @survey_at(number, answer.stop)
+      == after_giving((old self).survey_at(number, answer.stop), answer)
+  }
+
   claim differs_only_at(self, old self, number, answer.stop)
 
   if answer.stop == :access {
@@ -69,6 +76,11 @@ pub fn Garden.give(edit self, number: Int, answer: Answer) {
 }
 
 pub fn Garden.withdraw(edit self, number: Int, answer: Answer) {
+  claim if (old @trees).has(number) {
+    @survey_at(number, answer.stop)
+      == after_withdrawing((old self).survey_at(number, answer.stop), answer)
+  }
+
   claim differs_only_at(self, old self, number, answer.stop)
 
   if answer.stop == :access {
@@ -126,7 +138,18 @@ pub fn Garden.go_back_to(edit self, earlier: Garden) {
   }
 
   var restored = copy earlier
-  for number, tree in @trees { restored.rename(number, tree.name) }
+  for number, tree in @trees {
+    invariant every it, kept in restored.trees {
+      kept.name
+        == if @trees.has(it) and not _rest.has(it) {
+          @trees[it].name
+        } else {
+          earlier.trees[it].name
+        }
+    }
+
+    restored.rename(number, tree.name)
+  }
 
   self = restored
 }

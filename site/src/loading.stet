@@ -16,6 +16,11 @@ pub fn needs(survey: Survey, item: Item) -> Bool {
 pub fn is_needed(garden: Garden, item: Item) -> Bool {
   claim result == (any it: Reason { is_given(garden, it) and calls_for(it.answer.choice, item) })
 
+  prove every answer in garden.access.answers { is_given(garden, Reason { tree: none, answer }) }
+  prove every number, tree in garden.trees {
+    every answer in tree.survey.answers { is_given(garden, Reason { tree: number, answer }) }
+  }
+
   needs(garden.access, item) or garden.trees.any((_, tree) => needs(tree.survey, item))
 }
 
@@ -48,8 +53,21 @@ pub fn reasons_for(garden: Garden, item: Item) -> List<Reason> {
     result.has(it) == (is_given(garden, it) and calls_for(it.answer.choice, item))
   }
 
-  garden.numbers().flat_map(number => reasons_in(garden.trees[number].survey, number, item))
-    + reasons_in(garden.access, none, item)
+  var reasons = List<Reason>()
+  numbers = garden.numbers()
+  for done, number in numbers {
+    invariant every it: Reason {
+      reasons.has(it)
+        == (it.tree is some(tree)
+          and numbers[..done].has(tree)
+          and is_given(garden, it)
+          and calls_for(it.answer.choice, item))
+    }
+
+    reasons += reasons_in(garden.trees[number].survey, number, item)
+  }
+
+  reasons + reasons_in(garden.access, none, item)
 }
 
 pub fn list(garden: Garden) -> List<Line> {

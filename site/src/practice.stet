@@ -117,4 +117,16 @@ pub proof fn each_job_gets_its_stamp(garden: Garden) {
   claim (stamp(garden) == :doubt) == (has_doubt and not has_wires)
   claim (stamp(garden) == :unchecked) == not (has_wires or has_doubt or has_looked)
   claim (stamp(garden) == :ready) == (stamp(garden).title == "Ready to load")
+
+  prove every item: Item {
+    is_stuck(garden, item)
+      == ((item == :platform and platform_is_stuck(garden))
+        or (item == :grinder and grinder_is_stuck(garden)))
+  } by {
+    only_a_platform_or_a_grinder_gets_stuck(garden, item)
+  }
+
+  prove kit_fits == (every item: Item { not is_stuck(garden, item) })
+  prove is_complete
+    == (garden.access.is_done(:access) and (every _, tree in garden.trees { tree.is_done() }))
 }

@@ -5,7 +5,7 @@ import ./kit { Item, calls_for }
 import ./loading { needs }
 import ./practice { has_wires_above }
 import ./questions { Choice, Question, Stop }
-import ./survey { Answer, Survey }
+import ./survey { Answer, Survey, after_giving, after_withdrawing }
 import ./verdicts { stamp, zone }
 
 pub proof fn lawn_ends_the_questions(survey: Survey, side: Stop) {
@@ -65,15 +65,35 @@ pub proof fn a_change_keeps_what_another_side_needs(
   }
 }
 
-fn after_giving(before: Survey, answer: Answer) -> Survey {
-  var after = before
-  after.give(answer)
-  after
+// A tree's shading is worked out from its own survey alone, so that stays too.
+pub proof fn work_on_one_tree_spares_the_others(
+  before: Garden,
+  number: Int,
+  work: Work,
+  other: Int,
+  item: Item,
+) {
+  require before.trees.has(other) and other != number
+
+  spec after = after_work(before, number, work)
+  claim after.trees.get(other) == before.trees[other]
+  claim if needs(before.trees[other].survey, item) {
+    loading.list(after).any(line => line.item == item)
+  }
 }
 
-fn after_withdrawing(before: Survey, answer: Answer) -> Survey {
+pub type Work = give(Answer) | withdraw(Answer) | rename(Text) | add | remove
+
+fn after_work(before: Garden, number: Int, work: Work) -> Garden {
   var after = before
-  after.withdraw(answer)
+  match work {
+    :give(answer) => after.give(number, answer)
+    :withdraw(answer) => after.withdraw(number, answer)
+    :rename(name) => after.rename(number, name)
+    :add => _ = after.add()
+    :remove => after.remove(number)
+  }
+
   after
 }
 
@@ -154,6 +174,15 @@ pub proof fn a_ready_job_has_no_surprises(garden: Garden, number: Int, side: Sto
   prove garden.access.is_done(:access)
   prove garden.access.has_answered(:access, :way_in)
   prove not verdicts.is_stuck(garden, :platform)
+  prove not verdicts.is_stuck(garden, :grinder)
+  prove side == :access or survey.is_done(side)
+  lowering_has_something_to_hang_from(survey, side)
+}
+
+proof fn lowering_has_something_to_hang_from(survey: Survey, side: Stop) {
+  claim if survey.is_done(side) and zone(survey, side) == :lower {
+    needs(survey, :anchor_strop) or needs(survey, :platform) or needs(survey, :book_crane)
+  }
 }
 
 // This carries what's promised above of one tree's kit over to the job's list.

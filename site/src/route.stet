@@ -16,9 +16,17 @@ fn places(garden: Garden, here: Place) -> List<Place> {
       == if it.stop.is_at_tree() { garden.trees.has(it.tree) } else { it.tree == here.tree }
   }
 
-  stops = Stop.all.filter(stop => stop.is_at_tree())
-  garden.numbers().flat_map(tree => stops.map(stop => Place { tree, stop }))
-    + [Place { ..here, stop: :access }, Place { ..here, stop: :details }]
+  var found = List<Place>()
+  numbers = garden.numbers()
+  for done, tree in numbers {
+    invariant every it: Place {
+      found.has(it) == (it.stop.is_at_tree() and numbers[..done].has(it.tree))
+    }
+
+    found += Stop.all.filter(stop => stop.is_at_tree()).map(stop => Place { tree, stop })
+  }
+
+  found + [Place { ..here, stop: :access }, Place { ..here, stop: :details }]
 }
 
 // The place that's so many stops further on, or further back if `stops` is negative.

@@ -113,6 +113,19 @@ pub fn Survey.withdraw(edit self, withdrawn: Answer) {
   @answers = without_orphans(@answers.filter(other => other != withdrawn))
 }
 
+// These two are for claims, which can't edit a survey.
+pub fn after_giving(before: Survey, answer: Answer) -> Survey {
+  var after = before
+  after.give(answer)
+  after
+}
+
+pub fn after_withdrawing(before: Survey, answer: Answer) -> Survey {
+  var after = before
+  after.withdraw(answer)
+  after
+}
+
 // Returns the answers at a stop, and then all the rest.
 pub fn Survey.split(self, stop: Stop) -> (Survey, Survey) {
   claim every it: Answer {
