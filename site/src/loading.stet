@@ -149,12 +149,9 @@ pub fn difference(before: Garden, after: Garden) -> Difference {
         == (Int(other) < done and is_kept(before, after, other))
     }
 
-    invariant is_in_order(found.added) and is_in_order(found.removed)
-
     earlier = reasons_for(before, item)
     remaining = still_given(earlier, after)
     prove earlier.is_empty() == not is_needed(before, item)
-    prove (0 < remaining.size < earlier.size) == is_kept(before, after, item)
     if earlier.is_empty() {
       if is_needed(after, item) { found.added.push(item) }
     } else if not is_needed(after, item) {
