@@ -71,7 +71,13 @@ pub Book is Json {
 data StoredBook is Json { jobs: Map<Int, RawJson>, last_number: Int }
 
 pub fn from_text(text: Str) -> Book? {
-  json.try_decode<Book>(text) else read_each_job(try json.try_decode<StoredBook>(text))
+  // Only its own text tells a blank job from one that has lost its tree.
+  blank = Garden()
+  if json.try_decode<Book>(text) is some(book) and book.jobs.all((_, job) => job.garden != blank) {
+    return book
+  }
+
+  read_each_job(try json.try_decode<StoredBook>(text))
 }
 
 pub fn to_text(book: Book) -> Text {
@@ -102,7 +108,12 @@ fn write_job(job: Job) -> RawJson {
   })
 }
 
-fn read_job(stored: RawJson) -> Job? { json.try_decode<Job>(stored.text()) }
+fn read_job(stored: RawJson) -> Job? {
+  // JobV1 has to keep its default, by which a job that had lost its only tree would open as blank.
+  fields = try json.try_decode<Map<Text, RawJson>>(stored.text())
+  if not fields.has("survey") { return none }
+  json.try_decode<Job>(stored.text())
+}
 
 fn read_each_job(stored: StoredBook) -> Book? {
   // A book is only refused for its numbers, and never for what's in a job.

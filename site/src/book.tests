@@ -97,8 +97,9 @@ const damage = [
   `{"survey":{"answers":[{"stop":"up","choice":"lawn"}]}}`,
   `{"survey":{"answers":[{"stop":"west"}]}}`,
   `{"survey":{}}`,
-  `{"surveyed_on":"2027-02-30","details":{"notes":"\"Zoë\"\n🌳"}}`,
-  `{"details":{"price":640.5},"extra":[true,{"deep":null}]}`,
+  `{"details":{"customer":"Cedar"}}`,
+  `{"surveyed_on":"2027-02-30","details":{"notes":"\"Zoë\"\n🌳"},"survey":{"answers":[]}}`,
+  `{"details":{"price":640.5},"extra":[true,{"deep":null}],"survey":{"answers":[]}}`,
   `"torn out"`,
   `[]`,
   `null`,
