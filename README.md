@@ -1,8 +1,8 @@
 # Where the Branches Land
 
-A tree surgeon's site survey. Say what work is wanted, walk round the tree ticking what lies beneath each side, look up for wires, and note the way in. A carbon-copy job sheet fills in as you go, with a plan of the crown shaded where wood may drop or must be lowered, and a loading list that gives the reason for each item.
+A tree surgeon's site survey. Say what work is wanted, walk round each tree ticking what lies beneath each side, look up for wires, and note the way in. A carbon-copy job sheet fills in as you go, with a plan of each crown shaded where wood may drop or must be lowered, and one loading list that gives the reason for each item.
 
-To try it, press **Example**, go to **North**, and tick **Open lawn**. The plywood comes off the list, and the lowering rope stays for the fence on the east side. **Undo** takes an answer back, **Print** prints the sheet alone, and **Jobs** lists the surveys that are saved in this browser. Nothing is sent anywhere.
+To try it, press **Example**, go to **North**, and tick **Open lawn**. The plywood comes off the list, and the lowering rope stays for the fence on the east side. **Add tree** puts another tree on the job, **Undo** takes a change back, **Print** prints the sheet alone, and **Jobs** lists the surveys that are saved in this browser. Nothing is sent anywhere.
 
 The questions and the kit are the practice of Rook & Rowan, a made-up firm. They aren't an industry standard or a risk assessment.
 
@@ -20,7 +20,7 @@ The owner has settled these, and the choices under "Where the brief was silent".
 - **The date is that of the first tick,** even one that was undone, and can't be changed.
 - **There's no backup file.** Clearing the browser's data loses every job.
 - **Two tabs that save at the same instant may lose one change.**
-- **An older page needn't read what this one saves.** It takes a book with two kinds of wire on a job, or with a damaged job, for a broken one.
+- **An older page needn't read what this one saves.** It takes a book with two kinds of wire on a job, or with a damaged job, for a broken one. The last page before this one lists a job that has had a second tree as "Can't be read", and keeps it.
 
 ## The rules
 
@@ -37,28 +37,31 @@ The owner has settled these, and the choices under "Where the brief was silent".
 
 ### Proved
 
-These hold of the code that works out the sheet and keeps the book, for every possible survey.
+These hold of the code that works out the sheet and keeps the book, for every possible job. Those about questions, sides and a tree's kit hold for each tree.
 
 - **Open lawn ends the questions for its side.** A greenhouse brings up lowering and an anchor, and a pavement puts barriers and a lookout on the list.
 - **Each question is asked just when the firm's practice says.** A stump is only asked about for a tree that's coming down, the weight and the anchor where wood has to be lowered, a platform or a crane where there's no anchor, and so on for every question. Each has something to tick.
 - **Changing an answer removes what depended on it.** Any other answer stays exactly when it doesn't contradict the new one and its question is still asked. The other sides keep their answers and their kit.
+- **Work on one tree spares the others.** After an answer, a name, an adding or a removal, every other tree has the name and the answers that it had, and so its shading, and its kit is on the list. Going back to an earlier state, as Undo does, restores its trees and answers, and renames no tree that's still there.
+- **A job has one to twelve trees.** Adding is only refused at twelve, and gives a blank tree under the next number. Removing is only refused for the last one left, and frees no number.
 - **A question takes one answer at a time,** except that kinds of pruning go together, and so do things beneath a side other than lawn, kinds of wire, and the sides that wires pass.
 - **Ticking or unticking a kind of wire changes no other answer.** The electricity network is rung for power or a line that can't be told, and the phone company for a phone line.
-- **The loading list has just what the answers call for.** Each item is there once, with every answer that calls for it.
-- **The note of a change is true to the list.** "Added" has just what came onto it, and "Taken off" just what left it. "Kept" has just the items that lost one reason and still have another from before, with the reasons that remain.
+- **The loading list has just what the answers call for.** Each item is there once, with every answer that calls for it, and that answer's tree.
+- **The note of a change is true to the list.** "Added" has just what came onto it, and "Taken off" just what left it. "Kept" has just the items that lost one reason and still have another from before, with the reasons that remain, and just the trees that now need the item.
 - **A side reads "Wires: do not cut" exactly when it's ticked as one that wires pass,** whatever lies beneath it. Wood is then neither dropped nor lowered there. The shadings below are those of the other sides.
 - **An unanswered side is never clear.** With no answers it's "not surveyed", and while any of its questions is open it's either that or "must be lowered".
-- **Wires, or doubt about them, always put the job on hold.** Only the answer that there are none lifts the hold.
+- **Wires, or doubt about them, always put the job on hold.** Only the answer that there are none, at every tree, lifts the hold. The hold names just the trees without that answer. Wires at any tree come first on the stamp, then doubt, and then not having looked.
 - **Wood isn't dropped on anything that matters.** It's lowered over a greenhouse, a roof or a pond. Over beds, a fence, cars, next door, a pavement or a road, it drops only once an answer says that the way will be clear, and over the last three only on a lookout's call.
 - **No side is shaded more strictly than that.** It's only lowered over those first three, or where an answer says that the way won't be clear. Any other finished side may drop, and only waits for a lookout where people may come.
 - **The crew has what the plan needs:** a rope if any side is lowered, and a lookout if any side drops on a call. A side under wires keeps the rope or the lookout that its ground calls for.
 - **Kit goes out with what it takes to use it.** An anchor in a nearby tree, a speedline and long ropes each come with the climbing kits. A road or a crane brings cones, and a busy road or a crane brings traffic management.
-- **A job is "Ready to load" exactly when** there are no wires, no question is open and its kit fits. Any lowering then has an anchor strop, a platform or a crane. Otherwise a job with no wires says "Check access" if its kit doesn't fit, and "Unfinished" if it does.
+- **A job is "Ready to load" exactly when** no tree has wires, no question is open at any tree or at Access, and its kit fits. Any lowering then has an anchor strop, a platform or a crane. Otherwise a job with no wires says "Check access" if its kit doesn't fit, and "Unfinished" if it does.
 - **Only two things can fail to fit:** the platform through a side gate or the house, and the stump grinder through the house.
+- **An older job's survey loses no answer** when it's shared out between T1 and Access.
 - **A damaged job takes no other with it.** When a book can't be read whole, each job is read from its own text alone, or else that text is kept. No value in a job gets the book refused.
 - **Starting, changing or deleting a job leaves the others as they were,** damaged ones too. A changed job gets just the change that was asked for. A new job is the latest in the book. It gets a number that the book hasn't used, unless the same tab started the latest sheet and that's still just the same.
 - **Only six small functions in pad.stet write to storage.** A save from anywhere else, of another job or of a whole new book, fails `stet check`.
-- **The page never removes a job from the book without a yes** in a dialog.
+- **The page never removes a job from the book, or a tree from a job, without a yes** in a dialog. Undoing the adding of a tree doesn't ask.
 
 ### Where the proofs stop
 
@@ -66,13 +69,14 @@ These hold of the code that works out the sheet and keeps the book, for every po
 - They know a choice or a shading by its name in the code, and not by its words on the page, apart from "Wires: do not cut".
 - The loading list is proved against the firm's table of kit. Apart from the items named above, that table is only tested, against a second copy.
 - practice.stet is a second copy of the firm's other rules. It catches a slip, but can't say that the practice is sound.
-- Splitting a stored book into its jobs, reading one job's text, and writing a damaged one back, are only tested.
-- The proof about deleting rests on Stet's experimental model of a page. That the job which goes is the one that the dialog named is only tested.
-- That each of the six saving functions makes just its one change, and that it's the job on show which gets an answer, is only tested.
+- Splitting a stored book into its jobs, reading one job's text, carrying over an older job's details, and writing a job back, are only tested.
+- The order of the walk, of the blocks and of an item's reasons is only tested. So is which earlier state Undo goes back to.
+- The proofs about deleting and removing rest on Stet's experimental model of a page. That the job or tree which goes is the one that the dialog named is only tested.
+- That each of the six saving functions makes just its one change, and that it's the job and the tree on show which get an answer, is only tested.
 
 ### Checked as the page runs
 
-- A saved job is damaged if it has an answer to a question that isn't asked, two answers that contradict each other, or a value of the wrong kind. A date, detail or survey that is simply missing reads as blank. Jobs lists a damaged job by its number as "Can't be read", and it can only be deleted. Until then its text is kept, and its number is never used again. If no job can be read, there's a blank sheet under a new number.
+- A saved job is damaged if it has an answer to a question that isn't asked, two answers that contradict each other, or a value of the wrong kind. That goes for each of its trees. It's also damaged if it has no tree or more than twelve, a tree's number twice or one that hasn't been given out, or if a survey is missing. A date, detail or name that is simply missing reads as blank. Jobs lists a damaged job by its number as "Can't be read", and it can only be deleted. Until then its text is kept, and its number is never used again. If no job can be read, there's a blank sheet under a new number.
 - The book itself is broken if it isn't well-formed JSON with numbered jobs, or has no job, a number twice, or a number that hasn't been given out yet.
 - The page may only load from its own site. The build also refuses code that uses Http.
 
@@ -82,11 +86,12 @@ These hold of the code that works out the sheet and keeps the book, for every po
 |-|-|
 | The form and the sheet | Every choice is ticked, and the questions, each side's verdict, the stamp and the loading list are compared with the proved values. The wording, the note of a change and the picture are checked on examples. |
 | The plan's shadings | test/ink.mjs reads each shading on each side from pixels, on a desk's screen, a phone and paper. It also checks that each text on those sheets leaves a mark. |
-| Printing | With each stamp, the print styles keep every word of the sheet, and the example fits on A4. No dialog or warning of the page's is printed. test/long_sheet.mjs prints long sheets to PDF, and finds every item and note, with the job's number, its stamp and a page count on each page. A real printer isn't tested. |
+| Printing | With each stamp, the print styles keep every word of the sheet, and the example fits on A4. No dialog or warning of the page's is printed. test/long_sheet.mjs prints long sheets to PDF, and finds every item and note, with the job's number, its stamp and a page count on each page. With twelve trees, it finds each block whole on one page. A real printer isn't tested. |
 | Opening with no signal | test/no_signal.mjs stops the server, opens the built page again and loads its pictures. Another test compares the list of kept files with site/public. |
 | A browser that won't save | Each kind of change is made with the storage full. It's there after a reload if room was made, and otherwise the page has warned of losing it. |
 | Work on one job | The other jobs' stored text is compared after each choice, field and button of the form, each toolbar button, and opening, deleting, searching, reloading and a retried save. Two tabs also take such steps at random. |
-| Damaged and older books | Eleven kinds of damage are tried on each of three jobs, in an open tab and after a reload. A broken book is tried both ways too. A book that the first version saved is read back in full. |
+| Several trees | Examples cover the walk, adding, removing, Undo, the notices and the note. Two tabs work on trees at random, and the other trees' blocks are compared. A tab that missed a removal or an adding is tried too. On a phone, each of twelve trees is reached, and a long note is measured. |
+| Damaged and older books | Twelve kinds of damage are tried on each of three jobs, in an open tab and after a reload. A broken book is tried both ways too. Sixteen more are tried on the text of a job with two trees. Books that two older versions saved are read back in full, and generated jobs read back as they were written. |
 | Scrolling | At four sizes of window, each choice on a side is still in sight once it's ticked. |
 | The rest | Examples cover Undo, saving, two tabs, a tab that missed the other's save, and the phone's layout. |
 
@@ -103,6 +108,15 @@ Chromium is the only real browser that the tests use.
 - If the book itself is broken, the page says so and starts a fresh book. Stet's storage sets the old text aside at the next save, but the page has no way to bring it back. A tab that was already open keeps its jobs, says that instead, and saves them again at its next change.
 - A change to which answer brings up which question needs a plan for the surveys already saved, and `stet check` stops one that could make them unreadable.
 
+## Where the ticket for several trees was silent
+
+The owner hasn't settled these.
+
+- Switching trees keeps the stop, but from Access or Details it opens that tree's Work.
+- When a tab's tree is removed, there or in another tab, it goes to the first tree's Work. At Access or Details it stays where it is.
+- Undoing an adding goes back to where **Add tree** was pressed. Typing a name isn't a step for Undo, and adding or removing a tree doesn't date the job.
+- A tree is unfinished while any of its questions is open. Its name is optional.
+
 ## The code
 
 The page is in site/src, with its tests. The scripts in test/ drive the built page in Chromium, and are in JavaScript since Stet's page tests can't read the screen's pixels or print to PDF.
@@ -110,12 +124,14 @@ The page is in site/src, with its tests. The scripts in test/ drive the built pa
 | Files | What they hold |
 |-|-|
 | questions, kit | The firm's practice, as tables |
-| survey, loading, verdicts, book | The rules, with their claims |
+| survey, garden, route, loading, verdicts, book | The rules, with their claims |
 | promises | The brief's promises, and the harm that must never happen |
 | practice | The firm's questions, shadings and stamps, stated again as claims |
 | pad | The state, and saving it |
-| walk, asking, details, scene, news | The form |
+| walk, trees, asking, details, scene, news | The form |
 | sheet, plan, loading_list, wording | The sheet |
 | app, job_book, example | The page round them |
+
+A job that has only ever had T1 is stored just as it was before there were several trees, so an older book takes no more room. Any other job is stored as version 2.
 
 It uses Stet's look, icons, tabs, dialog, toasts, undo and data table. The loading list is a plain list and not a data table, since it's a paper checklist that flows in columns, with nothing to sort, search or select.
