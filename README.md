@@ -15,10 +15,11 @@ It's written in Stet, whose pages are experimental. These commands need Node 22.
 
 ## Limits
 
-The owner has settled these, and the choices under "Where the brief was silent".
+The owner has settled these, and the choices under "Where the brief was silent" and "Where the ticket for several trees was silent".
 
 - **The date is that of the first tick,** even one that was undone, and can't be changed.
 - **There's no backup file.** Clearing the browser's data loses every job.
+- **A stored job with no survey is "Can't be read",** since it has no tree.
 - **Two tabs that save at the same instant may lose one change.**
 - **An older page needn't read what this one saves.** It takes a book with two kinds of wire on a job, or with a damaged job, for a broken one. The last page before this one lists a job that has had a second tree as "Can't be read", and keeps it.
 
@@ -109,8 +110,6 @@ Chromium is the only real browser that the tests use.
 - A change to which answer brings up which question needs a plan for the surveys already saved, and `stet check` stops one that could make them unreadable.
 
 ## Where the ticket for several trees was silent
-
-The owner hasn't settled these.
 
 - Switching trees keeps the stop, but from Access or Details it opens that tree's Work.
 - When a tab's tree is removed, there or in another tab, it goes to the first tree's Work. At Access or Details it stays where it is.
