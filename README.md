@@ -13,6 +13,10 @@ It's written in Stet, whose pages are experimental. These commands need Node 22.
     stet prove             # proves the claims
     stet release           # writes the site to site/dist
 
+## Open question for the owner
+
+**Should wires at one tree hold another tree's page?** For now they do. The ticket has a tree's page read as if that were the job's only tree, which would hand T1's climber "Ready to load" while a power line at T2 holds the job. The brief says that wires, or doubt about them, always stamp the sheet as on hold. So on a held job every page has the job's hold, with "Held by T2." Nothing else of T2 is on T1's page.
+
 ## Limits
 
 The owner has settled these, and the choices under "Where the brief was silent" and "Where the ticket for several trees was silent".
@@ -32,9 +36,20 @@ The owner has settled these, and the choices under "Where the brief was silent" 
 - Undo takes back an answer, an adding or a removal, and shows where that happened.
 - The walk goes round each tree in number order, and then to Access. It ends by offering the first unfinished stop.
 - The sheet has a block for each tree, which is never split in print, and one loading list, with its reasons grouped by tree. A job whose only tree is T1 has no blocks, and no tree numbers on its sheet or in the note of a change.
+- On a desk, when the form moves to another tree, the sheet scrolls to show that tree's plan beside it. Where the form would scroll away too, as on a phone, the page stays put.
+- No line of the loading list ends on a tree's number.
 - The job has one stamp, which is the gravest that any tree or Access earns. Wires, doubt or no look at one tree holds the whole job.
 - Nothing that's done to one tree, in any tab, changes another, or takes off kit that another needs.
 - A job that was saved before there were several trees opens as T1. No job opens with a tree missing.
+
+### A climber's copy
+
+- On a job with two or more trees, each block has a button such as "Print T2", which is never printed. It prints the sheet as it would read if that were the job's only tree, apart from a hold.
+- **A job that's on hold is on hold on every tree's page,** with the same stamp and the same "Held by" as the whole sheet. Otherwise the stamp and notices are those that the tree and Access earn.
+- The page lists everything that the tree and Access need, and nothing that only another tree needs.
+- The tree keeps its number in its block, the reasons and the notices, even if it's T1. The page says "Climber's copy, T2" in place of "Crew copy", and each printed page's foot has "T2" after the job's number.
+- **Print** and the browser's own command give the whole sheet, also after a tree's page was printed or cancelled.
+- Printing changes nothing in any job, and leaves the form and Undo as they were.
 
 ### Proved
 
