@@ -58,6 +58,17 @@ pub fn Garden.survey_at(self, number: Int, stop: Stop) -> read Survey {
   if stop == :access { @access } else { @trees[number].survey }
 }
 
+// The garden as it would be if that were its only tree.
+pub fn Garden.only(self, number: Int) -> Garden {
+  require @trees.has(number)
+  claim result.access == @access and result.trees.get(number) == @trees[number]
+  claim every other: Int { result.trees.has(other) == (other == number) }
+
+  var trees = Map<Int, Tree>()
+  trees[number] = @trees[number]
+  Garden { ..self, trees }
+}
+
 // Like `withdraw` and `rename`, this leaves the trees alone if that one has gone, as when another
 // tab has just removed it.
 pub fn Garden.give(edit self, number: Int, answer: Answer) {

@@ -43,6 +43,15 @@ test "work on a tree that has gone lands on no other" {
   expect garden == Garden()
 }
 
+test "a tree taken by itself keeps its number, its answers and the way in" {
+  var garden = Garden()
+  for number in 2..=3 { expect garden.add() == number }
+  for answer in [pond, gate] { garden.give(2, answer) }
+  alone = garden.only(2)
+  expect alone.numbers() == [2]
+  expect alone.trees[2].survey.answers == [pond] and alone.access.answers == [gate]
+}
+
 test "going back frees an added number, and keeps a name that was typed since" {
   var garden = Garden()
   expect garden.add() == 2

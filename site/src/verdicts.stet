@@ -73,3 +73,11 @@ pub fn stamp(garden: Garden) -> Stamp {
   is_complete = garden.access.is_done(:access) and trees.all((_, tree) => tree.is_done())
   if is_complete { :ready } else { :unfinished }
 }
+
+// The stamp on one tree's page. A hold is on the whole job, whichever tree has the wires.
+pub fn climbers_stamp(garden: Garden, number: Int) -> Stamp {
+  require garden.trees.has(number)
+
+  whole = stamp(garden)
+  if whole.is_hold { whole } else { stamp(garden.only(number)) }
+}

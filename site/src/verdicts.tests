@@ -68,3 +68,13 @@ test "a job gets the first stamp that any of its trees earns, whichever tree tha
   expect stamp(garden) == order.first_where(it => earned.has(it))
   expect held_by(garden) == [1, 2, 3].filter(number => earned[number - 1].is_hold)
 }
+
+test "a tree's page has its own stamp, unless any tree holds the job" {
+  earned = [each(Stamp.all), each(Stamp.all)]
+  var garden = one_tree([(:access, [:side_gate, :take_all])])
+  expect garden.add() == 2
+  for i, wanted in earned { earn(edit garden, i + 1, wanted) }
+
+  hold = [Stamp.wires, :doubt, :unchecked].first_where(it => earned.has(it))
+  for i, own in earned { expect climbers_stamp(garden, i + 1) == (hold else own) }
+}
