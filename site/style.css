@@ -50,7 +50,9 @@
   }
 }
 
-/* Stet's look would print an open dialog in place of the sheet. */
 @media print {
+  :root { --paper: white }
+
+  /* Stet's look would print an open dialog in place of the sheet. */
   dialog { display: none }
 }

@@ -68,11 +68,12 @@ function nameTree(name) {
 }
 
 // All of a block's words come after its heading and before the next, on that same page. They're
-// looked for one by one, since the carbon's shadow puts each line in the PDF twice.
+// looked for one by one, since the carbon's shadow puts each line in the PDF twice. Its button
+// isn't printed.
 async function expectWholeBlocks(tab) {
-  const blocks = await tab.run(
-    () => [...document.querySelectorAll(".block")].map((it) => it.innerText.split(/\s+/)),
-  );
+  const blocks = await tab.run(() => [...document.querySelectorAll(".block")].map(
+    (it) => it.innerText.replace(it.querySelector("button").innerText, "").split(/\s+/),
+  ));
 
   for (const paper of papers) {
     const pages = (await print(tab, paper)).map(squeezed);

@@ -48,9 +48,13 @@ main {
   .toolbar button { flex: 1 1 auto; gap: 0.25rem; padding-inline: 0.2rem; font-size: 0.8125rem }
 }
 
-/* Only the sheet goes on paper. */
+@media screen {
+  .climbers-copy { display: none }
+}
+
+/* Only the sheet goes on paper, or a climber's copy in its place. */
 @media print {
   .desk { max-width: none; padding: 0 }
   main { display: block }
-  header, .alert { display: none }
+  header, .alert, main:has(+ .climbers-copy) { display: none }
 }

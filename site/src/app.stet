@@ -8,6 +8,8 @@ import ./example
 import ./garden { Garden }
 import ./job_book { JobBook }
 import ./pad
+import ./plan { Shadings }
+import ./printing { ClimbersCopy }
 import ./sheet { Sheet }
 import ./walk { Walk }
 
@@ -61,8 +63,19 @@ view Page() {
     }
     <main>
       <Walk/>
-      <Sheet number={pad.number} job={pad.job} here={pad.place} on.visit={walk.show(value)}/>
+      <Sheet
+        number={pad.number}
+        job={pad.job}
+        here={pad.place}
+        on.visit={walk.show(value)}
+        on.print={printing.send(ClimbersCopy { number: pad.number, job: pad.job, tree: value })}
+      />
     </main>
+    // This is only seen on paper, so the screen keeps its place while a tree's page is printed.
+    if printing.climbers_copy is some(it) {
+      <div class="climbers-copy"><Sheet number={it.number} job={it.job} only={it.tree}/></div>
+    }
+    <Shadings/>
     <dialog.ConfirmDialog/>
     <toasts.ToastList/>
   </div>
@@ -77,7 +90,7 @@ view Toolbar() {
     </button>
     <button on.click={pad.start_job(Job())}><Icon name={icons.plus}/>"New job"</button>
     <button on.click={@is_book_open = true}><Icon name={icons.book_open}/>"Jobs"</button>
-    <button on.click={Window.print()}><Icon name={icons.printer}/>"Print"</button>
+    <button on.click={printing.send(none)}><Icon name={icons.printer}/>"Print"</button>
   </div>
   if @is_book_open { <JobBook on.close={@is_book_open = false}/> }
 }

@@ -4,9 +4,8 @@ import ./kit { Kind }
 import ./loading
 import ./wording
 
-pub view LoadingList(garden: Garden) {
+pub view LoadingList(garden: Garden, is_numbered: Bool) {
   live lines = loading.list(garden)
-  live is_numbered = wording.is_numbered(garden)
 
   if @lines.is_empty() {
     <p class="blank">
@@ -21,7 +20,7 @@ pub view LoadingList(garden: Garden) {
           <li class="carbon" data-item={line.item}>
             <strong class="item">{line.item.label}</strong>
             <p class="reason">
-              "{line.item.purpose}: {wording.reasons(line.reasons, @is_numbered)}"
+              "{line.item.purpose}: {wording.reasons(line.reasons, is_numbered)}"
             </p>
           </li>
         }

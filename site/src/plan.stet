@@ -90,8 +90,8 @@ view Quarter(side: Stop, zone: Zone) {
   </g>
 }
 
-// The shadings differ in pattern and not in colour, so that they survive a photocopier. A sheet
-// draws them once, for all of its plans.
+// The shadings differ in pattern and not in colour, so that they survive a photocopier. The page
+// draws them once, outside any sheet, since a hidden sheet's patterns would leave the plans blank.
 pub view Shadings() {
   <svg class="shadings carbon" width="0" height="0" aria-hidden="true">
     <pattern

@@ -100,7 +100,11 @@ dd p { margin: 0.15rem 0 0; font-size: 0.8125rem }
 .block { break-inside: avoid }
 .block:has(h4) { margin-bottom: 0.6rem; border-bottom: 1.5px solid var(--print) }
 
-h4 { display: flex; align-items: baseline; gap: 0.6rem; margin: 0 }
+.heading { display: flex; align-items: center; gap: 0.6rem }
+.heading button { flex: none; border: 1px solid; background: none; color: var(--print) }
+.heading button:hover { background: #fff8 }
+
+h4 { display: flex; flex: 1; align-items: baseline; gap: 0.6rem; min-width: 0; margin: 0 }
 h4 b { flex: none; padding: 0 0.5rem; border: 2px solid; font: var(--printed); font-size: 1.125rem }
 h4 span { min-width: 0; font-size: 1rem; font-weight: 700; overflow-wrap: anywhere }
 
@@ -192,7 +196,6 @@ footer {
 
 @media print {
   .sheet {
-    --paper: white;
     padding: 0.25rem;
     background: none;
     box-shadow: none;
@@ -201,6 +204,7 @@ footer {
   }
 
   .sheet::before { content: none }
+  .heading button { display: none }
 
   /* A table's foot is printed on every page. Chromium can lose a fixed line on a second print. */
   .sheet { display: table; width: 100%; table-layout: fixed }

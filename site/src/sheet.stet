@@ -1,56 +1,89 @@
-// The crew's copy of the job sheet.
+// The job sheet: the crew's copy, or a climber's copy of one tree.
+import icons { Icon }
 import locale
 import ./book { Job }
 import ./garden { Garden, Tree }
 import ./kit { Item }
 import ./loading { trees_that_need }
 import ./loading_list { LoadingList }
-import ./plan { Plan, Shadings }
+import ./plan { Plan }
 import ./questions { Stop, sides }
 import ./route { Place }
 import ./survey { Survey }
 import ./verdicts { Stamp }
 import ./wording
 
-pub view Sheet(number: Int, job: Job, here: Place, on.visit: Place) {
-  <article class="sheet" id="sheet" aria-label="Job sheet" tabindex="-1">
-    garden = job.garden
-    stamp = verdicts.stamp(garden)
+// `only` is the tree of a climber's copy. `on.print` hears which tree's copy is wanted.
+pub view Sheet(
+  number: Int,
+  job: Job,
+  only: Int? = none,
+  here: Place? = none,
+  on.visit: Place,
+  on.print: Int,
+) {
+  live garden = if only is some(tree) { job.garden.only(tree) } else { job.garden }
+  live is_numbered = wording.is_numbered(job.garden)
+  live stamp = if only is some(tree) {
+    verdicts.climbers_stamp(job.garden, tree)
+  } else {
+    verdicts.stamp(job.garden)
+  }
+
+  <article
+    class="sheet"
+    id={if only is none { "sheet" } else { none }}
+    aria-label="Job sheet"
+    tabindex="-1"
+  >
     <header>
       <p class="firm">"Rook & Rowan" <small>"Tree surgeons"</small></p>
-      <h2>"Job sheet" <small>"Crew copy"</small></h2>
+      <h2>
+        "Job sheet"
+        <small>
+          if only is some(tree) { "Climber's copy, {wording.tag(tree)}" } else { "Crew copy" }
+        </small>
+      </h2>
       <p class="serial">{wording.serial(number)}</p>
     </header>
     <div class="top">
       <Particulars job={job}/>
-      <RubberStamp stamp={stamp}/>
+      <RubberStamp stamp={@stamp}/>
     </div>
-    <Warnings garden={garden}/>
+    <Warnings
+      garden={@garden}
+      stamp={@stamp}
+      held_by={verdicts.held_by(job.garden)}
+      is_numbered={@is_numbered}
+    />
     <h3>"Where the branches land"</h3>
-    <Shadings/>
-    for tree_number in garden.numbers() {
+    for tree_number in @garden.numbers() {
       <TreeBlock
         number={tree_number}
-        tree={garden.trees[tree_number]}
-        has_heading={wording.is_numbered(garden)}
-        here={if here.tree == tree_number { here.stop } else { none }}
+        tree={@garden.trees[tree_number]}
+        has_heading={@is_numbered}
+        can_print={@garden.trees.size > 1}
+        here={if here?.tree == tree_number { here?.stop } else { none }}
         on.visit={on.visit(Place { tree: tree_number, stop: value })}
+        on.print={on.print(tree_number)}
       />
     }
     <dl>
-      <StopEntry survey={garden.access} stop={:access}/>
+      <StopEntry survey={@garden.access} stop={:access}/>
       if not job.details.notes.is_blank() {
         <Entry label="Notes">{job.details.notes.trim()}</Entry>
       }
     </dl>
     <h3>"Loading list"</h3>
-    <LoadingList garden={garden}/>
+    <LoadingList garden={@garden} is_numbered={@is_numbered}/>
     <footer>
       "These questions and this kit are Rook & Rowan's own practice, and not an industry standard. "
       "The crew still makes its own risk assessment on the day."
     </footer>
-    <p class="running-foot" class.held={stamp.is_hold}>
-      "{wording.serial(number)} · {stamp.title}: {stamp.detail}"
+    <p class="running-foot" class.held={@stamp.is_hold}>
+      "{wording.serial(number)} · "
+      if only is some(tree) { "{wording.tag(tree)} · " }
+      "{@stamp.title}: {@stamp.detail}"
     </p>
   </article>
 }
@@ -73,10 +106,25 @@ view Particulars(job: Job) {
   </dl>
 }
 
-view TreeBlock(number: Int, tree: Tree, has_heading: Bool, here: Stop?, on.visit: Stop) {
+view TreeBlock(
+  number: Int,
+  tree: Tree,
+  has_heading: Bool,
+  can_print: Bool,
+  here: Stop?,
+  on.visit: Stop,
+  on.print,
+) {
   <section class="block" data-tree={wording.tag(number)}>
     if has_heading {
-      <h4><b>{wording.tag(number)}</b>" "<span class="carbon">{tree.name}</span></h4>
+      <div class="heading">
+        <h4><b>{wording.tag(number)}</b>" "<span class="carbon">{tree.name}</span></h4>
+        if can_print {
+          <button on.click={on.print()}>
+            <Icon name={icons.printer}/>"Print {wording.tag(number)}"
+          </button>
+        }
+      </div>
       <dl><StopEntry survey={tree.survey} stop={:work}/></dl>
     }
     <div class="crown">
@@ -109,18 +157,15 @@ view Entry(label: Str, children: view()) {
   </div>
 }
 
-view Warnings(garden: Garden) {
-  live stamp = verdicts.stamp(garden)
-  live is_numbered = wording.is_numbered(garden)
-
-  if @stamp.is_hold {
-    <p class="notice hold" class.quiet={@stamp == :unchecked}>
+view Warnings(garden: Garden, stamp: Stamp, held_by: [Int], is_numbered: Bool) {
+  if stamp.is_hold {
+    <p class="notice hold" class.quiet={stamp == :unchecked}>
       "On hold for further checks. Nobody climbs or cuts until the wires have been checked."
-      if @is_numbered { " Held by {wording.tags(verdicts.held_by(garden))}." }
+      if is_numbered { " Held by {wording.tags(held_by)}." }
     </p>
   }
   for item in Item.all if verdicts.is_stuck(garden, item) {
-    trees = if @is_numbered { " ({wording.tags(trees_that_need(garden, item))})" } else { "" }
+    trees = if is_numbered { " ({wording.tags(trees_that_need(garden, item))})" } else { "" }
     <p class="notice too-wide">
       "The {item.label.lower_ascii()} is too wide for the way in{trees}."
     </p>

@@ -1,0 +1,193 @@
+import test_tabs { BrowserTab, css, open_tab }
+import ./helpers {
+  answer, entry, example_with_trees, open_beech_and_apple, open_on, place, reason, remove_tree,
+  stamp, switch_to,
+}
+
+with test_tabs
+
+// Presses the button, and leaves the tab showing what goes on paper.
+fn print_by(tab: BrowserTab, button: Str) {
+  tab.set_printing(false)
+  tab.click(button)
+  tab.set_printing(true)
+}
+
+fn items(tab: BrowserTab) -> List<Text> { tab.texts(css(".item")) }
+
+fn copy_name(tab: BrowserTab) -> Text { tab.texts(css(".sheet h2 small")).join("|") }
+
+fn expect_whole_sheet(tab: BrowserTab) {
+  expect copy_name(tab) == "Crew copy" and items(tab).size == 21
+  expect tab.texts(css(".block h4")) == ["T1 Copper beech on the corner", "T2 Apple"]
+  expect tab.texts(css(".running-foot")) == ["No. 0002 · Ready to load: survey complete"]
+}
+
+const hold = "On hold for further checks. Nobody climbs or cuts until the wires have been checked."
+
+test "a tree's page has the job's details, that tree, and just its kit" {
+  set_time_limit(120s)
+  tab = open_beech_and_apple()
+  print_by(tab, "Print T2")
+  expect copy_name(tab) == "Climber's copy, T2" and stamp(tab) == "Ready to load survey complete"
+  expect entry(tab, "Customer") == "Mrs Achebe (example)"
+  expect entry(tab, "Access") == "in by a side gate; logs left, the rest chipped"
+  expect entry(tab, "Notes") == "Find the tortoise before starting."
+  expect tab.texts(css(".block h4")) == ["T2 Apple"]
+  expect tab.texts(css(".caption")) == ["LOWER", "DROP", "DROP", "DROP"]
+  expect items(tab) == [
+    "Saws, fuel and first-aid box", "Long-bar saw and wedges", "Pole saw and tripod ladder",
+    "Lowering rope and slings", "Tag line", "Light pulley", "Anchor strop", "Plywood and blankets",
+    "Chipper", "Splitting maul", "Stump grinder", "Narrow barrow", "Check for buried services",
+  ]
+  expect reason(tab, :lowering_rope) == "so nothing falls free: T2 greenhouse (north)"
+  expect reason(tab, :chipper) == "for the brushwood: logs left, the rest chipped"
+  expect tab.texts(css(".running-foot")) == ["No. 0002 · T2 · Ready to load: survey complete"]
+
+  paper = tab.texts(css("body"))
+  expect paper == tab.texts(css(".sheet")) and not tab.is_visible(css("button"))
+  expect not ["T1", "beech", "Crew copy"].any(words => paper[0].contains(words))
+}
+
+fn all_stored(tab: BrowserTab) -> List<(Text, Text?)> {
+  tab.stored_keys(:unsent).map(key => (key, tab.stored(:unsent, key)))
+    + tab.stored_keys(:session).map(key => (key, tab.stored(:session, key)))
+}
+
+test "T1 keeps its number, and printing leaves the job, the form and Undo as they were" {
+  set_time_limit(120s)
+  tab = open_beech_and_apple()
+  (screen, stored) = (tab.texts(css("body")), all_stored(tab))
+  print_by(tab, "Print T1")
+  expect tab.texts(css(".block h4")) == ["T1 Copper beech on the corner"]
+  expect items(tab).size == 17 and not items(tab).has("Stump grinder")
+  expect reason(tab, :plywood) == "to cover the glass: T1 greenhouse (north)"
+
+  tab.set_printing(false)
+  expect place(tab) == "T2 Wires"
+  expect tab.texts(css("body")) == screen and all_stored(tab) == stored
+  expect_whole_sheet(tab)
+
+  print_by(tab, "Print")
+  expect_whole_sheet(tab)
+  expect not tab.is_visible(css("button"))
+
+  tab.set_printing(false)
+  tab.click("Undo")
+  expect place(tab) == "T2 Wires" and not tab.is_checked("None, I've looked all round")
+}
+
+// A browser ends a print in the same way whether or not it was cancelled.
+test "the browser's own command gives the whole sheet straight after a tree's page" {
+  set_time_limit(120s)
+  tab = open_beech_and_apple()
+  print_by(tab, "Print T1")
+  expect copy_name(tab) == "Climber's copy, T1"
+  for is_printing in [false, true] { tab.set_printing(is_printing) }
+  expect_whole_sheet(tab)
+}
+
+test "if the browser never starts on a tree's page, the next press puts it away" {
+  set_time_limit(120s)
+  tab = open_beech_and_apple()
+  tab.click("Print T1")
+  expect_whole_sheet(tab)
+  match each(0..3) {
+    0 => tab.click("Print")
+    1 => tab.click(css("h1"))
+    else => tab.press("control+p")
+  }
+
+  tab.set_printing(true)
+  expect_whole_sheet(tab)
+}
+
+test "kit that won't fit is only on the page of the tree that needs it" {
+  set_time_limit(120s)
+  tab = open_beech_and_apple()
+  answer(tab, "Access", ["Through the house"])
+  print_by(tab, "Print T2")
+  expect stamp(tab) == "Check access kit won't fit"
+  expect tab.texts(css(".notice")) == ["The stump grinder is too wide for the way in (T2)."]
+  expect items(tab).size == 13 and items(tab).has("Floor runners and bulk bags")
+  expect not items(tab).has("Narrow barrow")
+
+  print_by(tab, "Print T1")
+  expect stamp(tab) == "Ready to load survey complete" and not tab.is_visible(css(".notice"))
+
+  tab.set_printing(false)
+  switch_to(tab, "T1")
+  answer(tab, "North", ["Nothing I'd trust", "A platform, in small pieces"])
+  print_by(tab, "Print T1")
+  expect tab.texts(css(".notice")) == ["The tracked platform is too wide for the way in (T1)."]
+}
+
+test "wires at one tree hold every tree's page, but only its own lists the calls to make" {
+  set_time_limit(120s)
+  tab = open_beech_and_apple()
+  answer(tab, "Wires", ["Yes, there are wires", "Power", "To the west"])
+  print_by(tab, "Print T2")
+  expect stamp(tab) == "On hold overhead wires"
+  expect tab.texts(css(".notice")) == ["{hold} Held by T2."]
+  expect entry(tab, "West") == "Wires: do not cut open lawn" and items(tab).size == 15
+  expect reason(tab, :call_network) == "about making the line safe: T2 power line"
+
+  print_by(tab, "Print T1")
+  expect stamp(tab) == "On hold overhead wires"
+  expect tab.texts(css(".notice")) == ["{hold} Held by T2."]
+  expect tab.texts(css(".running-foot")) == ["No. 0002 · T1 · On hold: overhead wires"]
+  expect entry(tab, "West") == "May drop open lawn" and items(tab).size == 17
+}
+
+test "a tree's page drops kit that only another needs, and an only tree has no button" {
+  set_time_limit(120s)
+  tab = open_beech_and_apple()
+  answer(tab, "North", ["Open lawn"])
+  print_by(tab, "Print T2")
+  expect items(tab).size == 8 and not items(tab).has("Lowering rope and slings")
+
+  tab.set_printing(false)
+  expect items(tab).size == 21 and tab.texts(css(".block button")) == ["Print T1", "Print T2"]
+  remove_tree(tab, "T1")
+  expect tab.texts(css(".block h4")) == ["T2 Apple"] and tab.count(css(".sheet button")) == 0
+  tab.click("Example")
+  expect items(tab).size == 17 and tab.count(css(".sheet button")) == 0
+}
+
+test "a page that's waiting to be printed stays as it is if another tab removes its tree or its job" {
+  set_time_limit(120s)
+  first = open_beech_and_apple()
+  second = open_tab("/")
+  print_by(first, "Print T2")
+  paper = first.texts(css("body"))
+  first.set_printing(false)
+  first.click("Print T2")
+  if each(false, true) {
+    remove_tree(second, "T2")
+  } else {
+    for label in ["Jobs", "Delete No. 0002", "Delete"] { second.click(label) }
+  }
+
+  first.set_printing(true)
+  expect first.texts(css("body")) == paper
+  first.set_printing(false)
+  expect copy_name(first) == "Crew copy" and first.count(css("[data-tree=T2]")) == 0
+}
+
+test "each of twelve trees can be printed from a phone" {
+  set_time_limit(120s)
+  var job = example_with_trees(12)
+  job.garden.rename(12, "Llanfairpwllgwyngyll".repeat(5))
+  tab = open_on(job)
+  tab.resize(375, 667)
+  for number in 1..=12 {
+    tab.click("Print T{number}")
+    button = tab.bounding_box("Print T{number}")
+    expect 0.0 <= button.x and button.x + button.width <= 375.0
+    expect not tab.overflows_horizontally(css("html"))
+
+    tab.set_printing(true)
+    expect tab.texts(css(".block h4 b")) == ["T{number}"] and items(tab).size == 17
+    tab.set_printing(false)
+  }
+}
