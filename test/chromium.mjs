@@ -125,6 +125,21 @@ class Tab {
       }
     }, labels);
   }
+
+  // Headless Chromium has no print dialog, so the script does the printing once the page has asked.
+  // Returns the heading of the last sheet that was drawn by then.
+  async pressPrint(label) {
+    await this.run(() => {
+      window.askedToPrint = null;
+      window.print = () => {
+        window.askedToPrint = [...document.querySelectorAll(".sheet h2 small")].at(-1).textContent;
+      };
+    });
+
+    await this.click(label);
+    await this.waitUntil(() => window.askedToPrint !== null);
+    return this.run(() => window.askedToPrint);
+  }
 }
 
 export async function withTab(steps) {

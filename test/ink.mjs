@@ -5,10 +5,11 @@ import assert from "node:assert/strict";
 import { withTab } from "./chromium.mjs";
 
 const sides = ["North", "East", "South", "West"];
+const onPaper = { name: "paper", media: "print", width: 718, scheme: "light" };
 const surfaces = [
   { name: "a desk's screen", media: "screen", width: 1280, scheme: "light" },
   { name: "a phone in dark mode", media: "screen", width: 390, scheme: "dark" },
-  { name: "paper", media: "print", width: 718, scheme: "light" },
+  onPaper,
 ];
 
 // Runs in the page, on a screenshot of it.
@@ -27,7 +28,8 @@ async function readSheet(png) {
     return 0.3 * data[at] + 0.59 * data[at + 1] + 0.11 * data[at + 2];
   }
 
-  const toScreen = document.querySelector(".plan").getScreenCTM();
+  const sheet = [...document.querySelectorAll(".sheet")].find((it) => it.checkVisibility());
+  const toScreen = sheet.querySelector(".plan").getScreenCTM();
   function onPlan(bearing, distance) {
     const angle = (bearing * Math.PI) / 180;
     const point = new DOMPoint(distance * Math.sin(angle), -distance * Math.cos(angle));
@@ -36,7 +38,7 @@ async function readSheet(png) {
 
   // Looks inside a quarter's outline, and round its caption. The patterns are told apart by how
   // much of the paper they cover.
-  const captions = [...document.querySelectorAll(".plan .caption")]
+  const captions = [...sheet.querySelectorAll(".plan .caption")]
     .map((caption) => caption.getBoundingClientRect());
   const isOnCaption = ({ x, y }) => captions.some(
     (it) => it.left - 1 < x && x < it.right + 1 && it.top - 1 < y && y < it.bottom + 1,
@@ -70,7 +72,7 @@ async function readSheet(png) {
   }
 
   const [legible, illegible] = [[], []];
-  const texts = document.createTreeWalker(document.querySelector("#sheet"), NodeFilter.SHOW_TEXT);
+  const texts = document.createTreeWalker(sheet, NodeFilter.SHOW_TEXT);
   while (texts.nextNode()) {
     const range = new Range();
     range.selectNode(texts.currentNode);
@@ -100,8 +102,8 @@ async function lookAt(tab, { media, width, scheme }) {
 }
 
 // `shadings` go clockwise from north. Every text has to be legible, and `phrases` be among them.
-async function expectSheet(tab, shadings, phrases) {
-  for (const surface of surfaces) {
+async function expectSheet(tab, shadings, phrases, chosen = surfaces) {
+  for (const surface of chosen) {
     const seen = await lookAt(tab, surface);
     const missing = phrases.filter((phrase) => !seen.legible.some((it) => it.includes(phrase)));
     assert.deepEqual(
@@ -138,4 +140,12 @@ await withTab(async (tab) => {
   await expectSheet(tab, ["crosshatch", "solid", "stripes", "solid"], warnings);
   await tab.click("To the north", "To the east", "To the south", "To the west");
   await expectSheet(tab, ["solid", "dots", "solid", "grey"], warnings);
+
+  // A climber's copy is shaded too, though the sheet that's on the screen is then hidden.
+  await tab.click("Add tree");
+  for (const [i, side] of sides.entries()) await tab.click(side, ...grounds[i].labels);
+  await tab.click("Wires", "Yes, there are wires", "To the west");
+  await tab.pressPrint("Print T2");
+  const shadings = ["crosshatch", "dots", "stripes", "solid"];
+  await expectSheet(tab, shadings, [...warnings, "Climber's copy, T2"], [onPaper]);
 });

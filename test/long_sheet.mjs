@@ -85,6 +85,27 @@ async function expectWholeBlocks(tab) {
   }
 }
 
+// T9's copy takes that many sides of A4, and the browser's next print is of the whole sheet again.
+async function expectClimbersCopy(tab, sides) {
+  assert.equal(await tab.pressPrint("Print T9"), "Climber's copy, T9");
+  const pages = await print(tab, a4);
+  const foot = "No. 0002 · T9 · Ready to load";
+  assert.deepEqual(pages.map((page) => has(page, foot)), Array(sides).fill(true));
+
+  const paper = pages.join("");
+  const items = await tab.run(
+    () => [...document.querySelectorAll("#sheet .item")].map((it) => it.textContent),
+  );
+
+  assert.equal(items.filter((item) => has(paper, item)).length, 17);
+  assert.deepEqual(squeezed(paper).match(/t\d+beech/g), ["t9beech"]);
+  assert(has(paper, "Climber's copy, T9") && !has(paper, "Crew copy") && !has(paper, "Print"));
+
+  const whole = (await print(tab, a4)).join("");
+  assert.equal(squeezed(whole).match(/t\d+beech/g).length, 12);
+  assert(has(whole, "Crew copy") && !has(whole, "Climber's") && !has(whole, "Print"));
+}
+
 await withTab(async (tab) => {
   await tab.click("Example");
   await tab.run(nameTree, "Beech");
@@ -100,6 +121,11 @@ await withTab(async (tab) => {
 
   await expectWholePages(tab, "Ready to load");
   await expectWholeBlocks(tab);
+  await expectClimbersCopy(tab, 1);
+  await tab.click("Details");
+  await tab.run(writeNotes, 30);
+  await expectClimbersCopy(tab, 2);
+  await tab.run(writeNotes, 1);
 
   // Taller blocks break the pages elsewhere, and the reasons run to many lines.
   for (let number = 1; number <= 12; number++) {
