@@ -6,6 +6,9 @@
   fill: currentColor;
   font-weight: 700;
   text-anchor: middle;
+
+  /* The tree's heading above and its wires below come into view with it. */
+  scroll-margin-block: 6rem 3rem;
 }
 
 .shadings { position: absolute; fill: currentColor }

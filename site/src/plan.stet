@@ -42,6 +42,7 @@ pub view Plan(survey: Survey, here: Stop?, on.visit: Stop) {
 
   <svg
     class="plan carbon"
+    id={if here is none { none } else { "current-plan" }}
     viewBox="-128 -128 256 256"
     role="img"
     aria-label="Plan of the crown. {@description}"

@@ -1,6 +1,6 @@
 import json
 import random
-import test_tabs { BrowserTab, css, open_tab }
+import test_tabs { BrowserTab, becomes_true, css, open_tab, wait }
 import ./book { Book }
 import ./garden { Garden }
 import ./helpers {
@@ -287,6 +287,70 @@ test "each of twelve trees can be reached on a phone" {
       expect not tab.overflows_horizontally(css(part))
     }
   }
+}
+
+fn is_in_sight(tab: BrowserTab, selector: Str, height: Int) -> Bool {
+  box = tab.bounding_box(css(selector))
+  0.0 <= box.y and box.y + box.height <= F64(height)
+}
+
+fn expect_plan_beside_form(tab: BrowserTab, tree: Str, height: Int) {
+  expect place(tab).starts_with("{tree} ")
+  expect becomes_true(5s, () => is_in_sight(tab, "[data-tree={tree}] .plan", height))
+  expect is_in_sight(tab, "#walk", height)
+}
+
+test "on a desk, a tree's plan comes into view however the form gets to that tree" {
+  set_time_limit(120s)
+  (width, height) = each((1280, 900), (960, 576))
+  tab = open_on(example_with_trees(12))
+  tab.resize(width, height)
+  switch_to(tab, "T9")
+  expect_plan_beside_form(tab, "T9", height)
+  answer(tab, "Wires", ["I can't be sure", "Next: T10 Work"])
+  expect_plan_beside_form(tab, "T10", height)
+  switch_to(tab, "T2")
+  expect_plan_beside_form(tab, "T2", height)
+  tab.click("Undo")
+  expect_plan_beside_form(tab, "T9", height)
+  remove_tree(tab, "T9")
+  expect_plan_beside_form(tab, "T1", height)
+  tab.click("Add tree")
+  expect_plan_beside_form(tab, "T13", height)
+
+  // Someone who scrolls away is left there, until she comes back to a tree from the truck.
+  tab.click(css(".firm"))
+  answer(tab, "Wires", ["I can't be sure"])
+  answer(tab, "Access", [])
+  expect not is_in_sight(tab, "[data-tree=T13] .plan", height)
+  tab.click("Back")
+  expect_plan_beside_form(tab, "T13", height)
+}
+
+test "a job with one tree doesn't scroll, unless the form has just lost the other" {
+  set_time_limit(120s)
+  tab = open_tab("/")
+  tab.resize(1280, 576)
+  answer(tab, "Access", ["Back"])
+  expect is_in_sight(tab, "h1", 576) and not is_in_sight(tab, ".plan", 576)
+
+  tab.click("Add tree")
+  expect_plan_beside_form(tab, "T2", 576)
+  tab.click("Undo")
+  expect_plan_beside_form(tab, "T1", 576)
+}
+
+test "on a phone, upright or on its side, switching trees leaves the form in sight" {
+  set_time_limit(120s)
+  (width, height) = each((375, 667), (980, 420))
+  tab = open_on(example_with_trees(12))
+  tab.resize(width, height)
+  switch_to(tab, "T9")
+  wait(1s)
+  expect place(tab) == "T9 Work" and is_in_sight(tab, "#tree-bar", height)
+  answer(tab, "Wires", ["Next: T10 Work"])
+  wait(1s)
+  expect place(tab) == "T10 Work" and is_in_sight(tab, "#tree-bar", height)
 }
 
 test "twelve trees like the example's need its seventeen items, and fill the job" {

@@ -111,7 +111,7 @@ footer button { flex: none; min-height: 2.75rem }
   text-align: end;
 }
 
-/* Beside the sheet, the form stays in view and its questions scroll. */
+/* Beside the sheet, the form stays in view and its questions scroll. walk.stet tests this too. */
 @media (width >= 60rem) and (height >= 36rem) {
   .walk { position: sticky; top: 1rem; height: min(100dvh - 6rem, 58rem) }
   .stop { overflow-y: auto }

@@ -12,7 +12,22 @@ import ./trees { TreeBar }
 import ./verdicts
 import ./wording
 
+// In such a window, walk.css keeps the form in view while the sheet scrolls beside it.
+const desk = "(width >= 60rem) and (height >= 36rem)"
+
 pub view Walk() {
+  var last_tree = pad.tree_number
+
+  // A job with one tree is left where it is, unless the form has just come from another.
+  task follow_tree {
+    run while pad.stop.is_at_tree()
+    restart on pad.tree_number
+
+    has_others = pad.garden.trees.size > 1 or pad.tree_number != @last_tree
+    @last_tree = pad.tree_number
+    if has_others and Window.matches_media(desk) { Window.scroll_into_view("current-plan") }
+  }
+
   <section class="walk" id="walk" aria-label="Survey">
     <TreeBar on.visit={show(value)}/>
     <tabs.Panel id="trees" class="tree-panel"><Stops/></tabs.Panel>
