@@ -85,6 +85,33 @@ async function expectWholeBlocks(tab) {
   }
 }
 
+// Runs in the page. For each tree's number in the list, says if the next word is on the same line.
+function numbersKeptWithWords() {
+  const texts = [...document.querySelectorAll("#sheet .reason")].flatMap((it) => [...it.childNodes]);
+  return texts.flatMap((text) => [...text.data.matchAll(/T\d+\s\S/g)].map((found) => {
+    const range = new Range();
+    range.setStart(text, found.index);
+    range.setEnd(text, found.index + found[0].length);
+    return new Set([...range.getClientRects()].map((it) => it.top)).size === 1;
+  }));
+}
+
+async function expectNoLineEndsOnNumber(tab) {
+  for (const [media, width] of [["screen", 1280], ["screen", 375], ["print", 718]]) {
+    await tab.send("Emulation.setEmulatedMedia", { media });
+    await tab.send(
+      "Emulation.setDeviceMetricsOverride",
+      { width, height: 900, deviceScaleFactor: 1, mobile: false },
+    );
+
+    // Fourteen of the example's items are for each of the twelve trees.
+    assert.deepEqual(await tab.run(numbersKeptWithWords), Array(14 * 12).fill(true));
+  }
+
+  await tab.send("Emulation.setEmulatedMedia", { media: "" });
+  await tab.send("Emulation.clearDeviceMetricsOverride");
+}
+
 // T9's copy takes that many sides of A4, and the browser's next print is of the whole sheet again.
 async function expectClimbersCopy(tab, sides) {
   assert.equal(await tab.pressPrint("Print T9"), "Climber's copy, T9");
@@ -121,6 +148,7 @@ await withTab(async (tab) => {
 
   await expectWholePages(tab, "Ready to load");
   await expectWholeBlocks(tab);
+  await expectNoLineEndsOnNumber(tab);
   await expectClimbersCopy(tab, 1);
   await tab.click("Details");
   await tab.run(writeNotes, 30);

@@ -47,7 +47,7 @@ test "an item's reasons are grouped by tree, in number order, and Access names n
   garden.give(2, Answer { stop: :east, choice: :shed })
   expect items(garden) == [:lowering_rope, :tag_line, :roof_ladder, :pond_net, :barrow]
   expect wording.reasons(reasons_for(garden, :tag_line), true)
-    == "T2 shed or roof (east), pond (west); T10 pond (north)"
+    == "T2\u{a0}shed or roof (east), pond (west); T10\u{a0}pond (north)"
   expect wording.reasons(reasons_for(garden, :barrow), true) == "in by a side gate"
 }
 

@@ -16,12 +16,15 @@ pub fn tag(tree: Int) -> Text { "T{tree}" }
 
 pub fn tags(trees: [Int]) -> Text { trees.map(tag).join(", ") }
 
-// Such as "T1 greenhouse (north); T2 pond (west)".
+const no_break_space = "\u{a0}"
+
+// Such as "T1 greenhouse (north); T2 pond (west)". A line can't end on a tree's number.
 pub fn reasons(given: [Reason], names_trees: Bool) -> Text {
   var groups = List<Text>()
   for tree in Set.of(given.map(it => it.tree)) {
     words = notes(given.filter(it => it.tree == tree).map(it => it.answer))
-    groups.push(if names_trees and tree is some(number) { "{tag(number)} {words}" } else { words })
+    label = if names_trees and tree is some(number) { tag(number) + no_break_space } else { "" }
+    groups.push(label + words)
   }
 
   groups.join("; ")
