@@ -5,7 +5,7 @@ import ./garden { Garden }
 import ./kit { Item }
 import ./questions { Choice, Question, Stop }
 import ./survey { Answer, Survey }
-import ./verdicts { is_stuck, stamp, zone }
+import ./verdicts { climbers_stamp, is_stuck, stamp, zone }
 
 spec fn needs_lowering(survey: Survey, side: Stop) -> Bool {
   survey.has(side, :greenhouse)
@@ -129,4 +129,27 @@ pub proof fn each_job_gets_its_stamp(garden: Garden) {
   prove kit_fits == (every item: Item { not is_stuck(garden, item) })
   prove is_complete
     == (garden.access.is_done(:access) and (every _, tree in garden.trees { tree.is_done() }))
+}
+
+pub proof fn each_trees_page_gets_its_stamp(garden: Garden, number: Int) {
+  require garden.trees.has(number)
+
+  spec survey = garden.trees[number].survey
+  spec has_no_wires = every _, tree in garden.trees { tree.survey.has(:overhead, :no_wires) }
+  spec has_platform = any side: Stop { survey.has(side, :platform) }
+  spec is_through_house = garden.access.has(:access, :through_house)
+  spec kit_fits = not (has_platform
+      and (garden.access.has(:access, :side_gate) or is_through_house))
+    and not (survey.has(:work, :grind_stump) and is_through_house)
+  spec is_complete = garden.access.is_done(:access)
+    and (every stop: Stop { stop == :access or survey.is_done(stop) })
+
+  spec earned = climbers_stamp(garden, number)
+  claim if not has_no_wires { earned == stamp(garden) }
+  claim (earned == :ready) == (has_no_wires and kit_fits and is_complete)
+  claim (earned == :unfinished) == (has_no_wires and kit_fits and not is_complete)
+  claim (earned == :stuck) == (has_no_wires and not kit_fits)
+
+  each_job_gets_its_stamp(garden)
+  each_job_gets_its_stamp(garden.only(number))
 }

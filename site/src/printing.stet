@@ -10,6 +10,8 @@ pub var climbers_copy: ClimbersCopy? = none
 pub action send(wanted: ClimbersCopy?) {
   restart if running
 
+  claim never uses Storage
+
   @climbers_copy = wanted
   await next_draw()
   Window.print()

@@ -2,11 +2,11 @@
 // and the wires outright, so that a slip in one of the firm's tables breaks a proof.
 import ./garden { Garden }
 import ./kit { Item, calls_for }
-import ./loading { needs }
+import ./loading { Reason, needs }
 import ./practice { has_wires_above }
 import ./questions { Choice, Question, Stop }
 import ./survey { Answer, Survey, after_giving, after_withdrawing }
-import ./verdicts { stamp, zone }
+import ./verdicts { climbers_stamp, stamp, zone }
 
 pub proof fn lawn_ends_the_questions(survey: Survey, side: Stop) {
   require survey.has(side, :lawn)
@@ -189,6 +189,38 @@ proof fn lowering_has_something_to_hang_from(survey: Survey, side: Stop) {
 pub proof fn the_list_has_what_any_tree_needs(garden: Garden, item: Item) {
   claim loading.list(garden).any(line => line.item == item)
     == (needs(garden.access, item) or (any _, tree in garden.trees { needs(tree.survey, item) }))
+}
+
+pub proof fn a_trees_page_lists_just_what_it_and_access_need(
+  garden: Garden,
+  number: Int,
+  item: Item,
+  reason: Reason,
+) {
+  require garden.trees.has(number)
+
+  spec survey = garden.trees[number].survey
+  spec page = garden.only(number)
+  claim loading.list(page).any(line => line.item == item)
+    == (needs(survey, item) or needs(garden.access, item))
+
+  spec is_its_own = (reason.tree == number and survey.answers.has(reason.answer))
+    or (reason.tree is none and garden.access.answers.has(reason.answer))
+  claim every line in loading.list(page) {
+    line.reasons.has(reason) == (is_its_own and calls_for(reason.answer.choice, line.item))
+  }
+}
+
+// `other` is any tree on the job, and may be the climber's own.
+pub proof fn no_climber_is_sent_to_a_job_that_may_have_wires(
+  garden: Garden,
+  number: Int,
+  other: Int,
+) {
+  require garden.trees.has(number) and garden.trees.has(other)
+  claim if not garden.trees[other].survey.has(:overhead, :no_wires) {
+    climbers_stamp(garden, number).title == "On hold"
+  }
 }
 
 // A surveyor who only reads the notes has the same list in her head as the crew has on paper.
