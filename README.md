@@ -2,7 +2,7 @@
 
 A tree surgeon's site survey. Say what work is wanted, walk round each tree ticking what lies beneath each side, look up for wires, and note the way in. A carbon-copy job sheet fills in as you go, with a plan of each crown shaded where wood may drop or must be lowered, and one loading list that gives the reason for each item.
 
-To try it, press **Example**, go to **North**, and tick **Open lawn**. The plywood comes off the list, and the lowering rope stays for the fence on the east side. **Add tree** puts another tree on the job, **Undo** takes a change back, **Print** prints the sheet alone, and **Jobs** lists the surveys that are saved in this browser. Nothing is sent anywhere.
+To try it, press **Example**, go to **North**, and tick **Open lawn**. The plywood comes off the list, and the lowering rope stays for the fence on the east side. **Add tree** puts another tree on the job, **Undo** takes a change back, **Print** prints the sheet alone, **Print T2** prints that tree's page for its climber, and **Jobs** lists the surveys that are saved in this browser. Nothing is sent anywhere.
 
 The questions and the kit are the practice of Rook & Rowan, a made-up firm. They aren't an industry standard or a risk assessment.
 
@@ -38,7 +38,7 @@ The owner has settled these, and the choices under "Where the brief was silent" 
 - The sheet has a block for each tree, which is never split in print, and one loading list, with its reasons grouped by tree. A job whose only tree is T1 has no blocks, and no tree numbers on its sheet or in the note of a change.
 - On a desk, when the form moves to another tree, the sheet scrolls to show that tree's plan beside it. Where the form would scroll away too, as on a phone, the page stays put.
 - No line of the loading list ends on a tree's number.
-- The job has one stamp, which is the gravest that any tree or Access earns. Wires, doubt or no look at one tree holds the whole job.
+- The whole sheet has one stamp, which is the gravest that any tree or Access earns. Wires, doubt or no look at one tree holds the whole job.
 - Nothing that's done to one tree, in any tab, changes another, or takes off kit that another needs.
 - A job that was saved before there were several trees opens as T1. No job opens with a tree missing.
 
@@ -49,7 +49,8 @@ The owner has settled these, and the choices under "Where the brief was silent" 
 - The page lists everything that the tree and Access need, and nothing that only another tree needs.
 - The tree keeps its number in its block, the reasons and the notices, even if it's T1. The page says "Climber's copy, T2" in place of "Crew copy", and each printed page's foot has "T2" after the job's number.
 - **Print** and the browser's own command give the whole sheet, also after a tree's page was printed or cancelled.
-- Printing changes nothing in any job, and leaves the form and Undo as they were.
+- Printing changes nothing in any job, and leaves the form and Undo as they were. The screen keeps the whole sheet.
+- A tree's page has the job as it was when the button was pressed. If a browser never starts that print, the page gives it up at the next click or key.
 
 ### Proved
 
@@ -73,6 +74,9 @@ These hold of the code that works out the sheet and keeps the book, for every po
 - **Kit goes out with what it takes to use it.** An anchor in a nearby tree, a speedline and long ropes each come with the climbing kits. A road or a crane brings cones, and a busy road or a crane brings traffic management.
 - **A job is "Ready to load" exactly when** no tree has wires, no question is open at any tree or at Access, and its kit fits. Any lowering then has an anchor strop, a platform or a crane. Otherwise a job with no wires says "Check access" if its kit doesn't fit, and "Unfinished" if it does.
 - **Only two things can fail to fit:** the platform through a side gate or the house, and the stump grinder through the house.
+- **A tree's page lists just what that tree and Access call for,** with all of their reasons and no other tree's.
+- **Wires, doubt or no look at any tree stamp every tree's page "On hold",** just as they do the whole sheet. Otherwise its stamp goes by that tree and Access alone.
+- **The code that sends a sheet or a tree's page to the printer doesn't touch storage.**
 - **An older job's survey loses no answer** when it's shared out between T1 and Access.
 - **A damaged job takes no other with it.** When a book can't be read whole, each job is read from its own text alone, or else that text is kept. No value in a job gets the book refused.
 - **Starting, changing or deleting a job leaves the others as they were,** damaged ones too. A changed job gets just the change that was asked for. A new job is the latest in the book. It gets a number that the book hasn't used, unless the same tab started the latest sheet and that's still just the same.
@@ -87,6 +91,7 @@ These hold of the code that works out the sheet and keeps the book, for every po
 - practice.stet is a second copy of the firm's other rules. It catches a slip, but can't say that the practice is sound.
 - Splitting a stored book into its jobs, reading one job's text, carrying over an older job's details, and writing a job back, are only tested.
 - The order of the walk, of the blocks and of an item's reasons is only tested. So is which earlier state Undo goes back to.
+- That a button prints its own tree, that the page's notices name the right trees, that the whole sheet comes back afterwards, and that the form and Undo are left alone, is only tested.
 - The proofs about deleting and removing rest on Stet's experimental model of a page. That the job or tree which goes is the one that the dialog named is only tested.
 - That each of the six saving functions makes just its one change, and that it's the job and the tree on show which get an answer, is only tested.
 
@@ -101,14 +106,16 @@ These hold of the code that works out the sheet and keeps the book, for every po
 | What | How |
 |-|-|
 | The form and the sheet | Every choice is ticked, and the questions, each side's verdict, the stamp and the loading list are compared with the proved values. The wording, the note of a change and the picture are checked on examples. |
-| The plan's shadings | test/ink.mjs reads each shading on each side from pixels, on a desk's screen, a phone and paper. It also checks that each text on those sheets leaves a mark. |
+| The plan's shadings | test/ink.mjs reads each shading on each side from pixels, on a desk's screen, a phone and paper, and four of them on a climber's copy. It also checks that each text on those sheets leaves a mark. |
 | Printing | With each stamp, the print styles keep every word of the sheet, and the example fits on A4. No dialog or warning of the page's is printed. test/long_sheet.mjs prints long sheets to PDF, and finds every item and note, with the job's number, its stamp and a page count on each page. With twelve trees, it finds each block whole on one page. A real printer isn't tested. |
+| A climber's copy | Examples read back what's on paper, and the whole sheet after it. test/long_sheet.mjs prints one of twelve trees to PDF, on one side and on two, and then the whole sheet. The tests stand in for the print dialog. A browser that says printing is over before it has read the page would print the whole sheet, marked "Crew copy". |
 | Opening with no signal | test/no_signal.mjs stops the server, opens the built page again and loads its pictures. Another test compares the list of kept files with site/public. |
 | A browser that won't save | Each kind of change is made with the storage full. It's there after a reload if room was made, and otherwise the page has warned of losing it. |
 | Work on one job | The other jobs' stored text is compared after each choice, field and button of the form, each toolbar button, and opening, deleting, searching, reloading and a retried save. Two tabs also take such steps at random. |
 | Several trees | Examples cover the walk, adding, removing, Undo, the notices and the note. Two tabs work on trees at random, and the other trees' blocks are compared. A tab that missed a removal or an adding is tried too. On a phone, each of twelve trees is reached, and a long note is measured. |
 | Damaged and older books | Twelve kinds of damage are tried on each of three jobs, in an open tab and after a reload. A broken book is tried both ways too. Sixteen more are tried on the text of a job with two trees. Books that two older versions saved are read back in full, and generated jobs read back as they were written. |
-| Scrolling | At four sizes of window, each choice on a side is still in sight once it's ticked. |
+| Scrolling | At four sizes of window, each choice on a side is still in sight once it's ticked. At two sizes of desk, a tree's plan is beside the form after switching, going on, Undo, removing and adding. On a phone the form stays in sight. |
+| Line breaks | With twelve trees, test/long_sheet.mjs finds each tree's number in the loading list on the same line as its next word, on a desk, a phone and paper. |
 | The rest | Examples cover Undo, saving, two tabs, a tab that missed the other's save, and the phone's layout. |
 
 Chromium is the only real browser that the tests use.
@@ -143,7 +150,7 @@ The page is in site/src, with its tests. The scripts in test/ drive the built pa
 | practice | The firm's questions, shadings and stamps, stated again as claims |
 | pad | The state, and saving it |
 | walk, trees, asking, details, scene, news | The form |
-| sheet, plan, loading_list, wording | The sheet |
+| sheet, plan, loading_list, wording, printing | The sheet, and a climber's copy of it |
 | app, job_book, example | The page round them |
 
 A job that has only ever had T1 is stored just as it was before there were several trees, so an older book takes no more room. Any other job is stored as version 2.
