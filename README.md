@@ -54,46 +54,66 @@ The owner has settled these, and the choices under "Where the brief was silent" 
 
 ### Proved
 
-These hold of the code that works out the sheet and keeps the book, for every possible job. Those about questions, sides and a tree's kit hold for each tree.
+These hold for every possible job, in the code that works out the sheet and keeps the book of saved jobs. The next section says what they leave out.
+
+Questions, at each tree:
 
 - **Open lawn ends the questions for its side.** A greenhouse brings up lowering and an anchor, and a pavement puts barriers and a lookout on the list.
-- **Each question is asked just when the firm's practice says.** A stump is only asked about for a tree that's coming down, the weight and the anchor where wood has to be lowered, a platform or a crane where there's no anchor, and so on for every question. Each has something to tick.
-- **Changing an answer removes what depended on it.** Any other answer stays exactly when it doesn't contradict the new one and its question is still asked. The other sides keep their answers and their kit.
-- **Work on one tree spares the others.** After an answer, a name, an adding or a removal, every other tree has the name and the answers that it had, and so its shading, and its kit is on the list. Going back to an earlier state, as Undo does, restores its trees and answers, and renames no tree that's still there.
-- **A job has one to twelve trees.** Adding is only refused at twelve, and gives a blank tree under the next number. Removing is only refused for the last one left, and frees no number.
-- **A question takes one answer at a time,** except that kinds of pruning go together, and so do things beneath a side other than lawn, kinds of wire, and the sides that wires pass.
-- **Ticking or unticking a kind of wire changes no other answer.** The electricity network is rung for power or a line that can't be told, and the phone company for a phone line.
-- **The loading list has just what the answers call for.** Each item is there once, with every answer that calls for it, and that answer's tree.
-- **The note of a change is true to the list.** "Added" has just what came onto it, and "Taken off" just what left it. "Kept" has just the items that lost one reason and still have another from before, with the reasons that remain, and just the trees that now need the item.
-- **A side reads "Wires: do not cut" exactly when it's ticked as one that wires pass,** whatever lies beneath it. Wood is then neither dropped nor lowered there. The shadings below are those of the other sides.
+- **Each question is asked just when the firm's practice says,** and has something to tick. For example, the stump is only asked about for a tree that's coming down, and the anchor where wood has to be lowered.
+- **Changing an answer removes what depended on it, and nothing else.** Another answer stays unless it contradicts the new one or its question is no longer asked. The other sides keep their answers and their kit.
+- **A question takes one answer at a time,** with four exceptions: kinds of pruning, things beneath a side other than lawn, kinds of wire, and the sides that wires pass.
+- **Ticking or unticking a kind of wire changes no other answer.**
+
+Shadings, at each tree:
+
+- **A side reads "Wires: do not cut" exactly when it's ticked as one that wires pass,** whatever lies beneath it. The next three rules are for sides with no such tick.
 - **An unanswered side is never clear.** With no answers it's "not surveyed", and while any of its questions is open it's either that or "must be lowered".
-- **Wires, or doubt about them, always put the job on hold.** Only the answer that there are none, at every tree, lifts the hold. The hold names just the trees without that answer. Wires at any tree come first on the stamp, then doubt, and then not having looked.
-- **Wood isn't dropped on anything that matters.** It's lowered over a greenhouse, a roof or a pond. Over beds, a fence, cars, next door, a pavement or a road, it drops only once an answer says that the way will be clear, and over the last three only on a lookout's call.
-- **No side is shaded more strictly than that.** It's only lowered over those first three, or where an answer says that the way won't be clear. Any other finished side may drop, and only waits for a lookout where people may come.
-- **The crew has what the plan needs:** a rope if any side is lowered, and a lookout if any side drops on a call. A side under wires keeps the rope or the lookout that its ground calls for.
-- **Kit goes out with what it takes to use it.** An anchor in a nearby tree, a speedline and long ropes each come with the climbing kits. A road or a crane brings cones, and a busy road or a crane brings traffic management.
-- **A job is "Ready to load" exactly when** no tree has wires, no question is open at any tree or at Access, and its kit fits. Any lowering then has an anchor strop, a platform or a crane. Otherwise a job with no wires says "Check access" if its kit doesn't fit, and "Unfinished" if it does.
-- **Only two things can fail to fit:** the platform through a side gate or the house, and the stump grinder through the house.
+- **Wood is lowered over a greenhouse, a roof or a pond.** Over beds, a fence, cars, next door, a pavement or a road, it drops only once an answer says that the way will be clear. Over next door, a pavement or a road it also waits for a lookout's call.
+- **No side is shaded more strictly than that.** Any other finished side may drop.
+
+The loading list:
+
+- **It has just what the firm's table of kit gives for the answers.** Each item is there once, with every answer that calls for it, and that answer's tree.
+- **A side that's lowered brings a rope, and one that drops on a call brings a lookout.** Wires over that side take neither off.
+- **Climbing kits go with** an anchor in a nearby tree, a speedline or long ropes. **Cones go with** a road or a crane, and traffic management with a busy road or a crane.
+- **Whoever owns a line is to be rung:** the electricity network for power or "Can't tell", and the phone company for a phone line.
+- **The note of a change is true to the list.** "Added" has just what came onto it, and "Taken off" just what left it. "Kept" has just the items that lost one reason but still have an earlier one, each with the reasons that remain or the trees that now need it.
+
+The stamp:
+
+- **Wires, or doubt about them, always put the job on hold.** Only "None, I've looked all round", at every tree, lifts the hold. The hold names just the trees without that answer. Wires come first on the stamp, then doubt, and then not having looked.
+- **A job is "Ready to load" exactly when** it isn't on hold, no question is open, and its kit fits the way in. A tree with wood to lower then has an anchor strop, a platform or a crane.
+- **Any other job that isn't on hold** says "Check access" if its kit doesn't fit, and otherwise "Unfinished".
+- **Only two things count as not fitting:** the platform through a side gate or the house, and the stump grinder through the house.
+
+Several trees:
+
+- **A job has one to twelve trees.** Adding is only refused at twelve, and gives a blank tree under the next number. Removing is only refused for the last one left, and frees no number.
+- **Work on one tree spares the others.** When a tree is answered, named, added or removed, every other keeps its name, answers and shading, and its kit stays on the list.
+- **Going back to an earlier state, as Undo does, restores its trees and answers.** A tree that's still there keeps its present name.
 - **A tree's page lists just what that tree and Access call for,** with all of their reasons and no other tree's.
-- **Wires, doubt or no look at any tree stamp every tree's page "On hold",** just as they do the whole sheet. Otherwise its stamp goes by that tree and Access alone.
-- **The code that sends a sheet or a tree's page to the printer doesn't touch storage.**
-- **An older job's survey loses no answer** when it's shared out between T1 and Access.
-- **A damaged job takes no other with it.** When a book can't be read whole, each job is read from its own text alone, or else that text is kept. No value in a job gets the book refused.
-- **Starting, changing or deleting a job leaves the others as they were,** damaged ones too. A changed job gets just the change that was asked for. A new job is the latest in the book. It gets a number that the book hasn't used, unless the same tab started the latest sheet and that's still just the same.
-- **Only six small functions in pad.stet write to storage.** A save from anywhere else, of another job or of a whole new book, fails `stet check`.
-- **The page never removes a job from the book, or a tree from a job, without a yes** in a dialog. Undoing the adding of a tree doesn't ask.
+- **A hold on the job is on every tree's page.** Otherwise the page's stamp goes by that tree and Access alone, so it can say "Ready to load" while another tree is unfinished.
+
+Saved jobs:
+
+- **Starting, changing or deleting a job leaves the others as they were,** damaged ones too. A changed job gets just the change that was asked for.
+- **A new job is the latest in the book, under an unused number.** The exception is a second press of New job or Example in one tab, which reuses the latest sheet if it hasn't changed.
+- **A damaged job takes no other with it.** Once the book is split into its jobs, each is read by itself, and the text of one that can't be read is kept.
+- **A job from before there were several trees loses no answer** when its answers are shared out between T1 and Access.
+- **Only six small functions in pad.stet can save.** The compiler refuses a save from anywhere else.
+- **Deleting a job or removing a tree needs a yes in a dialog.** Undoing the adding of a tree doesn't ask.
+- **Printing saves nothing.** This is proved only of the step that hands a page to the browser.
 
 ### Where the proofs stop
 
-- They end at the values: a list of questions, a shading, a stamp, a loading list and a note. Passing a click to the rules, and drawing what they work out, is only tested.
-- They know a choice or a shading by its name in the code, and not by its words on the page, apart from "Wires: do not cut".
-- The loading list is proved against the firm's table of kit. Apart from the items named above, that table is only tested, against a second copy.
-- practice.stet is a second copy of the firm's other rules. It catches a slip, but can't say that the practice is sound.
-- Splitting a stored book into its jobs, reading one job's text, carrying over an older job's details, and writing a job back, are only tested.
-- The order of the walk, of the blocks and of an item's reasons is only tested. So is which earlier state Undo goes back to.
-- That a button prints its own tree, that the page's notices name the right trees, that the whole sheet comes back afterwards, and that the form and Undo are left alone, is only tested.
-- The proofs about deleting and removing rest on Stet's experimental model of a page. That the job or tree which goes is the one that the dialog named is only tested.
-- That each of the six saving functions makes just its one change, and that it's the job and the tree on show which get an answer, is only tested.
+- **They cover what's worked out, and not the page round it.** It's only tested that a click, a print button or a dialog's yes reaches the right job and tree, and that the screen and the paper show what was worked out.
+- **They don't stop a button from making the wrong change to the open job.** A slip could drop a tree without asking, or have a print button change the job, and every proof would pass. Only tests guard against that, and check that each of the six saving functions does just its own task.
+- **They don't check wording,** apart from "Wires: do not cut", "On hold" and "Ready to load".
+- **The table of kit is mostly only tested,** against a second copy. What's proved of it is that the items named above are sent when those rules say.
+- **They can't say that the firm's practice is sound.** It's written out a second time in practice.stet, which only catches a slip in one of the two.
+- **Reading and writing the stored text is only tested.** That includes splitting a book into its jobs, telling a sound job from a damaged one, and carrying over an older job's details.
+- **Also only tested:** the order of the walk, the blocks and an item's reasons; which state Undo goes back to; and that printing leaves the form, Undo and the whole sheet as they were.
+- The proofs about saving and dialogs rest on Stet's experimental model of a page.
 
 ### Checked as the page runs
 
