@@ -13,10 +13,6 @@ It's written in Stet, whose pages are experimental. These commands need Node 22.
     stet prove             # proves the claims
     stet release           # writes the site to site/dist
 
-## Open question for the owner
-
-**Should wires at one tree hold another tree's page?** For now they do. The ticket has a tree's page read as if that were the job's only tree, which would hand T1's climber "Ready to load" while a power line at T2 holds the job. The brief says that wires, or doubt about them, always stamp the sheet as on hold. So on a held job every page has the job's hold, with "Held by T2." Nothing else of T2 is on T1's page.
-
 ## Limits
 
 The owner has settled these, and the choices under "Where the brief was silent" and "Where the ticket for several trees was silent".
@@ -26,6 +22,11 @@ The owner has settled these, and the choices under "Where the brief was silent" 
 - **A stored job with no survey is "Can't be read",** since it has no tree.
 - **Two tabs that save at the same instant may lose one change.**
 - **An older page needn't read what this one saves.** It takes a book with two kinds of wire on a job, or with a damaged job, for a broken one. The last page before this one lists a job that has had a second tree as "Can't be read", and keeps it.
+- **A hold at any tree is on every tree's page.**
+- **A finished tree's page may say "Ready to load" while another tree is unfinished,** since the truck is loaded from the crew copy.
+- **When storage is full, room has to be made from the tab that has the unsaved work.**
+- **The form is made for a phone at least 375 pixels wide,** with text of the ordinary size.
+- **Printing a tree's page should be tried on the crew's phones.**
 
 ## The rules
 
