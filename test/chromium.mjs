@@ -52,6 +52,7 @@ function startChromium(profile) {
   const child = spawn(process.env.CHROME_PATH ?? "chromium", flags, {
     stdio: ["ignore", "ignore", "ignore", "pipe", "pipe"],
     timeout: lifetimeMs,
+    detached: true, // Its processes get a group of their own, so that `kill` can end just those.
   });
 
   const ended = once(child, "close");
@@ -78,7 +79,12 @@ function startChromium(profile) {
     await ended;
   }
 
-  return { send, stop };
+  async function kill() {
+    process.kill(-child.pid, "SIGKILL");
+    await ended;
+  }
+
+  return { send, stop, kill };
 }
 
 class Tab {
@@ -142,19 +148,32 @@ class Tab {
   }
 }
 
-export async function withTab(steps) {
+export async function withBrowser(steps) {
   const profile = await mkdtemp(join(tmpdir(), "survey-"));
   const server = await serveSite();
-  const chromium = startChromium(profile);
-  try {
+  let chromium = startChromium(profile);
+
+  async function openTab() {
     const { targetId } = await chromium.send("Target.createTarget", { url: "about:blank" });
     const { sessionId } = await chromium.send("Target.attachToTarget", { targetId, flatten: true });
     const tab = new Tab((method, params) => chromium.send(method, params, sessionId), server);
     await tab.open();
-    await steps(tab);
+    return tab;
+  }
+
+  // The new Chromium has whatever the last one had written to disk, and no tabs.
+  async function restart({ isKilled }) {
+    await (isKilled ? chromium.kill() : chromium.stop());
+    chromium = startChromium(profile);
+  }
+
+  try {
+    await steps({ openTab, restart });
   } finally {
     server.stop();
     await chromium.stop();
     await rm(profile, { recursive: true, maxRetries: 5 });
   }
 }
+
+export const withTab = (steps) => withBrowser(async (browser) => steps(await browser.openTab()));

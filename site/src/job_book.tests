@@ -111,3 +111,29 @@ test "after the example and a real survey, the page opens again on the real one"
   tab.close()
   expect open_tab("/").texts(css(".stamp")) == ["On hold overhead wires"]
 }
+
+// What the tab says of later jobs, without the notice's button.
+fn later_notices(tab: BrowserTab) -> List<Text> {
+  tab.texts(css(".toast", showing: "later job")).map(it => it.replace(" Open it", ""))
+}
+
+test "a tab stays on its job when another starts later ones, and offers the latest" {
+  first = open_tab("/")
+  first.click("Example")
+  second = open_tab("/")
+  second.click("New job")
+  second.type("Which tree", "Oak")
+  second.click("New job")
+  expect later_notices(first) == ["No. 0004 is a later job than this one."]
+
+  wait(1m)
+  first.click("Lift the crown")
+  expect serial(first) == "No. 0002"
+  expect later_notices(first) == ["No. 0004 is a later job than this one."]
+
+  first.click("Open it")
+  expect serial(first) == "No. 0004" and later_notices(first) == []
+  for label in ["Jobs", "Open No. 0002"] { first.click(label) }
+  expect serial(first) == "No. 0002" and later_notices(first) == []
+  expect later_notices(second) == []
+}
