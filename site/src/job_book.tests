@@ -1,6 +1,7 @@
 import json
+import random
 import test_tabs { BrowserTab, css, open_tab, wait }
-import ./book { Book }
+import ./book { Book, from_text, to_text }
 import ./example
 import ./helpers { answer, entry, open_beech_and_apple, remove_tree }
 
@@ -112,9 +113,9 @@ test "after the example and a real survey, the page opens again on the real one"
   expect open_tab("/").texts(css(".stamp")) == ["On hold overhead wires"]
 }
 
-// What the tab says of later jobs, without the notice's button.
+// What the tab says of later jobs, without the notice's buttons.
 fn later_notices(tab: BrowserTab) -> List<Text> {
-  tab.texts(css(".toast", showing: "later job")).map(it => it.replace(" Open it", ""))
+  tab.texts(css(".toast", showing: "later job")).map(it => "{it.cut_text(" Open it").0}")
 }
 
 test "a tab stays on its job when another starts later ones, and offers the latest" {
@@ -136,4 +137,78 @@ test "a tab stays on its job when another starts later ones, and offers the late
   for label in ["Jobs", "Open No. 0002"] { first.click(label) }
   expect serial(first) == "No. 0002" and later_notices(first) == []
   expect later_notices(second) == []
+}
+
+fn stored_book(tab: BrowserTab) -> Book {
+  from_text(tab.stored(:unsent, "job-book") else panic("nothing was saved"))
+    else panic("the book is broken")
+}
+
+const dismiss_later = css(".toast[data-kind=warning] [aria-label=Dismiss]")
+
+type Move = start | recover | open | accept | dismiss | delete | tick | reload
+
+// `unseen` has the jobs that have turned up since she last chose one, or dismissed the notice.
+data Surveyor { tab: BrowserTab, open: Int, unseen: List<Int> = [] }
+
+fn Surveyor.choose(edit self, number: Int) {
+  @open = number
+  @unseen = []
+}
+
+// Makes the move in her tab, and notes what it should do there. `number` is a job in the book.
+fn Surveyor.make(edit self, move: Move, number: Int) {
+  match move {
+    :start => {
+      @tab.click("New job")
+      @choose(stored_book(@tab).newest())
+    }
+    // This is how a job comes back after a crash.
+    :recover => {
+      var book = stored_book(@tab)
+      _ = book.add(example.job())
+      @tab.store(:unsent, "job-book", to_text(book))
+    }
+    :open => {
+      for label in ["Jobs", "Open {wording.serial(number)}"] { @tab.click(label) }
+      @choose(number)
+    }
+    :accept => if @unseen.max() is some(latest) {
+      @tab.click("Open it")
+      @choose(latest)
+    }
+    :dismiss => if not @unseen.is_empty() {
+      @tab.click(dismiss_later)
+      @unseen = []
+    }
+    :delete => for label in ["Jobs", "Delete {wording.serial(number)}", "Delete", "Close"] {
+      @tab.click(label)
+    }
+    :tick => @tab.click("Lift the crown")
+    :reload => @tab.reload()
+  }
+}
+
+test "whatever two tabs do, neither is left behind a job that turned up without being told" {
+  set_time_limit(120s)
+  var dice = random.new(each(1..=4))
+  first = open_tab("/")
+  first.click("Example")
+  var surveyors = [Surveyor { tab: first, open: 2 }, Surveyor { tab: open_tab("/"), open: 2 }]
+  for _ in 0..40 {
+    before = stored_book(first).jobs.keys().sorted()
+    chosen = before[before.size - 1 - dice.below(min(before.size, 3))]
+    surveyors[dice.below(2)].make(Move.all[dice.below(Move.all.size)], chosen)
+
+    after = stored_book(first).jobs.keys().sorted()
+    for edit her in surveyors {
+      if not after.has(her.open) { her.choose(after[after.size - 1]) }
+      her.unseen = after.filter(it => it > her.open and (her.unseen.has(it) or not before.has(it)))
+      expect serial(her.tab) == wording.serial(her.open)
+      expect later_notices(her.tab) == match her.unseen.max() {
+        some(latest) => ["{wording.serial(latest)} is a later job than this one."]
+        none => []
+      }
+    }
+  }
 }
