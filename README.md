@@ -53,6 +53,12 @@ The owner has settled these, and the choices under "Where the brief was silent" 
 - Printing changes nothing in any job, and leaves the form and Undo as they were. The screen keeps the whole sheet.
 - A tree's page has the job as it was when the button was pressed. If a browser never starts that print, the page gives it up at the next click or key.
 
+### A later job
+
+- When a later job turns up that this tab didn't start, after a crash or from another tab, the tab stays on its job and says "No. 0003 is a later job than this one." **Open it** opens that job. Of several, it names the latest.
+- The notice is in sight on a phone too, and is never printed. It stays, even through a reload, until it's dismissed, a job is opened or started, or that job is deleted. If another later job is still waiting then, it names that one.
+- Opening an old job brings no notice, and nor does a job that can't be read.
+
 ### Proved
 
 These hold for every possible job, in the code that works out the sheet and keeps the book of saved jobs. The next section says what they leave out.
@@ -101,14 +107,14 @@ Saved jobs:
 - **A new job is the latest in the book, under an unused number.** The exception is a second press of New job or Example in one tab, which reuses the latest sheet if it hasn't changed.
 - **A damaged job takes no other with it.** Once the book is split into its jobs, each is read by itself, and the text of one that can't be read is kept.
 - **A job from before there were several trees loses no answer** when its answers are shared out between T1 and Access.
-- **Only six small functions in pad.stet can save.** The compiler refuses a save from anywhere else.
+- **Only seven small functions in pad.stet can save.** The compiler refuses a save from anywhere else.
 - **Deleting a job or removing a tree needs a yes in a dialog.** Undoing the adding of a tree doesn't ask.
 - **Printing saves nothing.** This is proved only of the step that hands a page to the browser.
 
 ### Where the proofs stop
 
 - **They cover what's worked out, and not the page round it.** It's only tested that a click, a print button or a dialog's yes reaches the right job and tree, and that the screen and the paper show what was worked out.
-- **They don't stop a button from making the wrong change to the open job.** A slip could drop a tree without asking, or have a print button change the job, and every proof would pass. Only tests guard against that, and check that each of the six saving functions does just its own task.
+- **They don't stop a button from making the wrong change to the open job.** A slip could drop a tree without asking, or have a print button change the job, and every proof would pass. Only tests guard against that, and check that each of the seven saving functions does just its own task.
 - **They don't check wording,** apart from "Wires: do not cut", "On hold" and "Ready to load".
 - **The table of kit is mostly only tested,** against a second copy. What's proved of it is that the items named above are sent when those rules say.
 - **They can't say that the firm's practice is sound.** It's written out a second time in practice.stet, which only catches a slip in one of the two.
@@ -133,6 +139,7 @@ Saved jobs:
 | Opening with no signal | test/no_signal.mjs stops the server, opens the built page again and loads its pictures. Another test compares the list of kept files with site/public. |
 | A browser that won't save | Each kind of change is made with the storage full. It's there after a reload if room was made, and otherwise the page has warned of losing it. |
 | Work on one job | The other jobs' stored text is compared after each choice, field and button of the form, each toolbar button, and opening, deleting, searching, reloading and a retried save. Two tabs also take such steps at random. |
+| A later job | test/crash.mjs kills Chromium, or quits it, and opens the page again. Two tabs take random steps, and each one's notice is compared with a model. The notice is measured on a phone. |
 | Several trees | Examples cover the walk, adding, removing, Undo, the notices and the note. Two tabs work on trees at random, and the other trees' blocks are compared. A tab that missed a removal or an adding is tried too. On a phone, each of twelve trees is reached, and a long note is measured. |
 | Damaged and older books | Twelve kinds of damage are tried on each of three jobs, in an open tab and after a reload. A broken book is tried both ways too. Sixteen more are tried on the text of a job with two trees. Books that two older versions saved are read back in full, and generated jobs read back as they were written. |
 | Scrolling | At four sizes of window, each choice on a side is still in sight once it's ticked. At two sizes of desk, a tree's plan is beside the form after switching, going on, Undo, removing and adding. On a phone the form stays in sight. |
@@ -161,7 +168,7 @@ Chromium is the only real browser that the tests use.
 
 ## The code
 
-The page is in site/src, with its tests. The scripts in test/ drive the built page in Chromium, and are in JavaScript since Stet's page tests can't read the screen's pixels or print to PDF.
+The page is in site/src, with its tests. The scripts in test/ drive the built page in Chromium, and are in JavaScript since Stet's page tests can't read the screen's pixels, print to PDF or kill the browser.
 
 | Files | What they hold |
 |-|-|

@@ -37,6 +37,7 @@ claim never uses Storage.set except [
   pad.delete_job,
   pad.save_again,
   pad.save_number,
+  pad.save_newest_seen,
   pad.save_place,
 ]
 

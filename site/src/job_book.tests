@@ -139,6 +139,57 @@ test "a tab stays on its job when another starts later ones, and offers the late
   expect later_notices(second) == []
 }
 
+test "the notice of a later job is in sight anywhere on a phone's page, and isn't printed" {
+  set_time_limit(120s)
+  tab = open_tab("/")
+  tab.resize(375, 667)
+  tab.click("Example")
+  open_tab("/").click("New job")
+  for part in ["h1", ".firm"] {
+    tab.click(css(part))
+    wait(1s)
+    box = tab.bounding_box(css(".toast"))
+    expect 0.0 <= box.x and box.x + box.width <= 375.0
+    expect 0.0 <= box.y and box.y + box.height <= 667.0
+  }
+
+  tab.set_printing(true)
+  expect tab.texts(css("body")) == tab.texts(css("#sheet"))
+  tab.set_printing(false)
+  expect later_notices(tab) == ["No. 0003 is a later job than this one."]
+}
+
+// A browser may bring back its tabs after a crash, each with what it had stored for itself.
+test "a tab that remembers a job which a crash took is told when it comes back" {
+  tab = open_tab("/")
+  tab.click("Example")
+  older = tab.stored(:unsent, "job-book")
+  tab.click("New job")
+  if each(false, true) {
+    for label in ["Jobs", "Open No. 0002"] { tab.click(label) }
+  }
+
+  newer = tab.stored(:unsent, "job-book")
+  tab.store(:unsent, "job-book", older, is_heard: false)
+  tab.reload()
+  expect serial(tab) == "No. 0002" and later_notices(tab) == []
+  tab.store(:unsent, "job-book", newer)
+  expect serial(tab) == "No. 0002"
+  expect later_notices(tab) == ["No. 0003 is a later job than this one."]
+}
+
+test "a job that was started while storage was full isn't news to its own tab later" {
+  tab = open_tab("/")
+  tab.click("Example")
+  tab.set_storage_full(true)
+  for label in ["New job", "Jobs", "Open No. 0002"] { tab.click(label) }
+  tab.set_storage_full(false)
+  wait(10s)
+  tab.reload()
+  expect serial(tab) == "No. 0002" and later_notices(tab) == []
+  expect stored_book(tab).newest() == 3
+}
+
 fn stored_book(tab: BrowserTab) -> Book {
   from_text(tab.stored(:unsent, "job-book") else panic("nothing was saved"))
     else panic("the book is broken")

@@ -27,6 +27,7 @@ live saved = storage.slot(
 live saved_number = storage.slot<Int?>("open-job", none, area: :session)
 live saved_tree = storage.slot<Int?>("open-tree", none, area: :session)
 live saved_stop = storage.slot("stop", Stop.work, area: :session)
+live saved_newest_seen = storage.slot<Int?>("newest-seen", none, area: :session)
 
 pub live is_unreadable = @saved.is_unreadable
 
@@ -38,11 +39,14 @@ pub live is_unsaved = @saved.has_failed
 pub live jobs = @saved.value.jobs
 pub live damaged_numbers = @saved.value.damaged.keys()
 
-pub live number = if @saved_number.value is some(held) and @jobs.has(held) {
-  held
-} else {
-  @saved.value.newest()
-}
+live newest = @saved.value.newest()
+
+pub live number = if @saved_number.value is some(held) and @jobs.has(held) { held } else { @newest }
+
+// The surveyor knows of the jobs up to this one. It comes down if the book loses its latest jobs,
+// since a crash or a failed save may bring their numbers round again.
+live newest_seen = min(@saved_newest_seen.value else @newest, @newest)
+live later_job: Int? = if @newest > max(@newest_seen, @number) { @newest } else { none }
 
 pub live job: Job = @jobs.get(@number) else panic("the open job is in the book")
 pub live garden = @job.garden
@@ -66,7 +70,7 @@ pub live can_undo = @history.can_undo()
 
 pub var last_difference = Difference {}
 
-// These six are all that may write to storage, as app.stet claims, so keep each to one purpose.
+// These seven are all that may write to storage, as app.stet claims, so keep each to one purpose.
 // The first takes no number, so that its callers can't reach another job.
 fn save_open_job<R: Owned>(make_change: pure fn(edit Job) -> R) -> ignorable R? {
   open = @number
@@ -82,6 +86,8 @@ fn save_again() {
 }
 
 fn save_number(open: Int) { @saved_number.set(open) }
+
+fn save_newest_seen(seen: Int) { @saved_newest_seen.set(seen) }
 
 fn save_place(next: Place) {
   @saved_tree.set(next.tree)
@@ -159,6 +165,7 @@ pub fn change_details(make_change: pure fn(edit Details)) {
 
 pub fn open_job(chosen: Int) {
   save_number(chosen)
+  save_newest_seen(@newest)
   forget_changes()
   walk_to(Place { tree: @first_tree, stop: :work })
 }
@@ -190,6 +197,7 @@ task save_when_possible {
     await sleep(5s)
     save_again()
     save_number(@number)
+    save_newest_seen(@newest_seen)
     save_place(@place)
   }
 }
@@ -198,6 +206,25 @@ task guard_unsaved_work {
   run while @is_unsaved
 
   await router.ask_before_leaving("Your latest changes aren't saved. Leave anyway?")
+}
+
+task keep_newest_seen {
+  run while @saved_newest_seen.value != @newest_seen
+
+  save_newest_seen(@newest_seen)
+}
+
+// Another tab may have started it, or it may have come back a moment after a crash.
+task offer_later_job {
+  restart on @later_job
+
+  later = @later_job else return
+  notice = "{wording.serial(later)} is a later job than this one."
+  if await toasts.show_with_button(notice, "Open it", kind: :warning, duration: 0s) {
+    open_job(later)
+  } else {
+    save_newest_seen(later)
+  }
 }
 
 // A tab holds on to its job and its tree while other tabs add more, and says so if it has to leave.
