@@ -228,6 +228,33 @@ test "a yes removes no other tree if the one that was named has gone, or its job
   expect first.is_disabled("Undo")
 }
 
+test "a yes doesn't remove a newer tree that has the same number" {
+  first = open_tab("/")
+  for label in ["Example", "Add tree"] { first.click(label) }
+  second = open_tab("/")
+  switch_to(second, "T2")
+  second.click("Remove tree")
+  for label in ["Undo", "Add tree"] { first.click(label) }
+  first.type("Which tree", "Willow")
+  answer(first, "Wires", ["Yes, there are wires", "Power"])
+  second.click("Remove")
+  for tab in [first, second] {
+    expect tab.texts(css(".block h4")) == ["T1 Copper beech on the corner", "T2 Willow"]
+    expect stamp(tab) == "On hold overhead wires"
+    expect tab.texts(css(".notice")) == ["{hold} Held by T2."]
+  }
+
+  expect second.is_visible("T2 has changed, so it wasn't removed.")
+
+  switch_to(second, "T2")
+  second.click("Remove tree")
+  switch_to(first, "T1")
+  answer(first, "Work", [])
+  first.type("Which tree", "Beech")
+  second.click("Remove")
+  expect entry(first, "Tree") == "Beech" and stamp(first) == "Ready to load survey complete"
+}
+
 // Saves a change as another tab would, while this one is frozen. Returns what was stored.
 fn change_unheard(tab: BrowserTab, make_change: pure fn(edit Garden)) -> Text {
   var book = json.decode<Book>(tab.stored(:unsent, "job-book") else panic("nothing was saved"))
