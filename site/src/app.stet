@@ -29,6 +29,7 @@ const config = site.Config {
 // Nothing on the page removes a job from the book, or a tree from a job, without asking first.
 claim before Book.remove(_) { dialog.confirm returned true }
 claim before Garden.remove(_) { dialog.confirm returned true }
+claim never uses Garden.remove except [Garden.remove_as_seen]
 
 // Nothing else can save, and none of these lets its caller get at the book, or at a second job.
 claim never uses Storage.set except [

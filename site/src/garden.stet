@@ -137,6 +137,22 @@ pub fn Garden.remove(edit self, number: Int) {
   if @can_remove(number) { _ = @trees.swap_remove(number) }
 }
 
+// `seen` is the tree as it was when the surveyor was asked.
+pub fn Garden.remove_as_seen(edit self, number: Int, seen: Tree) {
+  spec is_as_seen = (old @trees).get(number) is some(tree)
+    and tree.name == seen.name
+    and (every it: Answer { tree.survey.answers.has(it) == seen.survey.answers.has(it) })
+  claim if is_as_seen and (old @trees).size > 1 {
+    not @trees.has(number)
+  } else {
+    identical(self, old self)
+  }
+
+  claim differs_only_in(self, old self, number) and @last_number == old @last_number
+
+  @remove(number)
+}
+
 // This is Undo. Typing isn't one of its steps, so a tree keeps the name that it has now.
 pub fn Garden.go_back_to(edit self, earlier: Garden) {
   claim @access == earlier.access and @last_number == earlier.last_number

@@ -120,10 +120,10 @@ pub fn add_tree() -> Int? {
 }
 
 // Another tab may have deleted the job, or removed a tree, while the surveyor was being asked.
-pub fn remove_tree(job_number: Int, chosen: Int) {
+pub fn remove_tree(job_number: Int, chosen: Int, seen: Tree) {
   if job_number != @number or not @garden.can_remove(chosen) { return }
   @history.record((@place.at_tree(chosen), @garden))
-  save_with_note(it => it.garden.remove(chosen))
+  save_with_note(it => it.garden.remove_as_seen(chosen, seen))
   go_to_first_tree()
 }
 

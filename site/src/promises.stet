@@ -1,6 +1,6 @@
 // The page's promises, proved for every survey that can exist. They name the greenhouse, the rope
 // and the wires outright, so that a slip in one of the firm's tables breaks a proof.
-import ./garden { Garden }
+import ./garden { Garden, Tree }
 import ./kit { Item, calls_for }
 import ./loading { Reason, needs }
 import ./practice { has_wires_above }
@@ -98,6 +98,21 @@ fn after_work(before: Garden, number: Int, work: Work) -> Garden {
 }
 
 // The rest are about the harm that a wrong sheet would do.
+
+pub proof fn a_yes_never_takes_away_wires_that_she_had_not_seen(
+  garden: Garden,
+  number: Int,
+  seen: Tree,
+) {
+  require garden.trees.has(number) and garden.trees[number].survey.has(:overhead, :wires)
+  claim seen.survey.has(:overhead, :wires) or stamp(after_yes(garden, number, seen)).is_hold
+}
+
+fn after_yes(before: Garden, number: Int, seen: Tree) -> Garden {
+  var after = before
+  after.remove_as_seen(number, seen)
+  after
+}
 
 pub proof fn nothing_is_dropped_on_glass_or_people(survey: Survey, side: Stop, choice: Choice) {
   require survey.has(side, choice)

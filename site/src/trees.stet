@@ -32,7 +32,7 @@ pub view TreeBar(on.visit: Place) {
       <button
         class="ghost"
         disabled={not pad.garden.can_remove(pad.tree_number)}
-        on.click={ask_to_remove(pad.number, pad.tree_number)}
+        on.click={ask_to_remove(pad.number, pad.tree_number, pad.tree)}
       >
         <Icon name={icons.trash_2}/>"Remove tree"
       </button>
@@ -40,17 +40,17 @@ pub view TreeBar(on.visit: Place) {
   </div>
 }
 
-action ask_to_remove(job_number: Int, tree: Int) {
+action ask_to_remove(job_number: Int, tree: Int, seen: Tree) {
   skip if running
 
-  name = if pad.tree.name.is_blank() { "" } else { " ({pad.tree.name.trim()})" }
+  name = if seen.name.is_blank() { "" } else { " ({seen.name.trim()})" }
   if await dialog.confirm(
     "Remove {wording.tag(tree)}{name}?",
     "Its answers come off the sheet, and the other trees keep their numbers.",
     accept: "Remove",
     is_destructive: true,
   ) {
-    pad.remove_tree(job_number, tree)
+    pad.remove_tree(job_number, tree, seen)
     Window.focus("stop-heading")
   }
 }

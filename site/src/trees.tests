@@ -263,6 +263,49 @@ fn change_unheard(tab: BrowserTab, make_change: pure fn(edit Garden)) -> Text {
   json.encode(book)
 }
 
+const pond = Answer { stop: :west, choice: :pond }
+const lawn = Answer { stop: :west, choice: :lawn }
+
+type Meanwhile = rename | answer | withdraw | replace | tick_again | other_tree | access
+
+fn Garden.undergo(edit self, change: Meanwhile) {
+  match change {
+    :rename => @rename(2, "Willow")
+    :answer => @give(2, pond)
+    :withdraw => @withdraw(2, lawn)
+    :replace => {
+      @go_back_to(example_with_trees(1).garden)
+      _ = @add()
+    }
+    // The tree has the same answers, in another order.
+    :tick_again => for it in [pond, lawn] { @give(2, it) }
+    :other_tree => @give(1, pond)
+    :access => @give(2, Answer { stop: :access, choice: :drive })
+  }
+}
+
+test "a yes removes a tree just when it's as it was, whether or not the tab heard of the change" {
+  set_time_limit(120s)
+  (change, is_heard) = (each(Meanwhile.all), each(false, true))
+  tab = open_on(example_with_trees(2))
+  switch_to(tab, "T2")
+  tab.click("Remove tree")
+  stored = change_unheard(tab, garden => garden.undergo(change))
+  if is_heard { tab.store(:unsent, "job-book", stored + " ") }
+  tab.click("Remove")
+
+  is_kept = change is :rename | :answer | :withdraw | :replace
+  expect tab.is_visible("T2 has changed, so it wasn't removed.") == is_kept
+  expect place(tab) == if is_kept { "T2 Work" } else { "T1 Work" }
+  if is_kept {
+    expect tab.is_disabled("Undo")
+    expect json.decode<Book>(tab.stored(:unsent, "job-book") else "") == json.decode<Book>(stored)
+  }
+
+  tab.reload()
+  expect tab.count(css(".tag")) == if is_kept { 2 } else { 1 }
+}
+
 test "a tab that missed the removal of its tree writes on no other, and doesn't bring it back" {
   tab = open_on(example_with_trees(3))
   switch_to(tab, "T2")
