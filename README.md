@@ -34,6 +34,7 @@ The owner has settled these, and the choices under "Where the brief was silent" 
 
 - A job has one to twelve trees, each with its own name, work, sides and wires. Access, the date and the other details are the job's.
 - A new tree gets the next number that the job has never used, and keeps it. Only undoing the adding frees that number. Removing a tree asks first, and the only tree can't be removed.
+- A yes removes the tree only if its name and answers are as they were when the question was asked. If they differ, nothing is removed, and the page says "T2 has changed, so it wasn't removed."
 - Undo takes back an answer, an adding or a removal, and shows where that happened.
 - The walk goes round each tree in number order, and then to Access. It ends by offering the first unfinished stop.
 - The sheet has a block for each tree, which is never split in print, and one loading list, with its reasons grouped by tree. A job whose only tree is T1 has no blocks, and no tree numbers on its sheet or in the note of a change.
@@ -95,7 +96,8 @@ The stamp:
 
 Several trees:
 
-- **A job has one to twelve trees.** Adding is only refused at twelve, and gives a blank tree under the next number. Removing is only refused for the last one left, and frees no number.
+- **A job has one to twelve trees.** Adding is only refused at twelve, and gives a blank tree under the next number. Removing frees no number.
+- **A tree is removed just when its name and answers are those that were asked about,** and it isn't the last one left. Otherwise nothing changes, so a yes can't lift a hold for wires that were ticked meanwhile. Remembering the tree as it was asked about is only tested.
 - **Work on one tree spares the others.** When a tree is answered, named, added or removed, every other keeps its name, answers and shading, and its kit stays on the list.
 - **Going back to an earlier state, as Undo does, restores its trees and answers.** A tree that's still there keeps its present name.
 - **A tree's page lists just what that tree and Access call for,** with all of their reasons and no other tree's.
@@ -140,7 +142,7 @@ Saved jobs:
 | A browser that won't save | Each kind of change is made with the storage full. It's there after a reload if room was made, and otherwise the page has warned of losing it. |
 | Work on one job | The other jobs' stored text is compared after each choice, field and button of the form, each toolbar button, and opening, deleting, searching, reloading and a retried save. Two tabs also take such steps at random. |
 | A later job | test/crash.mjs kills Chromium, or quits it, and opens the page again. Two tabs take random steps, and each one's notice is compared with a model. The notice is measured on a phone. |
-| Several trees | Examples cover the walk, adding, removing, Undo, the notices and the note. Two tabs work on trees at random, and the other trees' blocks are compared. A tab that missed a removal or an adding is tried too. On a phone, each of twelve trees is reached, and a long note is measured. |
+| Several trees | Examples cover the walk, adding, removing, Undo, the notices and the note. Two tabs work on trees at random, and the other trees' blocks are compared. A tab that missed a removal or an adding is tried too, and so are seven kinds of change while "Remove T2?" is open. On a phone, each of twelve trees is reached, and a long note is measured. |
 | Damaged and older books | Twelve kinds of damage are tried on each of three jobs, in an open tab and after a reload. A broken book is tried both ways too. Sixteen more are tried on the text of a job with two trees. Books that two older versions saved are read back in full, and generated jobs read back as they were written. |
 | Scrolling | At four sizes of window, each choice on a side is still in sight once it's ticked. At two sizes of desk, a tree's plan is beside the form after switching, going on, Undo, removing and adding. On a phone the form stays in sight. |
 | Line breaks | With twelve trees, test/long_sheet.mjs finds each tree's number in the loading list on the same line as its next word, on a desk, a phone and paper. |

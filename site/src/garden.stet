@@ -150,7 +150,13 @@ pub fn Garden.remove_as_seen(edit self, number: Int, seen: Tree) {
 
   claim differs_only_in(self, old self, number) and @last_number == old @last_number
 
-  @remove(number)
+  if not @has_changed(number, seen) { @remove(number) }
+}
+
+// A tree that has gone hasn't changed, and nor has one whose answers came in another order.
+pub fn Garden.has_changed(self, number: Int, seen: Tree) -> Bool {
+  tree = @trees.get(number) else return false
+  tree.name != seen.name or Set.of(tree.survey.answers) != Set.of(seen.survey.answers)
 }
 
 // This is Undo. Typing isn't one of its steps, so a tree keeps the name that it has now.

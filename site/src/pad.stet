@@ -119,12 +119,21 @@ pub fn add_tree() -> Int? {
   try save_open_job(it => it.garden.add())
 }
 
-// Another tab may have deleted the job, or removed a tree, while the surveyor was being asked.
+// Another tab may have deleted the job, or changed its trees, while the surveyor was being asked.
 pub fn remove_tree(job_number: Int, chosen: Int, seen: Tree) {
-  if job_number != @number or not @garden.can_remove(chosen) { return }
+  if job_number != @number { return }
+  if @garden.has_changed(chosen, seen) { return say_not_removed(chosen) }
+  if not @garden.can_remove(chosen) { return }
   @history.record((@place.at_tree(chosen), @garden))
   save_with_note(it => it.garden.remove_as_seen(chosen, seen))
+
+  // A tab that was frozen only hears of the change as it saves.
+  if job_number == @number and @garden.has_changed(chosen, seen) { return say_not_removed(chosen) }
   go_to_first_tree()
+}
+
+fn say_not_removed(chosen: Int) {
+  toasts.show("{wording.tag(chosen)} has changed, so it wasn't removed.")
 }
 
 // Staying at the same side would invite a tick that was meant for the tree which has gone.

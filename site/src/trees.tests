@@ -228,6 +228,15 @@ test "a yes removes no other tree if the one that was named has gone, or its job
   expect first.is_disabled("Undo")
 }
 
+test "a yes removes nothing from a later job that was opened under the question" {
+  first = open_tab("/")
+  for label in ["Add tree", "Remove tree"] { first.click(label) }
+  second = open_tab("/")
+  for label in ["New job", "Add tree"] { second.click(label) }
+  for label in ["Open it", "Remove"] { first.click(label) }
+  expect first.texts(css(".serial")) == ["No. 0002"] and first.count(css(".tag")) == 2
+}
+
 test "a yes doesn't remove a newer tree that has the same number" {
   first = open_tab("/")
   for label in ["Example", "Add tree"] { first.click(label) }
