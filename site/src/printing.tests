@@ -174,6 +174,17 @@ test "a page that's waiting to be printed stays as it is if another tab removes 
   expect copy_name(first) == "Crew copy" and first.count(css("[data-tree=T2]")) == 0
 }
 
+test "wires that are ticked in another tab hold what's printed while a tree's page was waiting" {
+  set_time_limit(120s)
+  first = open_beech_and_apple()
+  first.click("Print T1")
+  answer(open_tab("/"), "Wires", ["Yes, there are wires"])
+  first.set_printing(true)
+  expect stamp(first) == "On hold overhead wires" and copy_name(first) == "Crew copy"
+  expect first.texts(css(".block h4")) == ["T1 Copper beech on the corner", "T2 Apple"]
+  expect first.texts(css(".notice")) == ["{hold} Held by T1."]
+}
+
 test "each of twelve trees can be printed from a phone" {
   set_time_limit(120s)
   var job = example_with_trees(12)
