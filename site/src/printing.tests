@@ -154,26 +154,6 @@ test "a tree's page drops kit that only another needs, and an only tree has no b
   expect items(tab).size == 17 and tab.count(css(".sheet button")) == 0
 }
 
-test "a page that's waiting to be printed stays as it is if another tab removes its tree or its job" {
-  set_time_limit(120s)
-  first = open_beech_and_apple()
-  second = open_tab("/")
-  print_by(first, "Print T2")
-  paper = first.texts(css("body"))
-  first.set_printing(false)
-  first.click("Print T2")
-  if each(false, true) {
-    remove_tree(second, "T2")
-  } else {
-    for label in ["Jobs", "Delete No. 0002", "Delete"] { second.click(label) }
-  }
-
-  first.set_printing(true)
-  expect first.texts(css("body")) == paper
-  first.set_printing(false)
-  expect copy_name(first) == "Crew copy" and first.count(css("[data-tree=T2]")) == 0
-}
-
 test "wires that are ticked in another tab hold what's printed while a tree's page was waiting" {
   set_time_limit(120s)
   first = open_beech_and_apple()
@@ -183,6 +163,65 @@ test "wires that are ticked in another tab hold what's printed while a tree's pa
   expect stamp(first) == "On hold overhead wires" and copy_name(first) == "Crew copy"
   expect first.texts(css(".block h4")) == ["T1 Copper beech on the corner", "T2 Apple"]
   expect first.texts(css(".notice")) == ["{hold} Held by T1."]
+}
+
+type Meanwhile =
+  | answer
+  | answer_and_undo
+  | name
+  | note
+  | add_tree
+  | remove_tree
+  | delete_job
+  | damage_job
+  | work_on_another_job
+  | start_another_job
+
+// The tab is on No. 0002.
+fn make(tab: BrowserTab, change: Meanwhile) {
+  match change {
+    :answer => answer(tab, "Wires", ["I can't be sure"])
+    :answer_and_undo => answer(tab, "Wires", ["I can't be sure", "Undo"])
+    :name => tab.type("Which tree", "Oak")
+    :note => {
+      answer(tab, "Details", [])
+      tab.type("Notes for the crew", "Wasps")
+    }
+    :add_tree => tab.click("Add tree")
+    :remove_tree => remove_tree(tab, "T2")
+    :delete_job => for label in ["Jobs", "Delete No. 0002", "Delete"] { tab.click(label) }
+    :damage_job => {
+      book = tab.stored(:unsent, "job-book") else panic("nothing was saved")
+      tab.store(:unsent, "job-book", book.replace(`"lawn"`, `"crane"`))
+    }
+    :work_on_another_job => for label in ["Jobs", "Open No. 0001", "Over 15m"] { tab.click(label) }
+    :start_another_job => tab.click("New job")
+  }
+}
+
+// The paper doesn't have the buttons.
+fn sheet_text(tab: BrowserTab) -> Text {
+  var text = tab.texts(css(".sheet")).join("|")
+  for button in tab.texts(css(".sheet button")) { text = text.replace(" {button}", "") }
+
+  text
+}
+
+test "whatever happens while a tree's page waits, the paper is never behind the screen" {
+  set_time_limit(120s)
+  change = each(Meanwhile.all)
+  first = open_on(example_with_trees(2))
+  print_by(first, "Print T2")
+  trees_page = sheet_text(first)
+  first.set_printing(false)
+  first.click("Print T2")
+  make(open_tab("/"), change)
+
+  on_screen = sheet_text(first)
+  first.set_printing(true)
+  is_job_as_it_was = change is :work_on_another_job | :start_another_job
+  expect first.texts(css("body")) == [if is_job_as_it_was { trees_page } else { on_screen }]
+  expect copy_name(first) == if is_job_as_it_was { "Climber's copy, T2" } else { "Crew copy" }
 }
 
 test "each of twelve trees can be printed from a phone" {
