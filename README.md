@@ -52,7 +52,7 @@ The owner has settled these, and the choices under "Where the brief was silent" 
 - The tree keeps its number in its block, the reasons and the notices, even if it's T1. The page says "Climber's copy, T2" in place of "Crew copy", and each printed page's foot has "T2" after the job's number.
 - **Print** and the browser's own command give the whole sheet, also after a tree's page was printed or cancelled.
 - Printing changes nothing in any job, and leaves the form and Undo as they were. The screen keeps the whole sheet.
-- A tree's page has the job as it was when the button was pressed. If a browser never starts that print, the page gives it up at the next click or key.
+- **Nothing prints as "Ready to load" while the screen shows that job on hold.** A tree's page is drawn from the job on the screen. If that job changes or is deleted while the page is waiting to be printed, the page is given up, and the browser's command prints the whole sheet. If a browser never starts the print, it's also given up at the next click or key.
 
 ### A later job
 
@@ -137,7 +137,7 @@ Saved jobs:
 | The form and the sheet | Every choice is ticked, and the questions, each side's verdict, the stamp and the loading list are compared with the proved values. The wording, the note of a change and the picture are checked on examples. |
 | The plan's shadings | test/ink.mjs reads each shading on each side from pixels, on a desk's screen, a phone and paper, and four of them on a climber's copy. It also checks that each text on those sheets leaves a mark. |
 | Printing | With each stamp, the print styles keep every word of the sheet, and the example fits on A4. No dialog or warning of the page's is printed. test/long_sheet.mjs prints long sheets to PDF, and finds every item and note, with the job's number, its stamp and a page count on each page. With twelve trees, it finds each block whole on one page. A real printer isn't tested. |
-| A climber's copy | Examples read back what's on paper, and the whole sheet after it. test/long_sheet.mjs prints one of twelve trees to PDF, on one side and on two, and then the whole sheet. The tests stand in for the print dialog. A browser that says printing is over before it has read the page would print the whole sheet, marked "Crew copy". |
+| A climber's copy | Examples read back what's on paper, and the whole sheet after it. While a page waits, another tab makes ten kinds of change, and the paper is compared with the screen. test/long_sheet.mjs prints one of twelve trees to PDF, on one side and on two, and then the whole sheet. The tests stand in for the print dialog. A browser that says printing is over before it has read the page would print the whole sheet, marked "Crew copy". |
 | Opening with no signal | test/no_signal.mjs stops the server, opens the built page again and loads its pictures. Another test compares the list of kept files with site/public. |
 | A browser that won't save | Each kind of change is made with the storage full. It's there after a reload if room was made, and otherwise the page has warned of losing it. |
 | Work on one job | The other jobs' stored text is compared after each choice, field and button of the form, each toolbar button, and opening, deleting, searching, reloading and a retried save. Two tabs also take such steps at random. |

@@ -9,7 +9,7 @@ import ./garden { Garden }
 import ./job_book { JobBook }
 import ./pad
 import ./plan { Shadings }
-import ./printing { ClimbersCopy }
+import ./printing
 import ./sheet { Sheet }
 import ./walk { Walk }
 
@@ -70,12 +70,12 @@ view Page() {
         job={pad.job}
         here={pad.place}
         on.visit={walk.show(value)}
-        on.print={printing.send(ClimbersCopy { number: pad.number, job: pad.job, tree: value })}
+        on.print={printing.send(value)}
       />
     </main>
     // This is only seen on paper, so the screen keeps its place while a tree's page is printed.
-    if printing.climbers_copy is some(it) {
-      <div class="climbers-copy"><Sheet number={it.number} job={it.job} only={it.tree}/></div>
+    if printing.waiting_tree is some(tree) {
+      <div class="climbers-copy"><Sheet number={pad.number} job={pad.job} only={tree}/></div>
     }
     <Shadings/>
     <dialog.ConfirmDialog/>

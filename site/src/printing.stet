@@ -1,27 +1,39 @@
 // Printing the whole sheet, or one tree's page in its place.
 import ./book { Job }
+import ./pad
 
-// The job is as it was when the button was pressed, whatever another tab does to it meanwhile.
-pub data ClimbersCopy { number: Int, job: Job, tree: Int }
+// The job is only kept to tell whether it has changed since the button was pressed.
+data Request { number: Int, job: Job, tree: Int }
 
-pub var climbers_copy: ClimbersCopy? = none
+var request: Request? = none
+
+// The tree of the open job whose page is waiting to be printed.
+pub live waiting_tree: Int? = match @request {
+  some(it) if it.number == pad.number and it.job == pad.job => it.tree
+  else => none
+}
 
 // With none, this prints the whole sheet.
-pub action send(wanted: ClimbersCopy?) {
+pub action send(wanted: Int?) {
   restart if running
 
   claim never uses Storage
 
-  @climbers_copy = wanted
+  @request = wanted.map(tree => Request { number: pad.number, job: pad.job, tree })
   await next_draw()
   Window.print()
 }
 
 // `Window.print` may return before the browser has read the page, so the copy stays until printing
 // is over. A browser that refuses to print doesn't say so, and then the next press puts it away.
+// So does a change to the job, even if that's then undone.
 task put_copy_away {
-  run while @climbers_copy is not none
+  run while @request is not none
+  restart on @waiting_tree
 
-  await Window.wait_for(["afterprint", "pointerdown", "keydown"])
-  @climbers_copy = none
+  if @waiting_tree is not none {
+    await Window.wait_for(["afterprint", "pointerdown", "keydown"])
+  }
+
+  @request = none
 }
