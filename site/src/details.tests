@@ -1,5 +1,6 @@
 import test_tabs { BrowserTab, css, open_tab }
-import ./helpers { answer, entry }
+import ./helpers { answer, entry, remove_tree, switch_to }
+import ./questions { Stop }
 
 with test_tabs
 
@@ -27,4 +28,92 @@ test "undoing once too often doesn't reach the last job's typing" {
   expect entry(tab, "Tree") == ""
   tab.press("ctrl+y")
   expect tab.value("Which tree") == "Ash" and entry(tab, "Tree") == "Ash"
+}
+
+// Each takes the tab from T1 of No. 0002 to another job or tree.
+type Move = new_job | example | open | later_job | job_deleted | switch_tree | tree_removed
+
+fn make(tab: BrowserTab, move: Move) {
+  match move {
+    :new_job => tab.click("New job")
+    :example => tab.click("Example")
+    :open => for label in ["Jobs", "Open No. 0001"] { tab.click(label) }
+    :later_job => {
+      open_tab("/").click("Example")
+      tab.click("Open it")
+    }
+    :job_deleted => {
+      other = open_tab("/")
+      for label in ["Jobs", "Delete No. 0002", "Delete"] { other.click(label) }
+    }
+    :switch_tree => switch_to(tab, "T2")
+    :tree_removed => remove_tree(open_tab("/"), "T1")
+  }
+}
+
+// The fields are found on the page, so one that's added later is tried too.
+fn fields(tab: BrowserTab) -> List<Text> { tab.texts(css("#walk label:not(.choice)")) }
+
+test "however the form leaves a job or a tree, undo and redo only bring back what was typed since" {
+  set_time_limit(120s)
+  move = each(Move.all)
+
+  // The details are the job's, so their typing can still be undone at another tree.
+  is_same_job = move is :switch_tree | :tree_removed
+  stop = if is_same_job { Stop.work } else { each(Stop.work, Stop.details) }
+
+  // Chromium can only replay what was typed into an empty field.
+  tab = open_tab("/")
+  tab.click("New job")
+  if is_same_job { tab.click("Add tree") }
+  switch_to(tab, "T1")
+  answer(tab, stop.label, [])
+  expect not fields(tab).is_empty()
+  for field in fields(tab) { tab.type(field, "Oak") }
+  make(tab, move)
+  answer(tab, stop.label, [])
+
+  book = tab.stored(:unsent, "job-book")
+  for field in fields(tab) {
+    tab.click(field)
+    for key in ["ctrl+z", "ctrl+z", "ctrl+y", "ctrl+y"] {
+      tab.press(key)
+      expect tab.stored(:unsent, "job-book") == book
+    }
+  }
+
+  for field in fields(tab) {
+    tab.type(field, "Ash")
+    tab.press("ctrl+z")
+    expect tab.value(field) != "Ash"
+    tab.press("ctrl+y")
+    expect tab.value(field) == "Ash"
+  }
+}
+
+test "undo and redo don't add old typing to what another tab has written in the field since" {
+  set_time_limit(120s)
+  (first, second) = (open_tab("/"), open_tab("/"))
+  for stop in ["Work", "Details"] {
+    for tab in [first, second] { answer(tab, stop, []) }
+    for field in fields(first) {
+      first.type(field, "Oak")
+      second.type(field, "Ash")
+      for key in ["ctrl+z", "ctrl+y"] { first.press(key) }
+      expect first.value(field) == "Ash" and first.is_focused(field)
+      first.press("y")
+      expect second.value(field) == "Ashy"
+    }
+  }
+}
+
+test "another tab's work elsewhere on the job leaves a field its focus and its undo" {
+  set_time_limit(120s)
+  (first, second) = (open_tab("/"), open_tab("/"))
+  for tab in [first, second] { answer(tab, "Details", []) }
+  first.type("Site address", "Mill Lane")
+  second.type("Price quoted", "£640")
+  answer(second, "North", ["Pond"])
+  first.press("ctrl+z")
+  expect first.is_focused("Site address") and entry(second, "Site") == ""
 }
