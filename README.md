@@ -60,6 +60,11 @@ The owner has settled these, and the choices under "Where the brief was silent" 
 - The notice is in sight on a phone too, and is never printed. It stays, even through a reload, until it's dismissed, a job is opened or started, or that job is deleted. If another later job is still waiting then, it names that one.
 - Opening an old job brings no notice, and nor does a job that can't be read.
 
+### Typing
+
+- **What's typed or agreed to reaches only the job and the tree that it was meant for.** In every field, Ctrl+Z and Ctrl+Y bring back only what was typed in that field of the open job.
+- When another tab writes in a field, those keys forget what was typed there before.
+
 ### Proved
 
 These hold for every possible job, in the code that works out the sheet and keeps the book of saved jobs. The next section says what they leave out.
@@ -141,6 +146,7 @@ Saved jobs:
 | Opening with no signal | test/no_signal.mjs stops the server, opens the built page again and loads its pictures. Another test compares the list of kept files with site/public. |
 | A browser that won't save | Each kind of change is made with the storage full. It's there after a reload if room was made, and otherwise the page has warned of losing it. |
 | Work on one job | The other jobs' stored text is compared after each choice, field and button of the form, each toolbar button, and opening, deleting, searching, reloading and a retried save. Two tabs also take such steps at random. |
+| Typing | Ctrl+Z and Ctrl+Y are pressed in each field, after each of seven ways to leave a job or a tree, and after another tab has written there. |
 | A later job | test/crash.mjs kills Chromium, or quits it, and opens the page again. Two tabs take random steps, and each one's notice is compared with a model. The notice is measured on a phone. |
 | Several trees | Examples cover the walk, adding, removing, Undo, the notices and the note. Two tabs work on trees at random, and the other trees' blocks are compared. A tab that missed a removal or an adding is tried too, and so are seven kinds of change while "Remove T2?" is open. On a phone, each of twelve trees is reached, and a long note is measured. |
 | Damaged and older books | Twelve kinds of damage are tried on each of three jobs, in an open tab and after a reload. A broken book is tried both ways too. Sixteen more are tried on the text of a job with two trees. Books that two older versions saved are read back in full, and generated jobs read back as they were written. |

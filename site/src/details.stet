@@ -1,4 +1,5 @@
 // What the surveyor writes down: which tree it is, and whose. All of it is optional.
+import page
 import ./pad { change_details }
 
 pub view DetailFields() {
@@ -7,35 +8,35 @@ pub view DetailFields() {
   <div class="fields">
     <label>
       "Customer's name"
-      <input
+      <Input
         autocomplete="off"
-        value={@details.customer}
-        on.input={change_details(it => it.customer = copy value)}
+        text={@details.customer}
+        on.write={change_details(it => it.customer = copy value)}
       />
     </label>
     <label>
       "Price quoted"
-      <input
+      <Input
         placeholder="Such as £640 + VAT"
-        value={@details.price}
-        on.input={change_details(it => it.price = copy value)}
+        text={@details.price}
+        on.write={change_details(it => it.price = copy value)}
       />
     </label>
     <label class="whole">
       "Site address"
-      <input
+      <Input
         autocomplete="off"
-        value={@details.address}
-        on.input={change_details(it => it.address = copy value)}
+        text={@details.address}
+        on.write={change_details(it => it.address = copy value)}
       />
     </label>
     <label class="whole">
       "Notes for the crew"
-      <textarea
+      <Textarea
         placeholder="The dog, the gate code, where to park"
-        value={@details.notes}
-        on.input={change_details(it => it.notes = copy value)}
-      ></textarea>
+        text={@details.notes}
+        on.write={change_details(it => it.notes = copy value)}
+      />
     </label>
   </div>
 }
@@ -43,10 +44,52 @@ pub view DetailFields() {
 pub view TreeName() {
   <label>
     "Which tree"
-    <input
+    <Input
       placeholder="Such as the beech by the back wall"
-      value={pad.tree.name}
-      on.input={pad.name_tree(value)}
+      text={pad.tree.name}
+      on.write={pad.name_tree(value)}
     />
   </label>
+}
+
+view Input(text: Str, on.write: Text, ...input) {
+  live field = renewed_field(text, on.write: on.write(value))
+
+  <input ... id={@field.id} key={@field.id} value={text} on.input={@field.write(value)}/>
+}
+
+view Textarea(text: Str, on.write: Text, ...textarea) {
+  live field = renewed_field(text, on.write: on.write(value))
+
+  <textarea
+    ...
+    id={@field.id}
+    key={@field.id}
+    value={text}
+    on.input={@field.write(value)}
+  ></textarea>
+}
+
+// The browser would replay old typing on top of what another tab has written in a field, and only
+// forgets it with the field itself. So the id changes then, for use as the field's key.
+helper renewed_field(text: Str, on.write: Text) {
+  pub var id: HtmlName = "field-{page.uuid()}"
+  var expected: Text = text
+
+  pub fn write(typed: Str) {
+    @expected = typed
+    on.write(typed)
+  }
+
+  task renew {
+    restart on text
+
+    if text == @expected { return }
+    had_focus = Window.find("#{@id}", "id").any(((_, has_focus)) => has_focus)
+    (@id, @expected) = ("field-{page.uuid()}", text)
+    if had_focus {
+      Window.focus(@id)
+      Window.place_caret(@id, text)
+    }
+  }
 }

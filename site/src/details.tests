@@ -99,10 +99,9 @@ test "undo and redo don't add old typing to what another tab has written in the 
     for field in fields(first) {
       first.type(field, "Oak")
       second.type(field, "Ash")
-      for key in ["ctrl+z", "ctrl+y"] { first.press(key) }
-      expect first.value(field) == "Ash" and first.is_focused(field)
-      first.press("y")
-      expect second.value(field) == "Ashy"
+      expect first.is_focused(field)
+      for key in ["y", "ctrl+z", "ctrl+z", "ctrl+y", "ctrl+y"] { first.press(key) }
+      expect first.value(field) == "Ashy" and second.value(field) == "Ashy"
     }
   }
 }

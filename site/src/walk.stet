@@ -55,8 +55,9 @@ view Stops() {
     view label(stop) { <StopLabel stop={stop}/> }
   </tabs.Tabs>
 
-  // Each tree's fields are its own, so that typing can't run on from one tree into another.
-  <tabs.Panel id="stops" class="stop" key={name_of(pad.place)}>
+  // Each job and each tree has fields of its own, so that neither typing nor the browser's undo can
+  // run on from one into another.
+  <tabs.Panel id="stops" class="stop" key={(pad.number, name_of(pad.place))}>
     <Scene survey={pad.tree.survey} stop={pad.stop}/>
     <header>
       <h2 id="stop-heading" tabindex="-1">
