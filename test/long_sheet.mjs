@@ -2,25 +2,9 @@
 // Prints sheets to PDF, since a page test doesn't split them into pages.
 import assert from "node:assert/strict";
 import { withTab } from "./chromium.mjs";
-import { readPages } from "./pdf.mjs";
+import { a4, has, nameTree, print, squeezed, writeNotes } from "./printing.mjs";
 
-const a4 = { paperWidth: 8.27, paperHeight: 11.69 };
 const papers = [a4, { ...a4, landscape: true }, { paperWidth: 8.5, paperHeight: 11 }];
-
-// Line breaks, capitals and ligatures are the printer's business.
-const squeezed = (text) => text.normalize("NFKC").toLowerCase().replace(/\s/g, "");
-const has = (page, words) => squeezed(page).includes(squeezed(words));
-
-async function print(tab, paper) {
-  const { data } = await tab.send("Page.printToPDF", paper);
-  return readPages(Buffer.from(data, "base64"));
-}
-
-function writeNotes(lines) {
-  const notes = document.querySelector("textarea");
-  notes.value = Array.from({ length: lines }, (_, i) => `Note ${i + 1}.`).join("\n");
-  notes.dispatchEvent(new InputEvent("input", { bubbles: true }));
-}
 
 // Each page has to stand by itself, and no item or note may fall between two of them.
 async function expectWholePages(tab, stamp) {
@@ -60,12 +44,6 @@ await withTab(async (tab) => {
 
   await expectWholePages(tab, "Unfinished");
 });
-
-function nameTree(name) {
-  const field = document.querySelector(".questions > label input");
-  field.value = name;
-  field.dispatchEvent(new InputEvent("input", { bubbles: true }));
-}
 
 // All of a block's words come after its heading and before the next, on that same page. They're
 // looked for one by one, since the carbon's shadow puts each line in the PDF twice. Its button
