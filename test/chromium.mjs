@@ -105,9 +105,9 @@ class Tab {
     return result.value;
   }
 
-  async waitUntil(condition) {
+  async waitUntil(condition, ...values) {
     const deadline = Date.now() + patienceMs;
-    while (!(await this.run(condition))) {
+    while (!(await this.run(condition, ...values))) {
       if (Date.now() > deadline) throw new Error(`This never came true: ${condition}`);
       await sleep(50);
     }

@@ -1,7 +1,7 @@
 #!/usr/bin/env node
 // Prints sheets that nearly fill their last side, where a foot is most easily lost.
 import assert from "node:assert/strict";
-import { withTab } from "./chromium.mjs";
+import { withBrowser, withTab } from "./chromium.mjs";
 import { a4, has, nameTree, print, squeezed, writeNotes } from "./printing.mjs";
 
 // Each side has the foot, its page count, and some of the sheet.
@@ -72,4 +72,70 @@ await withTab(async (tab) => {
     const foot = "No. 0002 · T1 · On hold: doubt about wires";
     expectFeet(await print(tab, a4), foot, `With ${lines} lines of notes`);
   }
+});
+
+const pixelsInInch = 96;
+const paperOf = (pixels) => ({ ...a4, paperHeight: pixels / pixelsInInch });
+
+// Shortening the paper does what lengthening the sheet would, but a pixel at a time. Returns the
+// least height at which the sheet still takes no more than that many sides.
+async function findTightFit(printAt, sides) {
+  let [tooShort, enough] = [400, 3000];
+  while (enough - tooShort > 1) {
+    const height = Math.floor((tooShort + enough) / 2);
+    if ((await printAt(height)).length > sides) tooShort = height;
+    else enough = height;
+  }
+
+  assert(tooShort > 400 && enough < 3000);
+  return enough;
+}
+
+async function expectFeetAtAnyLength(tab, button, foot, sides) {
+  async function printAt(height) {
+    await tab.pressPrint(button);
+    const pages = await print(tab, paperOf(height));
+    expectFeet(pages, foot, `"${button}" on paper ${height} pixels high`);
+    return pages;
+  }
+
+  const fit = await findTightFit(printAt, sides);
+  for (const short of [2, 3, 5, 8, 13, 21, 34, 55]) await printAt(fit - short);
+}
+
+await withTab(async (tab) => {
+  await expectFeetAtAnyLength(tab, "Print", "No. 0001 · On hold: wires not checked yet", 1);
+  await makeBeechAndApple(tab);
+  for (const sides of [1, 2]) {
+    await expectFeetAtAnyLength(tab, "Print", "No. 0002 · Ready to load: survey complete", sides);
+  }
+
+  await expectFeetAtAnyLength(tab, "Print T2", "No. 0002 · T2 · Ready to load: survey complete", 1);
+});
+
+// With not a pixel to spare, the paper is the same under each thing that the screen can put up.
+await withBrowser(async (browser) => {
+  const other = await browser.openTab();
+  await other.click("Example");
+  const tab = await browser.openTab();
+  const paper = paperOf(await findTightFit((height) => print(tab, paperOf(height)), 1));
+  const plain = await print(tab, paper);
+  async function expectSamePaper(notice) {
+    await tab.send("Page.bringToFront");
+    await tab.waitUntil((notice) => document.body.innerText.includes(notice), notice);
+    assert.deepEqual(await print(tab, paper), plain, `"${notice}" changes the paper`);
+  }
+
+  await other.send("Page.bringToFront");
+  await other.click("New job");
+  await expectSamePaper("is a later job");
+
+  // The spaces need room in storage, and none on paper.
+  await tab.run(fillStorage);
+  await tab.run(nameTree, "Copper beech on the corner" + " ".repeat(9));
+  await expectSamePaper("couldn't be saved on this device");
+  await tab.click("Jobs");
+  await expectSamePaper("Job book");
+  await tab.run(() => document.querySelector("[aria-label='Delete No. 0001']").click());
+  await expectSamePaper("Delete job No. 0001?");
 });
