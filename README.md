@@ -54,6 +54,11 @@ The owner has settled these, and the choices under "Where the brief was silent" 
 - Printing changes nothing in any job, and leaves the form and Undo as they were. The screen keeps the whole sheet.
 - **Nothing prints as "Ready to load" while the screen shows that job on hold.** A tree's page is drawn from the job on the screen. If that job changes or is deleted while the page is waiting to be printed, the page is given up, and the browser's command prints the whole sheet. If a browser never starts the print, it's also given up at the next click or key.
 
+### Printed sides
+
+- **Every printed side has its foot, with the job's number and its stamp,** whatever the sheet's length. None has only a foot or a page count.
+- A notice or a dialog on the screen changes nothing on paper.
+
 ### A later job
 
 - When a later job turns up that this tab didn't start, after a crash or from another tab, the tab stays on its job and says "No. 0003 is a later job than this one." **Open it** opens that job. Of several, it names the latest.
@@ -141,7 +146,7 @@ Saved jobs:
 |-|-|
 | The form and the sheet | Every choice is ticked, and the questions, each side's verdict, the stamp and the loading list are compared with the proved values. The wording, the note of a change and the picture are checked on examples. |
 | The plan's shadings | test/ink.mjs reads each shading on each side from pixels, on a desk's screen, a phone and paper, and four of them on a climber's copy. It also checks that each text on those sheets leaves a mark. |
-| Printing | With each stamp, the print styles keep every word of the sheet, and the example fits on A4. No dialog or warning of the page's is printed. test/long_sheet.mjs prints long sheets to PDF, and finds every item and note, with the job's number, its stamp and a page count on each page. With twelve trees, it finds each block whole on one page. A real printer isn't tested. |
+| Printing | With each stamp, the print styles keep every word of the sheet, and the example fits on A4. No dialog or warning of the page's is printed. test/long_sheet.mjs prints long sheets to PDF, and finds every item and note, with the job's number, its stamp and a page count on each page. With twelve trees, it finds each block whole on one page. test/feet.mjs finds, to the pixel, where four sheets gain a side, checks the feet on each side of that, and compares the paper with and without a notice or a dialog. A real printer isn't tested. |
 | A climber's copy | Examples read back what's on paper, and the whole sheet after it. While a page waits, another tab makes ten kinds of change, and the paper is compared with the screen. test/long_sheet.mjs prints one of twelve trees to PDF, on one side and on two, and then the whole sheet. The tests stand in for the print dialog. A browser that says printing is over before it has read the page would print the whole sheet, marked "Crew copy". |
 | Opening with no signal | test/no_signal.mjs stops the server, opens the built page again and loads its pictures. Another test compares the list of kept files with site/public. |
 | A browser that won't save | Each kind of change is made with the storage full. It's there after a reload if room was made, and otherwise the page has warned of losing it. |

@@ -53,6 +53,9 @@
 @media print {
   :root { --paper: white }
 
+  /* Stet's look leaves room under the page for a notice, which could take a side of its own. */
+  body { padding: 0 }
+
   /* Stet's look would print an open dialog in place of the sheet. */
   dialog { display: none }
 }

@@ -70,7 +70,9 @@ await withTab(async (tab) => {
     await tab.run(writeNotes, lines);
     await tab.pressPrint("Print T1");
     const foot = "No. 0002 · T1 · On hold: doubt about wires";
-    expectFeet(await print(tab, a4), foot, `With ${lines} lines of notes`);
+    const pages = await print(tab, a4);
+    expectFeet(pages, foot, `With ${lines} lines of notes`);
+    assert(has(pages.at(-1), "Ask the council"), "The last side has only the small print");
   }
 });
 

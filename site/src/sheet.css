@@ -196,7 +196,8 @@ footer {
 
 @media print {
   .sheet {
-    padding: 0.25rem;
+    /* Padding under the foot might not fit, and would take the foot with it to another side. */
+    padding: 0.25rem 0.25rem 0;
     background: none;
     box-shadow: none;
     print-color-adjust: exact;
@@ -205,6 +206,9 @@ footer {
 
   .sheet::before { content: none }
   .heading button { display: none }
+
+  /* Where it can, the small print takes some of the list along to a new side. */
+  footer { break-before: avoid; break-inside: avoid }
 
   /* A table's foot is printed on every page. Chromium can lose a fixed line on a second print. */
   .sheet { display: table; width: 100%; table-layout: fixed }
