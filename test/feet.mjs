@@ -76,6 +76,17 @@ await withTab(async (tab) => {
   }
 });
 
+// However many lines are left blank between two notes, they don't take a side of their own.
+await withTab(async (tab) => {
+  await tab.click("Example", "Details");
+  for (const between of ["\n\n", "\n".repeat(50), "\n".repeat(200), " \t\n".repeat(400)]) {
+    await tab.run(writeNotes, 3, between);
+    const pages = await print(tab, a4);
+    expectFeet(pages, "No. 0002 · Ready to load: survey complete", "With blank lines");
+    for (const note of ["Note 1.", "Note 2.", "Note 3."]) assert(has(pages.join(""), note));
+  }
+});
+
 const pixelsInInch = 96;
 const paperOf = (pixels) => ({ ...a4, paperHeight: pixels / pixelsInInch });
 

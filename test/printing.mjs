@@ -13,9 +13,9 @@ export async function print(tab, paper) {
 }
 
 // These two run in the page.
-export function writeNotes(lines) {
+export function writeNotes(lines, between = "\n") {
   const notes = document.querySelector("textarea");
-  notes.value = Array.from({ length: lines }, (_, i) => `Note ${i + 1}.`).join("\n");
+  notes.value = Array.from({ length: lines }, (_, i) => `Note ${i + 1}.`).join(between);
   notes.dispatchEvent(new InputEvent("input", { bubbles: true }));
 }
 
