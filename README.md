@@ -57,6 +57,7 @@ The owner has settled these, and the choices under "Where the brief was silent" 
 ### Printed sides
 
 - **Every printed side has its foot, with the job's number and its stamp,** whatever the sheet's length. None has only a foot or a page count.
+- So that a gap in the notes can't fill a side, the sheet shows no more than twenty blank lines in a row. The notes are saved as they were typed.
 - A notice or a dialog on the screen changes nothing on paper.
 
 ### A later job

@@ -71,7 +71,7 @@ pub view Sheet(
     <dl>
       <StopEntry survey={@garden.access} stop={:access}/>
       if not job.details.notes.is_blank() {
-        <Entry label="Notes">{job.details.notes.trim()}</Entry>
+        <Entry label="Notes">{wording.without_long_gaps(job.details.notes)}</Entry>
       }
     </dl>
     <h3>"Loading list"</h3>

@@ -42,3 +42,20 @@ fn notes(answers: [Answer]) -> Text {
 }
 
 pub fn serial(number: Int) -> Text { "No. {number.zero_pad(4)}" }
+
+// This is well under a side of paper, even in landscape.
+const max_blank_lines = 20
+
+// Shortens any gap in the notes that could print as a side with nothing on it.
+pub fn without_long_gaps(text: Str) -> Text {
+  var kept = List<Text>(), gap = 0
+  for line in text.trim().lines() {
+    gap = if line.is_blank() { gap + 1 } else { 0 }
+    if gap <= max_blank_lines { kept.push(line) }
+  }
+
+  kept.join("\n")
+}
+
+expect without_long_gaps("\nDog\n\nGate\nWasps\n") == "Dog\n\nGate\nWasps"
+expect without_long_gaps("Dog{"\n".repeat(99)}Gate") == "Dog{"\n".repeat(21)}Gate"
