@@ -21,7 +21,7 @@ The owner has settled these, and the choices under "Where the brief was silent" 
 - **There's no backup file.** Clearing the browser's data loses every job.
 - **A stored job with no survey is "Can't be read",** since it has no tree.
 - **Two tabs that save at the same instant may lose one change.**
-- **An older page needn't read what this one saves.** It takes a book with two kinds of wire on a job, or with a damaged job, for a broken one. The last page before this one lists a job that has had a second tree as "Can't be read", and keeps it.
+- **An older page needn't read what this one saves.** It takes a book with two kinds of wire on a job, or with a damaged job, for a broken one. The page from before there were several trees lists a job that has had a second tree as "Can't be read", and keeps it.
 - **A hold at any tree is on every tree's page.**
 - **A finished tree's page may say "Ready to load" while another tree is unfinished,** since the truck is loaded from the crew copy.
 - **When storage is full, room has to be made from the tab that has the unsaved work.**
@@ -63,13 +63,14 @@ The owner has settled these, and the choices under "Where the brief was silent" 
 ### A later job
 
 - When a later job turns up that this tab didn't start, after a crash or from another tab, the tab stays on its job and says "No. 0003 is a later job than this one." **Open it** opens that job. Of several, it names the latest.
-- The notice is in sight on a phone too, and is never printed. It stays, even through a reload, until it's dismissed, a job is opened or started, or that job is deleted. If another later job is still waiting then, it names that one.
+- The notice is in sight on a phone too, and is never printed. It stays, even through a reload, until it's dismissed, a job is opened or started, or that job is deleted. If several had turned up and the latest is deleted, it names the latest that's left.
 - Opening an old job brings no notice, and nor does a job that can't be read.
 
 ### Typing
 
 - **What's typed or agreed to reaches only the job and the tree that it was meant for.** In every field, Ctrl+Z and Ctrl+Y bring back only what was typed in that field of the open job.
 - When another tab writes in a field, those keys forget what was typed there before.
+- A tick or a name goes to its tree by number. So if a tab never heard that T2's adding was undone and another T2 added, its next tick or letter lands on the new one, which it then shows.
 
 ### Proved
 
@@ -108,7 +109,7 @@ The stamp:
 Several trees:
 
 - **A job has one to twelve trees.** Adding is only refused at twelve, and gives a blank tree under the next number. Removing frees no number.
-- **A tree is removed just when its name and answers are those that were asked about,** and it isn't the last one left. Otherwise nothing changes, so a yes can't lift a hold for wires that were ticked meanwhile. Remembering the tree as it was asked about is only tested.
+- **A tree is removed just when its name and answers are those that were asked about,** and it isn't the last one left. Otherwise nothing changes, so a yes can't lift a hold for wires that were ticked at that tree meanwhile. Remembering the tree as it was asked about is only tested.
 - **Work on one tree spares the others.** When a tree is answered, named, added or removed, every other keeps its name, answers and shading, and its kit stays on the list.
 - **Going back to an earlier state, as Undo does, restores its trees and answers.** A tree that's still there keeps its present name.
 - **A tree's page lists just what that tree and Access call for,** with all of their reasons and no other tree's.
@@ -147,7 +148,7 @@ Saved jobs:
 |-|-|
 | The form and the sheet | Every choice is ticked, and the questions, each side's verdict, the stamp and the loading list are compared with the proved values. The wording, the note of a change and the picture are checked on examples. |
 | The plan's shadings | test/ink.mjs reads each shading on each side from pixels, on a desk's screen, a phone and paper, and four of them on a climber's copy. It also checks that each text on those sheets leaves a mark. |
-| Printing | With each stamp, the print styles keep every word of the sheet, and the example fits on A4. No dialog or warning of the page's is printed. test/long_sheet.mjs prints long sheets to PDF, and finds every item and note, with the job's number, its stamp and a page count on each page. With twelve trees, it finds each block whole on one page. test/feet.mjs finds, to the pixel, where four sheets gain a side, checks the feet on each side of that, and compares the paper with and without a notice or a dialog. A real printer isn't tested. |
+| Printing | With each stamp, the print styles keep every word of the sheet, and the example fits on A4. No dialog or warning of the page's is printed. test/long_sheet.mjs prints long sheets to PDF, and finds every item and note, with the job's number, its stamp and a page count on each page. With twelve trees, it finds each block whole on one page. test/feet.mjs finds, to the pixel, where four sheets gain a side, checks the feet at heights around that, and compares the paper with and without a notice or a dialog. A real printer isn't tested. |
 | A climber's copy | Examples read back what's on paper, and the whole sheet after it. While a page waits, another tab makes ten kinds of change, and the paper is compared with the screen. test/long_sheet.mjs prints one of twelve trees to PDF, on one side and on two, and then the whole sheet. The tests stand in for the print dialog. A browser that says printing is over before it has read the page would print the whole sheet, marked "Crew copy". |
 | Opening with no signal | test/no_signal.mjs stops the server, opens the built page again and loads its pictures. Another test compares the list of kept files with site/public. |
 | A browser that won't save | Each kind of change is made with the storage full. It's there after a reload if room was made, and otherwise the page has warned of losing it. |
