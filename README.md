@@ -27,6 +27,9 @@ The owner has settled these, and the choices under "Where the brief was silent" 
 - **When storage is full, room has to be made from the tab that has the unsaved work.**
 - **The form is made for a phone at least 375 pixels wide,** with text of the ordinary size.
 - **Printing a tree's page should be tried on the crew's phones.**
+- **On a phone, the later-job notice can cover the note of a change and "Not saved"** until it's dismissed.
+- **A very long sheet's last side may have only the small print and its foot.**
+- **A reload after the whole book breaks may also say that the open job "was deleted".**
 
 ## The rules
 
