@@ -1,7 +1,9 @@
 import random
 import test_tabs { BrowserTab, css, open_tab, wait }
 import ./example
-import ./helpers { answer, entry }
+import ./helpers {
+  answer, entry, example_with_trees, open_on, store_text, stored_jobs, stored_text, switch_to,
+}
 import ./questions { Question, Stop }
 
 with test_tabs
@@ -27,23 +29,10 @@ fn open_three_jobs() -> BrowserTab {
   tab
 }
 
-fn stored_book(tab: BrowserTab) -> Text {
-  tab.stored(:unsent, "job-book") else panic("nothing was saved")
-}
-
-// The text that's stored under each number. It doesn't go through the page's own reader.
-fn stored_jobs(tab: BrowserTab) -> Map<Int, Text> {
-  book = json.parse(stored_book(tab))
-  var jobs = Map<Int, Text>()
-  for pair in book.at("jobs").items() { jobs[pair.item(0).int()] = pair.item(1).json() }
-
-  jobs
-}
-
 // Stores the text in place of a job's.
 fn overwrite(tab: BrowserTab, number: Int, text: Str) {
   job = stored_jobs(tab).get(number) else panic("there's no such job")
-  tab.store(:unsent, "job-book", stored_book(tab).replace(job, text))
+  store_text(tab, stored_text(tab).replace(job, text))
 }
 
 const stray_crane =
@@ -86,7 +75,7 @@ test "a damaged job is listed and kept until it's deleted, and the others open a
   expect stored_jobs(tab).get(3) == stray_crane
   for label in ["Delete No. 0003", "Delete", "Close"] { tab.click(label) }
   expect listed_jobs(tab) == [rows[0], rows[2], rows[3]]
-  expect tab.stored_keys(:unsent) == ["job-book"] and not stored_book(tab).contains("Cedar")
+  expect tab.stored_keys(:unsent) == ["job-book"] and not stored_text(tab).contains("Cedar")
 }
 
 // Each is in the place of a whole job.
@@ -109,11 +98,11 @@ test "no damage to a job, wherever it is in the book, changes or hides another" 
   set_time_limit(120s)
   number = each(1..=3)
   tab = open_three_jobs()
-  whole = stored_book(tab)
+  whole = stored_text(tab)
   var jobs = stored_jobs(tab), rows = listed_jobs(tab)
   rows[3 - number] = "No. 000{number} Can't be read"
   for text in damage {
-    tab.store(:unsent, "job-book", whole)
+    store_text(tab, whole)
     overwrite(tab, number, text)
     expect listed_jobs(tab) == rows
     tab.reload()
@@ -133,7 +122,7 @@ const one_tree_book: Str = embed "samples/one_tree_book.json"
 const one_tree_sheet: Str = embed "samples/one_tree_sheet.txt"
 
 fn open_one_tree_book() -> BrowserTab {
-  open_tab("/").store(:unsent, "job-book", one_tree_book.trim())
+  store_text(open_tab("/"), one_tree_book.trim())
   open_tab("/")
 }
 
@@ -145,9 +134,23 @@ test "a job from before there were several trees has the same sheet, before and 
     expect tab.texts(css("#sheet")) == [one_tree_sheet.lines().join(" ")]
     expect listed_jobs(tab)[1] == "No. 0001 Can't be read" and stored_jobs(tab)[1] == stray_crane
     answer(tab, "Work", ["Lift the crown", "Undo"])
-    expect stored_book(tab) == one_tree_book.trim() and tab.stored_keys(:unsent) == ["job-book"]
+    expect stored_text(tab) == one_tree_book.trim() and tab.stored_keys(:unsent) == ["job-book"]
     tab.reload()
   }
+}
+
+// The page reads this form of such a job, though it writes the older one.
+test "a job with only T1 also opens from version 2, and isn't written again unless it changes" {
+  var book = Book()
+  _ = book.add(example.job())
+  text = json.encode(book)
+  expect text != to_text(book) and from_text(text) == book
+
+  tab = open_on(example_with_trees(2))
+  switch_to(tab, "T2")
+  store_text(tab, text, is_heard: false)
+  tab.type("Which tree", "A")
+  expect stored_text(tab) == text and entry(tab, "Tree") == "Copper beech on the corner"
 }
 
 const blank_tree = `[2,{"name":"","survey":{"answers":[]}}]`
@@ -204,7 +207,7 @@ test "a job whose trees are damaged, lost or misnumbered is kept unread" {
 test "an older book is saved with no second copy, in whatever order deletions left it" {
   tab = open_three_jobs()
   jobs = stored_jobs(tab)
-  tab.store(:unsent, "job-book", "\{\"jobs\":[[3,{jobs[3]}],[2,{jobs[2]}]],\"last_number\":3\}")
+  store_text(tab, "\{\"jobs\":[[3,{jobs[3]}],[2,{jobs[2]}]],\"last_number\":3\}")
   for _ in 0..2 {
     tab.reload()
     tab.click("Add tree")
@@ -234,21 +237,21 @@ test "if no job can be read, there's a blank sheet under a new number" {
 
 test "a tab that missed the damage to its job writes on neither that nor another, and says why" {
   tab = open_three_jobs()
-  damaged = stored_book(tab).replace(`"road"`, `"crane"`)
-  tab.store(:unsent, "job-book", damaged, is_heard: false)
+  damaged = stored_text(tab).replace(`"road"`, `"crane"`)
+  store_text(tab, damaged, is_heard: false)
   match each(0..3) {
     0 => tab.type("Notes for the crew", "W")  // The tab leaves the job at the first letter.
     1 => tab.click("Undo")
     else => answer(tab, "North", ["Open lawn"])
   }
 
-  expect stored_book(tab) == damaged and tab.is_disabled("Undo")
+  expect stored_text(tab) == damaged and tab.is_disabled("Undo")
   expect tab.is_visible("Job No. 0003 can't be read. This is No. 0002.")
 }
 
 test "an open tab doesn't call the old jobs a fresh book" {
   tab = open_three_jobs()
-  tab.store(:unsent, "job-book", "torn")
+  store_text(tab, "torn")
   expect entry(tab, "Customer") == "Cedar" and not tab.has_text(css("body"), "fresh book")
 }
 
@@ -261,7 +264,7 @@ test "the warning of a broken book says which jobs the tab has, until they're sa
   set_time_limit(120s)
   (is_reloaded, is_heard) = (each(false, true), each(false, true))
   tab = open_three_jobs()
-  tab.store(:unsent, "job-book", "torn", is_heard: is_heard)
+  store_text(tab, "torn", is_heard: is_heard)
   if is_reloaded { tab.reload() }
   (warning, job_count) = if is_reloaded { (fresh_warning, 1) } else { (last_copy_warning, 3) }
   if is_reloaded or is_heard { expect tab.texts(css(".alert")) == [warning] }
@@ -275,11 +278,11 @@ test "the warning of a broken book says which jobs the tab has, until they're sa
   expect tab.count(css(".alert")) == 0 and stored_jobs(tab).size == job_count
 
   // A book that began fresh has old jobs of its own by now.
-  tab.store(:unsent, "job-book", "torn again")
+  store_text(tab, "torn again")
   expect tab.texts(css(".alert")) == [last_copy_warning]
 
-  tab.store(:unsent, "job-book", none)
-  tab.store(:unsent, "job-book", "torn")
+  store_text(tab, none)
+  store_text(tab, "torn")
   expect tab.texts(css(".alert")) == [fresh_warning] and tab.count(css(".zone.unsurveyed")) == 4
 }
 

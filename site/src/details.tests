@@ -1,5 +1,5 @@
 import test_tabs { BrowserTab, css, open_tab }
-import ./helpers { answer, entry, remove_tree, switch_to }
+import ./helpers { answer, entry, remove_tree, stored_text, switch_to }
 import ./questions { Stop }
 
 with test_tabs
@@ -73,12 +73,12 @@ test "however the form leaves a job or a tree, undo and redo only bring back wha
   make(tab, move)
   answer(tab, stop.label, [])
 
-  book = tab.stored(:unsent, "job-book")
+  book = stored_text(tab)
   for field in fields(tab) {
     tab.click(field)
     for key in ["ctrl+z", "ctrl+z", "ctrl+y", "ctrl+y"] {
       tab.press(key)
-      expect tab.stored(:unsent, "job-book") == book
+      expect stored_text(tab) == book
     }
   }
 

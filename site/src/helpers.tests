@@ -1,6 +1,6 @@
 import json
 import test_tabs { BrowserTab, css, open_tab }
-import ./book { Book, Job }
+import ./book { Book, Job, from_text, to_text }
 import ./example
 import ./garden { Garden }
 import ./kit { Item }
@@ -64,7 +64,7 @@ pub fn open_on(job: Job) -> BrowserTab {
   var book = Book()
   _ = book.add(job)
   first = open_tab("/")
-  first.store(:unsent, "job-book", json.encode(book))
+  store_text(first, to_text(book))
   first.close()
   open_tab("/")
 }
@@ -91,4 +91,35 @@ pub fn open_beech_and_apple() -> BrowserTab {
 pub fn remove_tree(tab: BrowserTab, tree: Str) {
   switch_to(tab, tree)
   for label in ["Remove tree", "Remove"] { tab.click(label) }
+}
+
+pub fn stored_text(tab: BrowserTab) -> Text {
+  tab.stored(:unsent, "job-book") else panic("nothing was saved")
+}
+
+// Stores the book's text as another tab would. A frozen tab doesn't hear of that.
+pub fn store_text(tab: BrowserTab, text: Str?, is_heard: Bool = true) {
+  tab.store(:unsent, "job-book", text, is_heard: is_heard)
+}
+
+pub fn stored_book(tab: BrowserTab) -> Book {
+  from_text(stored_text(tab)) else panic("the book is broken")
+}
+
+// The text that's stored under each number. It doesn't go through the page's own reader.
+pub fn stored_jobs(tab: BrowserTab) -> Map<Int, Text> {
+  book = json.parse(stored_text(tab))
+  var jobs = Map<Int, Text>()
+  for pair in book.at("jobs").items() { jobs[pair.item(0).int()] = pair.item(1).json() }
+
+  jobs
+}
+
+// Changes No. 0002 as another tab would, while this one is frozen. Returns what was stored.
+pub fn change_unheard(tab: BrowserTab, make_change: pure fn(edit Garden)) -> Text {
+  var book = stored_book(tab)
+  _ = book.change(2, job => make_change(edit job.garden))
+  text = to_text(book)
+  store_text(tab, text, is_heard: false)
+  text
 }

@@ -1,9 +1,10 @@
-import json
 import random
 import test_tabs { BrowserTab, css, open_tab, wait }
-import ./book { Book, from_text, to_text }
+import ./book { Book, to_text }
 import ./example
-import ./helpers { answer, entry, open_beech_and_apple, remove_tree }
+import ./helpers {
+  answer, entry, open_beech_and_apple, remove_tree, store_text, stored_book, stored_text,
+}
 
 with test_tabs
 
@@ -77,7 +78,7 @@ test "the oldest job can still be reached in a long book" {
   var book = Book()
   for _ in 0..30 { _ = book.add(example.job()) }
   tab = open_tab("/")
-  tab.store(:unsent, "job-book", json.encode(book))
+  store_text(tab, to_text(book))
   tab.click("Jobs")
   expect not tab.is_visible("Open No. 0001")
   tab.click("Next page")
@@ -163,17 +164,17 @@ test "the notice of a later job is in sight anywhere on a phone's page, and isn'
 test "a tab that remembers a job which a crash took is told when it comes back" {
   tab = open_tab("/")
   tab.click("Example")
-  older = tab.stored(:unsent, "job-book")
+  older = stored_text(tab)
   tab.click("New job")
   if each(false, true) {
     for label in ["Jobs", "Open No. 0002"] { tab.click(label) }
   }
 
-  newer = tab.stored(:unsent, "job-book")
-  tab.store(:unsent, "job-book", older, is_heard: false)
+  newer = stored_text(tab)
+  store_text(tab, older, is_heard: false)
   tab.reload()
   expect serial(tab) == "No. 0002" and later_notices(tab) == []
-  tab.store(:unsent, "job-book", newer)
+  store_text(tab, newer)
   expect serial(tab) == "No. 0002"
   expect later_notices(tab) == ["No. 0003 is a later job than this one."]
 }
@@ -188,11 +189,6 @@ test "a job that was started while storage was full isn't news to its own tab la
   tab.reload()
   expect serial(tab) == "No. 0002" and later_notices(tab) == []
   expect stored_book(tab).newest() == 3
-}
-
-fn stored_book(tab: BrowserTab) -> Book {
-  from_text(tab.stored(:unsent, "job-book") else panic("nothing was saved"))
-    else panic("the book is broken")
 }
 
 const dismiss_later = css(".toast[data-kind=warning] [aria-label=Dismiss]")
@@ -218,7 +214,7 @@ fn Surveyor.make(edit self, move: Move, number: Int) {
     :recover => {
       var book = stored_book(@tab)
       _ = book.add(example.job())
-      @tab.store(:unsent, "job-book", to_text(book))
+      store_text(@tab, to_text(book))
     }
     :open => {
       for label in ["Jobs", "Open {wording.serial(number)}"] { @tab.click(label) }

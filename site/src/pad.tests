@@ -1,7 +1,7 @@
 import messages
 import test_tabs { BrowserTab, css, open_tab, role, wait }
 import time
-import ./helpers { answer, answer_everything, entry }
+import ./helpers { answer, answer_everything, entry, store_text, stored_text }
 
 with test_tabs
 
@@ -50,7 +50,7 @@ test "two tabs on one job keep each other's answers, and their own places" {
 const first_book: Str = embed "samples/first_book.json"
 
 test "a book from an older page opens with every answer and detail" {
-  open_tab("/").store(:unsent, "job-book", first_book)
+  store_text(open_tab("/"), first_book)
   tab = open_tab("/")
   expect tab.count(css(".alert, .toast")) == 0
   expect tab.texts(css(".stamp")) == ["On hold overhead wires"]
@@ -74,13 +74,13 @@ test "a book from an older page opens with every answer and detail" {
 test "a saved job that breaks a rule isn't opened, or shown as ready" {
   tab = open_tab("/")
   answer_everything(tab)
-  text = tab.stored(:unsent, "job-book") else panic("nothing was saved")
+  text = stored_text(tab)
   damaged = each(
     text.replace(`"answers":[`, `"answers":[{"stop":"overhead","choice":"wires"},`),
     text.replace(`"answers":[`, `"answers":[{"stop":"north","choice":"crane"},`),
   )
 
-  tab.store(:unsent, "job-book", damaged, is_heard: false)
+  store_text(tab, damaged, is_heard: false)
   tab.reload()
   expect tab.is_visible("Job No. 0001 can't be read. This is No. 0002.")
   expect tab.texts(css(".stamp")) == ["On hold wires not checked yet"]
@@ -89,7 +89,7 @@ test "a saved job that breaks a rule isn't opened, or shown as ready" {
 test "a book that is itself broken is refused, and not shown as ready" {
   tab = open_tab("/")
   answer_everything(tab)
-  text = tab.stored(:unsent, "job-book") else panic("nothing was saved")
+  text = stored_text(tab)
   damaged = each(
     text.first_bytes(text.size - 1),
     text.replace(`"jobs":[`, `"jobs":[[1,{}],`),
@@ -97,7 +97,7 @@ test "a book that is itself broken is refused, and not shown as ready" {
     `{"jobs":[],"last_number":1}`,
   )
 
-  tab.store(:unsent, "job-book", damaged)
+  store_text(tab, damaged)
   tab.reload()
   expect tab.has_text(css(".alert"), "couldn't be read")
   expect tab.texts(css(".stamp")) == ["On hold wires not checked yet"]
@@ -107,8 +107,8 @@ test "a book that is itself broken is refused, and not shown as ready" {
 test "a tab that missed the news of wires can't lift the hold, by Undo or by another answer" {
   tab = open_tab("/")
   answer_everything(tab)
-  text = tab.stored(:unsent, "job-book") else panic("nothing was saved")
-  tab.store(:unsent, "job-book", text.replace("no_wires", "wires"), is_heard: false)
+  text = stored_text(tab)
+  store_text(tab, text.replace("no_wires", "wires"), is_heard: false)
   expect tab.texts(css(".stamp")) == ["Ready to load survey complete"]
 
   tab.click(each("Undo", "A side gate"))

@@ -1,7 +1,7 @@
 import test_tabs { BrowserTab, css, open_tab }
 import ./helpers {
   answer, entry, example_with_trees, open_beech_and_apple, open_on, place, reason, remove_tree,
-  stamp, switch_to,
+  stamp, store_text, stored_text, switch_to,
 }
 
 with test_tabs
@@ -191,8 +191,8 @@ fn make(tab: BrowserTab, change: Meanwhile) {
     :remove_tree => remove_tree(tab, "T2")
     :delete_job => for label in ["Jobs", "Delete No. 0002", "Delete"] { tab.click(label) }
     :damage_job => {
-      book = tab.stored(:unsent, "job-book") else panic("nothing was saved")
-      tab.store(:unsent, "job-book", book.replace(`"lawn"`, `"crane"`))
+      book = stored_text(tab)
+      store_text(tab, book.replace(`"lawn"`, `"crane"`))
     }
     :work_on_another_job => for label in ["Jobs", "Open No. 0001", "Over 15m"] { tab.click(label) }
     :start_another_job => tab.click("New job")

@@ -1,11 +1,10 @@
-import json
 import random
 import test_tabs { BrowserTab, becomes_true, css, open_tab, wait }
-import ./book { Book }
+import ./book { from_text }
 import ./garden { Garden }
 import ./helpers {
-  answer, entry, example_with_trees, open_beech_and_apple, open_on, place, reason, remove_tree,
-  stamp, switch_to,
+  answer, change_unheard, entry, example_with_trees, open_beech_and_apple, open_on, place, reason,
+  remove_tree, stamp, store_text, stored_book, stored_text, switch_to,
 }
 import ./survey { Answer }
 
@@ -264,14 +263,6 @@ test "a yes doesn't remove a newer tree that has the same number" {
   expect entry(first, "Tree") == "Beech" and stamp(first) == "Ready to load survey complete"
 }
 
-// Saves a change as another tab would, while this one is frozen. Returns what was stored.
-fn change_unheard(tab: BrowserTab, make_change: pure fn(edit Garden)) -> Text {
-  var book = json.decode<Book>(tab.stored(:unsent, "job-book") else panic("nothing was saved"))
-  _ = book.change(2, job => make_change(edit job.garden))
-  tab.store(:unsent, "job-book", json.encode(book), is_heard: false)
-  json.encode(book)
-}
-
 const pond = Answer { stop: :west, choice: :pond }
 const lawn = Answer { stop: :west, choice: :lawn }
 
@@ -300,7 +291,7 @@ test "a yes removes a tree just when it's as it was, whether or not the tab hear
   switch_to(tab, "T2")
   tab.click("Remove tree")
   stored = change_unheard(tab, garden => garden.undergo(change))
-  if is_heard { tab.store(:unsent, "job-book", stored + " ") }
+  if is_heard { store_text(tab, stored + " ") }
   tab.click("Remove")
 
   is_kept = change is :rename | :answer | :withdraw | :replace
@@ -308,7 +299,7 @@ test "a yes removes a tree just when it's as it was, whether or not the tab hear
   expect place(tab) == if is_kept { "T2 Work" } else { "T1 Work" }
   if is_kept {
     expect tab.is_disabled("Undo")
-    expect json.decode<Book>(tab.stored(:unsent, "job-book") else "") == json.decode<Book>(stored)
+    expect stored_book(tab) == from_text(stored)
   }
 
   tab.reload()
@@ -328,7 +319,7 @@ test "a tab that missed the removal of its tree writes on no other, and doesn't 
     else => tab.click("Under 6m")
   }
 
-  expect tab.stored(:unsent, "job-book") == stored and tab.is_disabled("Undo")
+  expect stored_text(tab) == stored and tab.is_disabled("Undo")
   expect place(tab) == "T1 Work" and not tab.is_focused("Which tree")
 
   // It's no news to someone who has just removed it too.
