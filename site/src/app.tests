@@ -1,5 +1,5 @@
 import test_tabs { BrowserTab, css, open_tab }
-import ./helpers { answer }
+import ./helpers { answer, hold_notice, listed_jobs, notices, stamp }
 import ./questions { Question, Stop }
 import ./verdicts { Stamp }
 
@@ -43,12 +43,9 @@ test "the example prints as the sheet alone, on one side of A4" {
   expect tab.is_visible(css(".stamp")) and tab.bounding_box(css("main")).height < F64(paper_height)
 }
 
-const hold_notice =
-  "On hold for further checks. Nobody climbs or cuts until the wires have been checked."
-
 // Changes the example so that it gets the stamp, and returns the notices that it should then have.
-fn earn(tab: BrowserTab, stamp: Stamp) -> List<Text> {
-  match stamp {
+fn earn(tab: BrowserTab, wanted: Stamp) -> List<Text> {
+  match wanted {
     :wires => answer(tab, "Wires", ["Yes, there are wires", "Power", "To the east"])
     :doubt => answer(tab, "Wires", ["I can't be sure"])
     :unchecked => answer(tab, "Wires", [css(".clear")])
@@ -57,7 +54,7 @@ fn earn(tab: BrowserTab, stamp: Stamp) -> List<Text> {
     :ready => {}
   }
 
-  match stamp {
+  match wanted {
     :wires | :doubt | :unchecked => [hold_notice]
     :stuck => ["The tracked platform is too wide for the way in."]
     :unfinished | :ready => []
@@ -66,21 +63,21 @@ fn earn(tab: BrowserTab, stamp: Stamp) -> List<Text> {
 
 test "every word of the sheet is printed, whatever its stamp" {
   set_time_limit(120s)
-  stamp = each(Stamp.all)
+  wanted = each(Stamp.all)
   tab = open_tab("/")
   tab.click("Example")
-  notices = earn(tab, stamp)
+  its_notices = earn(tab, wanted)
   on_screen = tab.texts(css("#sheet"))
 
   tab.resize(paper_width, paper_height)
   tab.set_printing(true)
   expect tab.texts(css("#sheet")) == on_screen
-  expect tab.texts(css(".stamp")) == ["{stamp.title} {stamp.detail}"]
-  expect tab.texts(css(".notice")) == notices
+  expect stamp(tab) == "{wanted.title} {wanted.detail}"
+  expect notices(tab) == its_notices
   expect tab.texts(css("[data-item=plywood]"))
     == ["Plywood and blankets to cover the glass: greenhouse (north)"]
   expect tab.bounding_boxes(css(".plan .quarter")).size == 4
-  expect tab.is_visible(css(".plan .wires")) == (stamp == :wires)
+  expect tab.is_visible(css(".plan .wires")) == (wanted == :wires)
 }
 
 test "the sheet is printed even while the page is asking whether to delete a job" {
@@ -110,13 +107,12 @@ test "with no signal, the page opens on its saved job and goes on saving" {
   tab.click("Example")
   tab.set_network(:offline)
   tab.reload()
-  expect tab.texts(css(".stamp")) == ["Ready to load survey complete"]
+  expect stamp(tab) == "Ready to load survey complete"
 
   answer(tab, "Wires", ["I can't be sure"])
   tab.reload()
-  expect tab.texts(css(".stamp")) == ["On hold doubt about wires"]
-  tab.click("Jobs")
-  expect tab.texts(css("td:has(.badge)"))
+  expect stamp(tab) == "On hold doubt about wires"
+  expect listed_jobs(tab, part: "td:has(.badge)")
     == ["On hold doubt about wires", "On hold wires not checked yet"]
 }
 

@@ -2,7 +2,8 @@ import random
 import test_tabs { BrowserTab, css, open_tab, wait }
 import ./example
 import ./helpers {
-  answer, entry, example_with_trees, open_on, store_text, stored_jobs, stored_text, switch_to,
+  answer, block_headings, entry, example_with_trees, listed_jobs, open_on, serial, store_text,
+  stored_jobs, stored_text, switch_to,
 }
 import ./questions { Question, Stop }
 
@@ -37,13 +38,6 @@ fn overwrite(tab: BrowserTab, number: Int, text: Str) {
 
 const stray_crane =
   `{"details":{"customer":"Cedar"},"survey":{"answers":[{"stop":"north","choice":"crane"}]}}`
-
-fn listed_jobs(tab: BrowserTab) -> List<Text> {
-  tab.click("Jobs")
-  rows = tab.texts(css("tbody tr"))
-  tab.click("Close")
-  rows
-}
 
 fn open_job(tab: BrowserTab, number: Int) {
   tab.click("Jobs")
@@ -159,7 +153,7 @@ test "a tree that's added to an older job is saved, and damage to it is damage t
   tab = open_one_tree_book()
   tab.click("Add tree")
   tab.reload()
-  expect tab.texts(css(".block h4")) == ["T1 Copper beech on the corner", "T2"]
+  expect block_headings(tab) == ["T1 Copper beech on the corner", "T2"]
   expect stored_jobs(tab)[1] == stray_crane
 
   with_crane = blank_tree.replace("[]", `[{"stop":"north","choice":"crane"}]`)
@@ -219,11 +213,11 @@ test "if no job can be read, there's a blank sheet under a new number" {
   tab = open_three_jobs()
   for number in 1..=3 { overwrite(tab, number, damage[number]) }
   tab.reload()
-  expect tab.texts(css(".serial")) == ["No. 0004"] and tab.count(css(".alert, .item")) == 0
+  expect serial(tab) == "No. 0004" and tab.count(css(".alert, .item")) == 0
 
   answer(tab, "North", ["Open lawn"])
   tab.reload()
-  expect tab.texts(css(".serial")) == ["No. 0004"] and entry(tab, "North") == "May drop open lawn"
+  expect serial(tab) == "No. 0004" and entry(tab, "North") == "May drop open lawn"
 
   for label in ["Jobs", "Delete No. 0004", "Delete", "Close"] { tab.click(label) }
   expect listed_jobs(tab) == [
@@ -362,10 +356,10 @@ type Step =
 
 // Returns the number of the one job that the step may change or delete.
 fn take_step(tab: BrowserTab, step: Step, pick: Int) -> Int? {
-  open = tab.texts(css(".serial"))[0].replace("No. ", "").to_int()
+  open = serial(tab).replace("No. ", "").to_int()
   numbers = stored_jobs(tab).keys()
   chosen = numbers[pick % numbers.size]
-  serial = "No. {chosen.zero_pad(4)}"
+  name = "No. {chosen.zero_pad(4)}"
   match step {
     :tick => answer(tab, "North", ["Pond"])
     :undo => {
@@ -389,10 +383,10 @@ fn take_step(tab: BrowserTab, step: Step, pick: Int) -> Int? {
     }
     :open => {
       tab.click("Jobs")
-      if tab.is_visible("Open {serial}") { tab.click("Open {serial}") }
+      if tab.is_visible("Open {name}") { tab.click("Open {name}") }
     }
-    :spare => for label in ["Jobs", "Delete {serial}", "Cancel"] { tab.click(label) }
-    :delete => for label in ["Jobs", "Delete {serial}", "Delete"] { tab.click(label) }
+    :spare => for label in ["Jobs", "Delete {name}", "Cancel"] { tab.click(label) }
+    :delete => for label in ["Jobs", "Delete {name}", "Delete"] { tab.click(label) }
     :retry => {
       tab.set_storage_full(true)
       answer(tab, "South", ["Pond"])

@@ -43,8 +43,30 @@ pub fn entry(tab: BrowserTab, label: Str) -> Text {
 
 pub fn stamp(tab: BrowserTab) -> Text { tab.texts(css(".stamp")).join("|") }
 
+pub fn serial(tab: BrowserTab) -> Text { tab.texts(css(".serial")).join("|") }
+
+// These are the notices on the sheet, and not those that float over the page.
+pub fn notices(tab: BrowserTab) -> List<Text> { tab.texts(css(".notice")) }
+
+pub const hold_notice =
+  "On hold for further checks. Nobody climbs or cuts until the wires have been checked."
+
+pub fn block_headings(tab: BrowserTab) -> List<Text> { tab.texts(css(".block h4")) }
+
+pub fn items(tab: BrowserTab) -> List<Text> { tab.texts(css(".item")) }
+
 pub fn reason(tab: BrowserTab, item: Item) -> Text {
   tab.texts(css("[data-item={item.name}] .reason")).join("|")
+}
+
+pub fn note_of_change(tab: BrowserTab) -> List<Text> { tab.texts(css(".news p")) }
+
+// Opens Jobs, reads each row or just that part of it, and closes it again.
+pub fn listed_jobs(tab: BrowserTab, part: Str = "tr") -> List<Text> {
+  tab.click("Jobs")
+  rows = tab.texts(css("tbody {part}"))
+  tab.click("Close")
+  rows
 }
 
 // The example, with its tree's answers on each of that many trees.

@@ -3,14 +3,11 @@ import test_tabs { BrowserTab, css, open_tab, wait }
 import ./book { Book, to_text }
 import ./example
 import ./helpers {
-  answer, entry, open_beech_and_apple, remove_tree, store_text, stored_book, stored_text,
+  answer, entry, listed_jobs, open_beech_and_apple, remove_tree, serial, stamp, store_text,
+  stored_book, stored_text,
 }
 
 with test_tabs
-
-fn serial(tab: BrowserTab) -> Text { tab.texts(css(".serial")).join("|") }
-
-fn rows(tab: BrowserTab) -> List<Text> { tab.texts(css("tbody tr")) }
 
 test "a new job starts blank, and the last one can be opened again" {
   tab = open_tab("/")
@@ -30,13 +27,14 @@ test "a new job starts blank, and the last one can be opened again" {
 
 test "the book lists each job once with its stamp, and finds one by its address" {
   tab = open_tab("/")
-  answer(tab, "Wires", ["Yes, there are wires", "Example", "Example", "New job", "New job", "Jobs"])
-  expect rows(tab) == [
+  answer(tab, "Wires", ["Yes, there are wires", "Example", "Example", "New job", "New job"])
+  expect listed_jobs(tab) == [
     "No. 0003 No name yet On hold wires not checked yet Open",
     "No. 0002 Mrs Achebe (example) 4 Mill Lane, Nether Coombe Ready to load survey complete Open",
     "No. 0001 No name yet Mar 1, 2027 On hold overhead wires Open",
   ]
 
+  tab.click("Jobs")
   tab.type(css("input[type=search]"), "mill")
   wait(1s)
   expect tab.texts(css("tbody .badge")) == ["Ready to load"]
@@ -44,13 +42,9 @@ test "the book lists each job once with its stamp, and finds one by its address"
 
 test "the book counts a job's trees, unless it has only one" {
   tab = open_beech_and_apple()
-  tab.click("Jobs")
-  expect tab.texts(css("tbody td:first-child")) == ["No. 0002 2 trees", "No. 0001"]
-
-  tab.click("Close")
+  expect listed_jobs(tab, part: "td:first-child") == ["No. 0002 2 trees", "No. 0001"]
   remove_tree(tab, "T1")
-  tab.click("Jobs")
-  expect tab.texts(css("tbody td:first-child")) == ["No. 0002", "No. 0001"]
+  expect listed_jobs(tab, part: "td:first-child") == ["No. 0002", "No. 0001"]
 }
 
 test "deleting asks first, and a deleted number isn't used again" {
@@ -91,7 +85,7 @@ test "a full browser still holds the job, and doesn't say that it was saved" {
   expect tab.count(css(".toast")) == 0  // The blank first sheet isn't worth a mention.
   tab.set_storage_full(true)
   answer(tab, "Wires", ["Yes, there are wires"])
-  expect tab.texts(css(".stamp")) == ["On hold overhead wires"]
+  expect stamp(tab) == "On hold overhead wires"
   tab.click("New job")
   expect not tab.is_visible("Job No. 0002 is saved under Jobs.")
 }
@@ -102,7 +96,7 @@ test "New job in two tabs gives two sheets, so one garden's answers can't lift t
   second.click("New job")
   answer(first, "Wires", ["Yes, there are wires"])
   answer(second, "Wires", ["None, I've looked all round"])
-  expect first.texts(css(".stamp")) == ["On hold overhead wires"]
+  expect stamp(first) == "On hold overhead wires"
 }
 
 test "after the example and a real survey, the page opens again on the real one" {
@@ -111,7 +105,7 @@ test "after the example and a real survey, the page opens again on the real one"
   tab.click("New job")
   answer(tab, "Wires", ["Yes, there are wires"])
   tab.close()
-  expect open_tab("/").texts(css(".stamp")) == ["On hold overhead wires"]
+  expect stamp(open_tab("/")) == "On hold overhead wires"
 }
 
 // What the tab says of later jobs, without the notice's buttons.

@@ -1,5 +1,5 @@
 import test_tabs { css, open_tab }
-import ./helpers { answer, entry, example_with_trees, open_on, remove_tree }
+import ./helpers { answer, entry, example_with_trees, note_of_change, open_on, remove_tree }
 
 with test_tabs
 
@@ -7,10 +7,10 @@ test "the form says what a changed answer took off the list, and what it kept" {
   tab = open_tab("/")
   answer(tab, "East", ["Fence", "No, it stays up"])
   answer(tab, "North", ["Greenhouse"])
-  expect tab.texts(css(".news p")) == ["Added Tag line · Plywood and blankets"]
+  expect note_of_change(tab) == ["Added Tag line · Plywood and blankets"]
 
   tab.click("Open lawn")
-  expect tab.texts(css(".news p")) == [
+  expect note_of_change(tab) == [
     "Taken off Tag line · Plywood and blankets",
     "Kept Lowering rope and slings: fence stays up (east)",
   ]
@@ -40,7 +40,7 @@ test "wires can carry power and phone together, and each kind is unticked by its
 
   answer(tab, "Wires", ["Can't tell", "Power"])
   expect entry(tab, "Wires") == "overhead wires; phone line; unidentified line (1 question open)"
-  expect tab.texts(css(".news p")) == ["Kept Ring the electricity network: unidentified line"]
+  expect note_of_change(tab) == ["Kept Ring the electricity network: unidentified line"]
   expect tab.is_visible("Ring the electricity network") and tab.is_visible("Ring the phone company")
 }
 

@@ -1,7 +1,7 @@
 import messages
 import test_tabs { BrowserTab, css, open_tab, role, wait }
 import time
-import ./helpers { answer, answer_everything, entry, store_text, stored_text }
+import ./helpers { answer, answer_everything, entry, listed_jobs, stamp, store_text, stored_text }
 
 with test_tabs
 
@@ -53,7 +53,7 @@ test "a book from an older page opens with every answer and detail" {
   store_text(open_tab("/"), first_book)
   tab = open_tab("/")
   expect tab.count(css(".alert, .toast")) == 0
-  expect tab.texts(css(".stamp")) == ["On hold overhead wires"]
+  expect stamp(tab) == "On hold overhead wires"
   expect tab.texts(css("#sheet dd")) == [
     "Mrs Achebe (example)",
     "4 Mill Lane, Nether Coombe",
@@ -83,7 +83,7 @@ test "a saved job that breaks a rule isn't opened, or shown as ready" {
   store_text(tab, damaged, is_heard: false)
   tab.reload()
   expect tab.is_visible("Job No. 0001 can't be read. This is No. 0002.")
-  expect tab.texts(css(".stamp")) == ["On hold wires not checked yet"]
+  expect stamp(tab) == "On hold wires not checked yet"
 }
 
 test "a book that is itself broken is refused, and not shown as ready" {
@@ -100,7 +100,7 @@ test "a book that is itself broken is refused, and not shown as ready" {
   store_text(tab, damaged)
   tab.reload()
   expect tab.has_text(css(".alert"), "couldn't be read")
-  expect tab.texts(css(".stamp")) == ["On hold wires not checked yet"]
+  expect stamp(tab) == "On hold wires not checked yet"
 }
 
 // A phone freezes a tab that's in the background, and it misses what other tabs save meanwhile.
@@ -109,12 +109,12 @@ test "a tab that missed the news of wires can't lift the hold, by Undo or by ano
   answer_everything(tab)
   text = stored_text(tab)
   store_text(tab, text.replace("no_wires", "wires"), is_heard: false)
-  expect tab.texts(css(".stamp")) == ["Ready to load survey complete"]
+  expect stamp(tab) == "Ready to load survey complete"
 
   tab.click(each("Undo", "A side gate"))
-  expect tab.texts(css(".stamp")) == ["On hold overhead wires"] and tab.is_disabled("Undo")
+  expect stamp(tab) == "On hold overhead wires" and tab.is_disabled("Undo")
   tab.reload()
-  expect tab.texts(css(".stamp")) == ["On hold overhead wires"]
+  expect stamp(tab) == "On hold overhead wires"
 }
 
 test "Undo works while the browser is too full to save" {
@@ -160,12 +160,7 @@ fn make(tab: BrowserTab, change: Edit) {
 }
 
 // The open sheet, and the book's list of jobs.
-fn shown_work(tab: BrowserTab) -> List<Text> {
-  tab.click("Jobs")
-  rows = tab.texts(css("tbody tr"))
-  tab.click("Close")
-  tab.texts(css("#sheet")) + rows
-}
+fn shown_work(tab: BrowserTab) -> List<Text> { tab.texts(css("#sheet")) + listed_jobs(tab) }
 
 test "any change is saved once there's room, and until then the page warns of losing it" {
   set_time_limit(120s)
@@ -198,5 +193,5 @@ test "a tab that tries its save again doesn't erase what another tab saved meanw
   expect first.is_visible(css(".unsaved")) and not second.is_visible(css(".unsaved"))
 
   first.reload()
-  expect first.texts(css(".stamp")) == ["On hold overhead wires"]
+  expect stamp(first) == "On hold overhead wires"
 }

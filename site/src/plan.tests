@@ -1,5 +1,5 @@
 import test_tabs { BrowserTab, css, open_tab }
-import ./helpers { answer, entry }
+import ./helpers { answer, entry, reason, stamp }
 
 with test_tabs
 
@@ -49,13 +49,13 @@ test "a side that wires pass isn't to be cut, until that tick goes" {
   expect entry(tab, "West") == "Wires: do not cut open lawn"
   expect entry(tab, "North") == "Wires: do not cut greenhouse; heavy limbs; anchor in this tree"
   expect quarters(tab) == ["WIRES sparks", "LOWER crosshatch", "LOOKOUT stripes", "WIRES sparks"]
-  expect tab.texts(css("[data-item=plywood] .reason")) == ["to cover the glass: greenhouse (north)"]
+  expect reason(tab, :plywood) == "to cover the glass: greenhouse (north)"
 
   tab.click("To the west")
   expect entry(tab, "West") == "May drop open lawn"
   tab.click("I can't be sure")
   expect entry(tab, "North") == "Must be lowered greenhouse; heavy limbs; anchor in this tree"
-  expect tab.texts(css(".stamp")) == ["On hold doubt about wires"]
+  expect stamp(tab) == "On hold doubt about wires"
 }
 
 test "wires mark a side that hasn't been surveyed, and leave its question open" {

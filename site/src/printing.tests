@@ -1,7 +1,8 @@
 import test_tabs { BrowserTab, css, open_tab }
 import ./helpers {
-  answer, entry, example_with_trees, open_beech_and_apple, open_on, place, reason, remove_tree,
-  stamp, store_text, stored_text, switch_to,
+  answer, block_headings, entry, example_with_trees, hold_notice, items, notices,
+  open_beech_and_apple, open_on, place, reason, remove_tree, stamp, store_text, stored_text,
+  switch_to,
 }
 
 with test_tabs
@@ -13,17 +14,13 @@ fn print_by(tab: BrowserTab, button: Str) {
   tab.set_printing(true)
 }
 
-fn items(tab: BrowserTab) -> List<Text> { tab.texts(css(".item")) }
-
 fn copy_name(tab: BrowserTab) -> Text { tab.texts(css(".sheet h2 small")).join("|") }
 
 fn expect_whole_sheet(tab: BrowserTab) {
   expect copy_name(tab) == "Crew copy" and items(tab).size == 21
-  expect tab.texts(css(".block h4")) == ["T1 Copper beech on the corner", "T2 Apple"]
+  expect block_headings(tab) == ["T1 Copper beech on the corner", "T2 Apple"]
   expect tab.texts(css(".running-foot")) == ["No. 0002 · Ready to load: survey complete"]
 }
-
-const hold = "On hold for further checks. Nobody climbs or cuts until the wires have been checked."
 
 test "a tree's page has the job's details, that tree, and just its kit" {
   set_time_limit(120s)
@@ -33,7 +30,7 @@ test "a tree's page has the job's details, that tree, and just its kit" {
   expect entry(tab, "Customer") == "Mrs Achebe (example)"
   expect entry(tab, "Access") == "in by a side gate; logs left, the rest chipped"
   expect entry(tab, "Notes") == "Find the tortoise before starting."
-  expect tab.texts(css(".block h4")) == ["T2 Apple"]
+  expect block_headings(tab) == ["T2 Apple"]
   expect tab.texts(css(".caption")) == ["LOWER", "DROP", "DROP", "DROP"]
   expect items(tab) == [
     "Saws, fuel and first-aid box", "Long-bar saw and wedges", "Pole saw and tripod ladder",
@@ -59,7 +56,7 @@ test "T1 keeps its number, and printing leaves the job, the form and Undo as the
   tab = open_beech_and_apple()
   (screen, stored) = (tab.texts(css("body")), all_stored(tab))
   print_by(tab, "Print T1")
-  expect tab.texts(css(".block h4")) == ["T1 Copper beech on the corner"]
+  expect block_headings(tab) == ["T1 Copper beech on the corner"]
   expect items(tab).size == 17 and not items(tab).has("Stump grinder")
   expect reason(tab, :plywood) == "to cover the glass: T1 greenhouse (north)"
 
@@ -108,7 +105,7 @@ test "kit that won't fit is only on the page of the tree that needs it" {
   answer(tab, "Access", ["Through the house"])
   print_by(tab, "Print T2")
   expect stamp(tab) == "Check access kit won't fit"
-  expect tab.texts(css(".notice")) == ["The stump grinder is too wide for the way in (T2)."]
+  expect notices(tab) == ["The stump grinder is too wide for the way in (T2)."]
   expect items(tab).size == 13 and items(tab).has("Floor runners and bulk bags")
   expect not items(tab).has("Narrow barrow")
 
@@ -119,7 +116,7 @@ test "kit that won't fit is only on the page of the tree that needs it" {
   switch_to(tab, "T1")
   answer(tab, "North", ["Nothing I'd trust", "A platform, in small pieces"])
   print_by(tab, "Print T1")
-  expect tab.texts(css(".notice")) == ["The tracked platform is too wide for the way in (T1)."]
+  expect notices(tab) == ["The tracked platform is too wide for the way in (T1)."]
 }
 
 test "wires at one tree hold every tree's page, but only its own lists the calls to make" {
@@ -128,13 +125,13 @@ test "wires at one tree hold every tree's page, but only its own lists the calls
   answer(tab, "Wires", ["Yes, there are wires", "Power", "To the west"])
   print_by(tab, "Print T2")
   expect stamp(tab) == "On hold overhead wires"
-  expect tab.texts(css(".notice")) == ["{hold} Held by T2."]
+  expect notices(tab) == ["{hold_notice} Held by T2."]
   expect entry(tab, "West") == "Wires: do not cut open lawn" and items(tab).size == 15
   expect reason(tab, :call_network) == "about making the line safe: T2 power line"
 
   print_by(tab, "Print T1")
   expect stamp(tab) == "On hold overhead wires"
-  expect tab.texts(css(".notice")) == ["{hold} Held by T2."]
+  expect notices(tab) == ["{hold_notice} Held by T2."]
   expect tab.texts(css(".running-foot")) == ["No. 0002 · T1 · On hold: overhead wires"]
   expect entry(tab, "West") == "May drop open lawn" and items(tab).size == 17
 }
@@ -149,7 +146,7 @@ test "a tree's page drops kit that only another needs, and an only tree has no b
   tab.set_printing(false)
   expect items(tab).size == 21 and tab.texts(css(".block button")) == ["Print T1", "Print T2"]
   remove_tree(tab, "T1")
-  expect tab.texts(css(".block h4")) == ["T2 Apple"] and tab.count(css(".sheet button")) == 0
+  expect block_headings(tab) == ["T2 Apple"] and tab.count(css(".sheet button")) == 0
   tab.click("Example")
   expect items(tab).size == 17 and tab.count(css(".sheet button")) == 0
 }
@@ -161,8 +158,8 @@ test "wires that are ticked in another tab hold what's printed while a tree's pa
   answer(open_tab("/"), "Wires", ["Yes, there are wires"])
   first.set_printing(true)
   expect stamp(first) == "On hold overhead wires" and copy_name(first) == "Crew copy"
-  expect first.texts(css(".block h4")) == ["T1 Copper beech on the corner", "T2 Apple"]
-  expect first.texts(css(".notice")) == ["{hold} Held by T1."]
+  expect block_headings(first) == ["T1 Copper beech on the corner", "T2 Apple"]
+  expect notices(first) == ["{hold_notice} Held by T1."]
 }
 
 type Meanwhile =

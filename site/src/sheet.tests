@@ -1,6 +1,9 @@
 import test_tabs { BrowserTab, css, open_tab }
 import ./garden { Garden }
-import ./helpers { answer, answer_everything, entry, example_with_trees, open_on, reason, stamp }
+import ./helpers {
+  answer, answer_everything, block_headings, entry, example_with_trees, items, note_of_change,
+  notices, open_on, reason, stamp,
+}
 import ./loading
 import ./questions { Choice }
 import ./survey { Answer }
@@ -51,7 +54,7 @@ test "kit stays until the last side that needs it is cleared" {
 
   tab.click("Open lawn")
   expect entry(tab, "North") == "May drop open lawn"
-  expect tab.texts(css(".item")) == ["Lowering rope and slings", "Tag line", "Pond net"]
+  expect items(tab) == ["Lowering rope and slings", "Tag line", "Pond net"]
   expect reason(tab, :lowering_rope) == "so nothing falls free: pond (east, west)"
 
   answer(tab, "East", ["Pond"])
@@ -80,7 +83,7 @@ test "a crane brings cones and traffic management, and the cones stay for a road
 
   answer(tab, "West", ["Road", "Quiet enough to hold traffic"])
   answer(tab, "East", ["In this tree"])
-  expect tab.texts(css(".news p")) == [
+  expect note_of_change(tab) == [
     "Taken off Book traffic management · Book the crane",
     "Kept Cones and road signs: road (west)",
   ]
@@ -115,7 +118,7 @@ test "the sheet notices an open question, and a machine that can't get in" {
   tab.click("Grind it out")
   answer(tab, "Access", ["Through the house"])
   expect stamp(tab) == "Check access kit won't fit"
-  expect tab.texts(css(".notice")) == ["The stump grinder is too wide for the way in."]
+  expect notices(tab) == ["The stump grinder is too wide for the way in."]
 
   tab.click("A side gate")
   expect stamp(tab) == "Ready to load survey complete"
@@ -129,7 +132,7 @@ test "each tree has a block of its own, and they share one list" {
   job.garden.give(3, Answer { stop: :north, choice: :lawn })
   job.garden.give(3, Answer { stop: :overhead, choice: :wires_unsure })
   tab = open_on(job)
-  expect tab.texts(css(".block h4")) == ["T1 Copper beech on the corner", "T3 Apple"]
+  expect block_headings(tab) == ["T1 Copper beech on the corner", "T3 Apple"]
   expect tab.texts(css(".top dt")) == ["Customer", "Site", "Surveyed", "Price"]
   expect entry(tab, "Work") == "crown reduction; tree over 15m|crown reduction; tree under 6m"
   expect entry(tab, "North")

@@ -3,8 +3,9 @@ import test_tabs { BrowserTab, becomes_true, css, open_tab, wait }
 import ./book { from_text }
 import ./garden { Garden }
 import ./helpers {
-  answer, change_unheard, entry, example_with_trees, open_beech_and_apple, open_on, place, reason,
-  remove_tree, stamp, store_text, stored_book, stored_text, switch_to,
+  answer, block_headings, change_unheard, entry, example_with_trees, hold_notice, items,
+  listed_jobs, note_of_change, notices, open_beech_and_apple, open_on, place, reason, remove_tree,
+  serial, stamp, store_text, stored_book, stored_text, switch_to,
 }
 import ./survey { Answer }
 
@@ -77,21 +78,19 @@ test "the walk ends by offering each unfinished stop in turn, and Access only on
   answer(tab, "Details", ["See the sheet"])
 }
 
-const hold = "On hold for further checks. Nobody climbs or cuts until the wires have been checked."
-
 test "an added tree is blank and holds the job, and Undo frees its number" {
   tab = open_tab("/")
   tab.click("Example")
-  (sheet, items) = (tab.texts(css("#sheet")), tab.texts(css(".item")))
+  (sheet, kit) = (tab.texts(css("#sheet")), items(tab))
   tab.click("Add tree")
   expect place(tab) == "T2 Work"
     and tab.count(css(":checked")) == 0
     and tab.value("Which tree") == ""
   expect stamp(tab) == "On hold wires not checked yet"
-  expect tab.texts(css(".notice")) == ["{hold} Held by T2."]
+  expect notices(tab) == ["{hold_notice} Held by T2."]
   expect tab.texts(css("[data-tree=T2] .zone")) == List<Text>.filled(4, "Not surveyed")
   expect tab.texts(css("[data-tree=T1] .caption")) == ["LOWER", "LOWER", "LOOKOUT", "DROP"]
-  expect tab.texts(css(".item")) == items and items.size == 17
+  expect items(tab) == kit and kit.size == 17
   expect reason(tab, :plywood) == "to cover the glass: T1 greenhouse (north)"
   expect reason(tab, :barrow) == "as the truck stays outside: in by a side gate"
 
@@ -119,7 +118,7 @@ test "the note names the trees that still need an item, and Undo goes back to th
   tab = open_beech_and_apple()
   tab.click(css("[data-tree=T1] [data-side=north] .caption"))
   tab.click("Open lawn")
-  expect tab.texts(css(".news p")) == [
+  expect note_of_change(tab) == [
     "Taken off Bollard and impact block · Second rope hand",
     "Kept Lowering rope and slings: T1, T2",
     "Kept Tag line: T2",
@@ -139,27 +138,25 @@ test "Undo leaves the names that were typed since" {
   switch_to(tab, "T2")
   tab.type("Which tree", "Ash")
   tab.click("Undo")
-  expect tab.texts(css(".block h4")) == ["T1 Oak", "T2 Ash"]
-    and not tab.is_checked("Lift the crown")
+  expect block_headings(tab) == ["T1 Oak", "T2 Ash"] and not tab.is_checked("Lift the crown")
 }
 
 test "the notices name their trees, and wires shade only their own tree" {
   tab = open_beech_and_apple()
   answer(tab, "Access", ["Through the house"])
   expect stamp(tab) == "Check access kit won't fit"
-  expect tab.texts(css(".notice")) == ["The stump grinder is too wide for the way in (T2)."]
+  expect notices(tab) == ["The stump grinder is too wide for the way in (T2)."]
 
   switch_to(tab, "T1")
   answer(tab, "Wires", ["I can't be sure"])
   switch_to(tab, "T2")
   answer(tab, "Wires", ["Yes, there are wires", "Power", "To the west"])
   expect stamp(tab) == "On hold overhead wires"
-  expect tab.texts(css(".hold")) == ["{hold} Held by T1, T2."]
+  expect tab.texts(css(".hold")) == ["{hold_notice} Held by T1, T2."]
   expect entry(tab, "West") == "May drop open lawn|Wires: do not cut open lawn"
   expect reason(tab, :check_wires)
     == "before anyone is sent: T1 doubt about wires; T2 overhead wires"
-  tab.click("Jobs")
-  expect tab.texts(css("td:has(.badge)"))[0] == "On hold overhead wires"
+  expect listed_jobs(tab, part: "td:has(.badge)")[0] == "On hold overhead wires"
 }
 
 test "removing a tree asks first, takes off its kit, and can be undone" {
@@ -178,7 +175,7 @@ test "removing a tree asks first, takes off its kit, and can be undone" {
     "Ask the council for a closure",
   ]
   expect tab.texts(css(".news .removed")) == ["Taken off {taken_off.join(" · ")}"]
-  expect tab.texts(css(".block h4")) == ["T2 Apple"] and tab.is_disabled("Remove tree")
+  expect block_headings(tab) == ["T2 Apple"] and tab.is_disabled("Remove tree")
   expect place(tab) == "T2 Work" and tab.count(css(".toast")) == 0
   expect reason(tab, :plywood) == "to cover the glass: T2 greenhouse (north)"
   expect entry(tab, "Customer") == "Mrs Achebe (example)"
@@ -233,7 +230,7 @@ test "a yes removes nothing from a later job that was opened under the question"
   second = open_tab("/")
   for label in ["New job", "Add tree"] { second.click(label) }
   for label in ["Open it", "Remove"] { first.click(label) }
-  expect first.texts(css(".serial")) == ["No. 0002"] and first.count(css(".tag")) == 2
+  expect serial(first) == "No. 0002" and first.count(css(".tag")) == 2
 }
 
 test "a yes doesn't remove a newer tree that has the same number" {
@@ -247,9 +244,9 @@ test "a yes doesn't remove a newer tree that has the same number" {
   answer(first, "Wires", ["Yes, there are wires", "Power"])
   second.click("Remove")
   for tab in [first, second] {
-    expect tab.texts(css(".block h4")) == ["T1 Copper beech on the corner", "T2 Willow"]
+    expect block_headings(tab) == ["T1 Copper beech on the corner", "T2 Willow"]
     expect stamp(tab) == "On hold overhead wires"
-    expect tab.texts(css(".notice")) == ["{hold} Held by T2."]
+    expect notices(tab) == ["{hold_notice} Held by T2."]
   }
 
   expect second.is_visible("T2 has changed, so it wasn't removed.")
