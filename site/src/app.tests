@@ -1,5 +1,5 @@
 import test_tabs { BrowserTab, css, open_tab }
-import ./helpers { answer, hold_notice, listed_jobs, notices, stamp }
+import ./helpers { answer, click_each, go_to, hold_notice, listed_jobs, notices, stamp }
 import ./questions { Question, Stop }
 import ./verdicts { Stamp }
 
@@ -14,10 +14,10 @@ test "every stop and the sheet fit a small phone" {
   tab = open_tab("/")
   tab.resize(340, 700)
   tab.click("Example")
-  answer(tab, "Details", [])
+  go_to(tab, "Details")
   tab.type("Site address", "Llanfairpwllgwyngyll".repeat(5))
   for stop in Stop.all {
-    answer(tab, stop.label, [])
+    go_to(tab, stop.label)
     expect not tab.overflows_horizontally(css("html"))
     expect not tab.overflows_horizontally(css("#walk footer"))
   }
@@ -48,7 +48,10 @@ fn earn(tab: BrowserTab, wanted: Stamp) -> List<Text> {
   match wanted {
     :wires => answer(tab, "Wires", ["Yes, there are wires", "Power", "To the east"])
     :doubt => answer(tab, "Wires", ["I can't be sure"])
-    :unchecked => answer(tab, "Wires", [css(".clear")])
+    :unchecked => {
+      go_to(tab, "Wires")
+      tab.click(css(".clear"))
+    }
     :stuck => answer(tab, "North", ["Nothing I'd trust", "A platform, in small pieces"])
     :unfinished => answer(tab, "West", ["Open lawn"])
     :ready => {}
@@ -83,7 +86,7 @@ test "every word of the sheet is printed, whatever its stamp" {
 test "the sheet is printed even while the page is asking whether to delete a job" {
   set_time_limit(120s)
   tab = open_tab("/")
-  for label in ["Example", "Jobs", "Delete No. 0001"] { tab.click(label) }
+  click_each(tab, ["Example", "Jobs", "Delete No. 0001"])
   expect tab.is_visible("Delete job No. 0001?")
   tab.set_printing(true)
   expect tab.is_visible(css("#sheet")) and not tab.is_visible("Delete job No. 0001?")
@@ -94,8 +97,8 @@ test "the paper has the sheet and nothing else, whatever is open or has gone wro
   dialogs = each(0..=2)
   tab = open_tab("/")
   tab.set_storage_full(each(false, true))
-  for label in ["Over 15m", "Example"] { tab.click(label) }
-  for label in ["Jobs", "Delete No. 0001"][..dialogs] { tab.click(label) }
+  click_each(tab, ["Over 15m", "Example"])
+  click_each(tab, ["Jobs", "Delete No. 0001"][..dialogs])
   on_sheet = tab.texts(css("#sheet"))
   tab.set_printing(true)
   expect tab.texts(css("body")) == on_sheet

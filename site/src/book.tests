@@ -2,8 +2,9 @@ import random
 import test_tabs { BrowserTab, css, open_tab, wait }
 import ./example
 import ./helpers {
-  answer, block_headings, entry, example_with_trees, listed_jobs, open_on, serial, store_text,
-  stored_jobs, stored_text, switch_to,
+  answer, block_headings, click_each, delete_from_jobs, entry, example_with_trees, fields, go_to,
+  listed_jobs, open_from_jobs, open_on, serial, store_text, stored_jobs, stored_text, switch_to,
+  write_notes,
 }
 import ./questions { Question, Stop }
 
@@ -17,7 +18,7 @@ fn open_three_jobs() -> BrowserTab {
   for i, (customer, thing) in gardens {
     if i > 0 { tab.click("New job") }
     answer(tab, "East", [thing])
-    answer(tab, "Details", [])
+    go_to(tab, "Details")
     tab.type("Customer's name", customer)
   }
 
@@ -39,11 +40,6 @@ fn overwrite(tab: BrowserTab, number: Int, text: Str) {
 const stray_crane =
   `{"details":{"customer":"Cedar"},"survey":{"answers":[{"stop":"north","choice":"crane"}]}}`
 
-fn open_job(tab: BrowserTab, number: Int) {
-  tab.click("Jobs")
-  tab.click("Open No. 000{number}")
-}
-
 test "a damaged job is listed and kept until it's deleted, and the others open as they were" {
   tab = open_three_jobs()
   overwrite(tab, 3, stray_crane)
@@ -51,11 +47,12 @@ test "a damaged job is listed and kept until it's deleted, and the others open a
   expect tab.count(css(".alert")) == 0
   expect entry(tab, "Customer") == "Birch"
   expect entry(tab, "East") == "Not surveyed fence (1 question open)"
-  open_job(tab, 1)
+  open_from_jobs(tab, 1)
   expect entry(tab, "Customer") == "Ash"
   expect entry(tab, "East") == "Must be lowered pond (2 questions open)"
 
-  answer(tab, "Work", ["New job", "Over 15m"])
+  tab.click("New job")
+  answer(tab, "Work", ["Over 15m"])
   tab.reload()
   rows: List<Text> = [
     "No. 0004 No name yet Mar 1, 2027 On hold wires not checked yet Open",
@@ -65,9 +62,9 @@ test "a damaged job is listed and kept until it's deleted, and the others open a
   ]
   expect listed_jobs(tab) == rows
 
-  for label in ["Jobs", "Delete No. 0003", "Cancel"] { tab.click(label) }
+  click_each(tab, ["Jobs", "Delete No. 0003", "Cancel"])
   expect stored_jobs(tab).get(3) == stray_crane
-  for label in ["Delete No. 0003", "Delete", "Close"] { tab.click(label) }
+  click_each(tab, ["Delete No. 0003", "Delete", "Close"])
   expect listed_jobs(tab) == [rows[0], rows[2], rows[3]]
   expect tab.stored_keys(:unsent) == ["job-book"] and not stored_text(tab).contains("Cedar")
 }
@@ -127,7 +124,8 @@ test "a job from before there were several trees has the same sheet, before and 
       and tab.value("Which tree") == "Copper beech on the corner"
     expect tab.texts(css("#sheet")) == [one_tree_sheet.lines().join(" ")]
     expect listed_jobs(tab)[1] == "No. 0001 Can't be read" and stored_jobs(tab)[1] == stray_crane
-    answer(tab, "Work", ["Lift the crown", "Undo"])
+    answer(tab, "Work", ["Lift the crown"])
+    tab.click("Undo")
     expect stored_text(tab) == one_tree_book.trim() and tab.stored_keys(:unsent) == ["job-book"]
     tab.reload()
   }
@@ -219,7 +217,7 @@ test "if no job can be read, there's a blank sheet under a new number" {
   tab.reload()
   expect serial(tab) == "No. 0004" and entry(tab, "North") == "May drop open lawn"
 
-  for label in ["Jobs", "Delete No. 0004", "Delete", "Close"] { tab.click(label) }
+  delete_from_jobs(tab, 4)
   expect listed_jobs(tab) == [
     "No. 0005 No name yet On hold wires not checked yet Open",
     "No. 0003 Can't be read",
@@ -283,10 +281,10 @@ test "the warning of a broken book says which jobs the tab has, until they're sa
 test "an answer, its Undo and a note leave the jobs on either side as they were" {
   tab = open_three_jobs()
   (jobs, rows) = (stored_jobs(tab), listed_jobs(tab))
-  open_job(tab, 2)
-  answer(tab, "Work", ["Lift the crown", "Undo"])
-  answer(tab, "Details", [])
-  tab.type("Notes for the crew", "Wasps")
+  open_from_jobs(tab, 2)
+  answer(tab, "Work", ["Lift the crown"])
+  tab.click("Undo")
+  write_notes(tab, "Wasps")
   for _ in 0..2 {
     for number in [1, 3] { expect stored_jobs(tab).get(number) == jobs.get(number) }
     expect listed_jobs(tab) == rows and entry(tab, "Notes") == "Wasps"
@@ -306,8 +304,8 @@ test "nothing that can be pressed or typed on the form changes another job" {
   stop = each(Stop.all)
   tab = open_three_jobs()
   others = jobs_but(tab, 2)
-  open_job(tab, 2)
-  answer(tab, stop.label, [])
+  open_from_jobs(tab, 2)
+  go_to(tab, stop.label)
 
   // Going from the bottom up reaches each follow-up before its cause is replaced.
   var ticked = Set<Text>()
@@ -319,7 +317,7 @@ test "nothing that can be pressed or typed on the form changes another job" {
     }
   }
 
-  for label in tab.texts(css("#walk label:not(.choice)")) {
+  for label in fields(tab) {
     tab.type(label, "Wasps")
     expect jobs_but(tab, 2) == others
   }
@@ -333,7 +331,7 @@ test "nothing that can be pressed or typed on the form changes another job" {
 
   expect tab.count(css(".choice:has(:checked)")) == 0
   for place in 1..=tab.count(css("#walk footer button")) {
-    answer(tab, stop.label, [])
+    go_to(tab, stop.label)
     button = css("#walk footer button:nth-of-type({place})")
     if tab.is_enabled(button) { tab.click(button) }
     expect jobs_but(tab, 2) == others
@@ -367,7 +365,7 @@ fn take_step(tab: BrowserTab, step: Step, pick: Int) -> Int? {
       while tab.is_enabled("Undo") { tab.click("Undo") }
     }
     :write => {
-      answer(tab, "Details", [])
+      go_to(tab, "Details")
       tab.type("Price quoted", "{pick}")
     }
     :visit => tab.click(css("[data-side=west] .caption"))
@@ -385,8 +383,8 @@ fn take_step(tab: BrowserTab, step: Step, pick: Int) -> Int? {
       tab.click("Jobs")
       if tab.is_visible("Open {name}") { tab.click("Open {name}") }
     }
-    :spare => for label in ["Jobs", "Delete {name}", "Cancel"] { tab.click(label) }
-    :delete => for label in ["Jobs", "Delete {name}", "Delete"] { tab.click(label) }
+    :spare => click_each(tab, ["Jobs", "Delete {name}", "Cancel"])
+    :delete => delete_from_jobs(tab, chosen)
     :retry => {
       tab.set_storage_full(true)
       answer(tab, "South", ["Pond"])
@@ -394,7 +392,7 @@ fn take_step(tab: BrowserTab, step: Step, pick: Int) -> Int? {
       wait(10s)
     }
     :reload => tab.reload()
-    :replant => for label in ["Add tree", "Remove tree", "Remove"] { tab.click(label) }
+    :replant => click_each(tab, ["Add tree", "Remove tree", "Remove"])
   }
 
   if tab.is_visible("Close") { tab.click("Close") }
@@ -410,7 +408,7 @@ fn expect_others_spared(steps: [(Bool, Step, Int)]) {
   first = open_three_jobs()
   first.click("Example")
   overwrite(first, 1, stray_crane)
-  open_job(first, 3)
+  open_from_jobs(first, 3)
   second = open_tab("/")
   for (is_first, step, pick) in steps {
     before = stored_jobs(first)

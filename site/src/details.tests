@@ -1,5 +1,8 @@
-import test_tabs { BrowserTab, css, open_tab }
-import ./helpers { answer, entry, remove_tree, stored_text, switch_to }
+import test_tabs { BrowserTab, open_tab }
+import ./helpers {
+  answer, click_each, delete_from_jobs, entry, fields, go_to, open_from_jobs, remove_tree,
+  stored_text, switch_to,
+}
 import ./questions { Stop }
 
 with test_tabs
@@ -7,14 +10,15 @@ with test_tabs
 test "the browser's undo and redo don't bring one job's tree name into another" {
   set_time_limit(120s)
   tab = open_tab("/")
-  for label in ["Example", "New job"] { tab.click(label) }
+  click_each(tab, ["Example", "New job"])
   tab.type("Which tree", "Oak by gate")
-  for label in ["Jobs", "Open No. 0002", "Which tree"] { tab.click(label) }
+  open_from_jobs(tab, 2)
+  tab.click("Which tree")
   for key in ["ctrl+z", "ctrl+y"] { tab.press(key) }
   expect tab.value("Which tree") == "Copper beech on the corner"
   tab.reload()
   expect entry(tab, "Tree") == "Copper beech on the corner"
-  for label in ["Jobs", "Open No. 0003"] { tab.click(label) }
+  open_from_jobs(tab, 3)
   expect entry(tab, "Tree") == "Oak by gate"
 }
 
@@ -37,22 +41,16 @@ fn make(tab: BrowserTab, move: Move) {
   match move {
     :new_job => tab.click("New job")
     :example => tab.click("Example")
-    :open => for label in ["Jobs", "Open No. 0001"] { tab.click(label) }
+    :open => open_from_jobs(tab, 1)
     :later_job => {
       open_tab("/").click("Example")
       tab.click("Open it")
     }
-    :job_deleted => {
-      other = open_tab("/")
-      for label in ["Jobs", "Delete No. 0002", "Delete"] { other.click(label) }
-    }
+    :job_deleted => delete_from_jobs(open_tab("/"), 2)
     :switch_tree => switch_to(tab, "T2")
     :tree_removed => remove_tree(open_tab("/"), "T1")
   }
 }
-
-// The fields are found on the page, so one that's added later is tried too.
-fn fields(tab: BrowserTab) -> List<Text> { tab.texts(css("#walk label:not(.choice)")) }
 
 test "however the form leaves a job or a tree, undo and redo only bring back what was typed since" {
   set_time_limit(120s)
@@ -67,11 +65,11 @@ test "however the form leaves a job or a tree, undo and redo only bring back wha
   tab.click("New job")
   if is_same_job { tab.click("Add tree") }
   switch_to(tab, "T1")
-  answer(tab, stop.label, [])
+  go_to(tab, stop.label)
   expect not fields(tab).is_empty()
   for field in fields(tab) { tab.type(field, "Oak") }
   make(tab, move)
-  answer(tab, stop.label, [])
+  go_to(tab, stop.label)
 
   book = stored_text(tab)
   for field in fields(tab) {
@@ -95,7 +93,7 @@ test "undo and redo don't add old typing to what another tab has written in the 
   set_time_limit(120s)
   (first, second) = (open_tab("/"), open_tab("/"))
   for stop in ["Work", "Details"] {
-    for tab in [first, second] { answer(tab, stop, []) }
+    for tab in [first, second] { go_to(tab, stop) }
     for field in fields(first) {
       first.type(field, "Oak")
       second.type(field, "Ash")
@@ -109,7 +107,7 @@ test "undo and redo don't add old typing to what another tab has written in the 
 test "another tab's work elsewhere on the job leaves a field its focus and its undo" {
   set_time_limit(120s)
   (first, second) = (open_tab("/"), open_tab("/"))
-  for tab in [first, second] { answer(tab, "Details", []) }
+  for tab in [first, second] { go_to(tab, "Details") }
   first.type("Site address", "Mill Lane")
   second.type("Price quoted", "£640")
   answer(second, "North", ["Pond"])

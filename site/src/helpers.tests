@@ -1,3 +1,4 @@
+// What several files of tests share.
 import json
 import test_tabs { BrowserTab, css, open_tab }
 import ./book { Book, Job, from_text, to_text }
@@ -6,6 +7,8 @@ import ./garden { Garden }
 import ./kit { Item }
 import ./questions { Choice, Stop }
 import ./survey { Answer, Survey }
+
+// Making surveys and jobs.
 
 // Gives each stop's choices in order, and fails the test if one of them wasn't asked for.
 pub fn surveyed(stops: [(Stop, List<Choice>)]) -> Survey {
@@ -22,53 +25,6 @@ pub fn surveyed(stops: [(Stop, List<Choice>)]) -> Survey {
 
 pub fn one_tree(stops: [(Stop, List<Choice>)]) -> Garden { Garden.of_one_tree("", surveyed(stops)) }
 
-// Goes to a stop by its tab, and clicks each of the labels there.
-pub fn answer(tab: BrowserTab, stop: Str, labels: [Str]) {
-  tab.click(css("[role=tab] .name", text: stop))
-  for label in labels { tab.click(label) }
-}
-
-// Answers every question in the plainest way: a reduction over open lawn, with no wires.
-pub fn answer_everything(tab: BrowserTab) {
-  answer(tab, "Work", ["Reduce the crown", "6 to 15m"])
-  for side in ["North", "East", "South", "West"] { answer(tab, side, ["Open lawn"]) }
-  answer(tab, "Wires", ["None, I've looked all round"])
-  answer(tab, "Access", ["A drive or wide gate", "Take it all away"])
-}
-
-// What the sheet says beside a printed label.
-pub fn entry(tab: BrowserTab, label: Str) -> Text {
-  tab.texts(css("[data-entry={label}] dd")).join("|")
-}
-
-pub fn stamp(tab: BrowserTab) -> Text { tab.texts(css(".stamp")).join("|") }
-
-pub fn serial(tab: BrowserTab) -> Text { tab.texts(css(".serial")).join("|") }
-
-// These are the notices on the sheet, and not those that float over the page.
-pub fn notices(tab: BrowserTab) -> List<Text> { tab.texts(css(".notice")) }
-
-pub const hold_notice =
-  "On hold for further checks. Nobody climbs or cuts until the wires have been checked."
-
-pub fn block_headings(tab: BrowserTab) -> List<Text> { tab.texts(css(".block h4")) }
-
-pub fn items(tab: BrowserTab) -> List<Text> { tab.texts(css(".item")) }
-
-pub fn reason(tab: BrowserTab, item: Item) -> Text {
-  tab.texts(css("[data-item={item.name}] .reason")).join("|")
-}
-
-pub fn note_of_change(tab: BrowserTab) -> List<Text> { tab.texts(css(".news p")) }
-
-// Opens Jobs, reads each row or just that part of it, and closes it again.
-pub fn listed_jobs(tab: BrowserTab, part: Str = "tr") -> List<Text> {
-  tab.click("Jobs")
-  rows = tab.texts(css("tbody {part}"))
-  tab.click("Close")
-  rows
-}
-
 // The example, with its tree's answers on each of that many trees.
 pub fn example_with_trees(count: Int) -> Job {
   var job = example.job()
@@ -81,6 +37,8 @@ pub fn example_with_trees(count: Int) -> Job {
   job
 }
 
+// Opening the page.
+
 // Opens the page on the job, as No. 0002.
 pub fn open_on(job: Job) -> BrowserTab {
   var book = Book()
@@ -91,17 +49,10 @@ pub fn open_on(job: Job) -> BrowserTab {
   open_tab("/")
 }
 
-pub fn switch_to(tab: BrowserTab, tree: Str) { tab.click(css("[role=tab] .tag", text: tree)) }
-
-// The tree and the stop that are selected, such as "T2 North".
-pub fn place(tab: BrowserTab) -> Text {
-  tab.texts(css("[aria-selected=true] :is(.tag, .name)")).join(" ")
-}
-
 // The example, and an apple as T2 that's coming down. The form is left at T2's Wires.
 pub fn open_beech_and_apple() -> BrowserTab {
   tab = open_tab("/")
-  for label in ["Example", "Add tree"] { tab.click(label) }
+  click_each(tab, ["Example", "Add tree"])
   tab.type("Which tree", "Apple")
   answer(tab, "Work", ["Take the tree down", "Grind it out", "Under 6m"])
   answer(tab, "North", ["Greenhouse", "One person could hold them", "In this tree"])
@@ -110,10 +61,92 @@ pub fn open_beech_and_apple() -> BrowserTab {
   tab
 }
 
+// The surveyor's steps.
+
+pub fn click_each(tab: BrowserTab, targets: [Str]) {
+  for target in targets { tab.click(target) }
+}
+
+pub fn go_to(tab: BrowserTab, stop: Str) { tab.click(css("[role=tab] .name", text: stop)) }
+
+pub fn switch_to(tab: BrowserTab, tree: Str) { tab.click(css("[role=tab] .tag", text: tree)) }
+
+// Goes to a stop, and ticks or unticks each of the choices there.
+pub fn answer(tab: BrowserTab, stop: Str, choices: [Str]) {
+  go_to(tab, stop)
+  click_each(tab, choices)
+}
+
+// Answers every question in the plainest way: a reduction over open lawn, with no wires.
+pub fn answer_everything(tab: BrowserTab) {
+  answer(tab, "Work", ["Reduce the crown", "6 to 15m"])
+  for side in ["North", "East", "South", "West"] { answer(tab, side, ["Open lawn"]) }
+  answer(tab, "Wires", ["None, I've looked all round"])
+  answer(tab, "Access", ["A drive or wide gate", "Take it all away"])
+}
+
+pub fn write_notes(tab: BrowserTab, text: Str) {
+  go_to(tab, "Details")
+  tab.type("Notes for the crew", text)
+}
+
 pub fn remove_tree(tab: BrowserTab, tree: Str) {
   switch_to(tab, tree)
-  for label in ["Remove tree", "Remove"] { tab.click(label) }
+  click_each(tab, ["Remove tree", "Remove"])
 }
+
+pub fn open_from_jobs(tab: BrowserTab, job_number: Int) {
+  click_each(tab, ["Jobs", "Open No. {job_number.zero_pad(4)}"])
+}
+
+pub fn delete_from_jobs(tab: BrowserTab, job_number: Int) {
+  click_each(tab, ["Jobs", "Delete No. {job_number.zero_pad(4)}", "Delete", "Close"])
+}
+
+// Reading the page.
+
+// The tree and the stop that are selected, such as "T2 North".
+pub fn place(tab: BrowserTab) -> Text {
+  tab.texts(css("[aria-selected=true] :is(.tag, .name)")).join(" ")
+}
+
+// The fields are found on the page, so one that's added later is tried too.
+pub fn fields(tab: BrowserTab) -> List<Text> { tab.texts(css("#walk label:not(.choice)")) }
+
+pub fn note_of_change(tab: BrowserTab) -> List<Text> { tab.texts(css(".news p")) }
+
+pub fn serial(tab: BrowserTab) -> Text { tab.texts(css(".serial")).join("|") }
+
+pub fn stamp(tab: BrowserTab) -> Text { tab.texts(css(".stamp")).join("|") }
+
+// These are the notices on the sheet, and not those that float over the page.
+pub fn notices(tab: BrowserTab) -> List<Text> { tab.texts(css(".notice")) }
+
+pub const hold_notice =
+  "On hold for further checks. Nobody climbs or cuts until the wires have been checked."
+
+// What the sheet says beside a printed label.
+pub fn entry(tab: BrowserTab, label: Str) -> Text {
+  tab.texts(css("[data-entry={label}] dd")).join("|")
+}
+
+pub fn block_headings(tab: BrowserTab) -> List<Text> { tab.texts(css(".block h4")) }
+
+pub fn items(tab: BrowserTab) -> List<Text> { tab.texts(css(".item")) }
+
+pub fn reason(tab: BrowserTab, item: Item) -> Text {
+  tab.texts(css("[data-item={item.name}] .reason")).join("|")
+}
+
+// Opens Jobs, reads each row or just that part of it, and closes it again.
+pub fn listed_jobs(tab: BrowserTab, part: Str = "tr") -> List<Text> {
+  tab.click("Jobs")
+  rows = tab.texts(css("tbody {part}"))
+  tab.click("Close")
+  rows
+}
+
+// The book in storage.
 
 pub fn stored_text(tab: BrowserTab) -> Text {
   tab.stored(:unsent, "job-book") else panic("nothing was saved")

@@ -3,15 +3,16 @@ import test_tabs { BrowserTab, css, open_tab, wait }
 import ./book { Book, to_text }
 import ./example
 import ./helpers {
-  answer, entry, listed_jobs, open_beech_and_apple, remove_tree, serial, stamp, store_text,
-  stored_book, stored_text,
+  answer, click_each, delete_from_jobs, entry, listed_jobs, open_beech_and_apple, open_from_jobs,
+  remove_tree, serial, stamp, store_text, stored_book, stored_text,
 }
 
 with test_tabs
 
 test "a new job starts blank, and the last one can be opened again" {
   tab = open_tab("/")
-  answer(tab, "Wires", ["I can't be sure", "New job"])
+  answer(tab, "Wires", ["I can't be sure"])
+  tab.click("New job")
   expect serial(tab) == "No. 0002" and tab.is_visible("What the customer wants")
   expect entry(tab, "Wires") == "(1 question open)"
   expect tab.is_visible("Job No. 0001 is saved under Jobs.")
@@ -19,15 +20,15 @@ test "a new job starts blank, and the last one can be opened again" {
   // Undo mustn't carry one customer's answers onto another's sheet.
   expect tab.is_disabled("Undo")
 
-  tab.click("Jobs")
-  tab.click("Open No. 0001")
+  open_from_jobs(tab, 1)
   tab.reload()
   expect serial(tab) == "No. 0001" and entry(tab, "Wires") == "doubt about wires"
 }
 
 test "the book lists each job once with its stamp, and finds one by its address" {
   tab = open_tab("/")
-  answer(tab, "Wires", ["Yes, there are wires", "Example", "Example", "New job", "New job"])
+  answer(tab, "Wires", ["Yes, there are wires"])
+  click_each(tab, ["Example", "Example", "New job", "New job"])
   expect listed_jobs(tab) == [
     "No. 0003 No name yet On hold wires not checked yet Open",
     "No. 0002 Mrs Achebe (example) 4 Mill Lane, Nether Coombe Ready to load survey complete Open",
@@ -49,10 +50,11 @@ test "the book counts a job's trees, unless it has only one" {
 
 test "deleting asks first, and a deleted number isn't used again" {
   tab = open_tab("/")
-  answer(tab, "North", ["Open lawn", "Jobs", "Delete No. 0001", "Cancel", "Close"])
+  answer(tab, "North", ["Open lawn"])
+  click_each(tab, ["Jobs", "Delete No. 0001", "Cancel", "Close"])
   expect entry(tab, "North") == "May drop open lawn"
 
-  for label in ["Jobs", "Delete No. 0001", "Delete", "Close"] { tab.click(label) }
+  delete_from_jobs(tab, 1)
   expect serial(tab) == "No. 0002" and tab.is_disabled("Undo")
   expect entry(tab, "North") == "Not surveyed (1 question open)"
 }
@@ -63,7 +65,7 @@ test "a tab stays on its job until another tab deletes it, and then says so" {
   answer(first, "North", ["Open lawn"])
   expect serial(first) == "No. 0001"
 
-  for label in ["Jobs", "Delete No. 0001", "Delete"] { second.click(label) }
+  delete_from_jobs(second, 1)
   expect first.is_visible("Job No. 0001 was deleted. This is No. 0002.")
   expect entry(first, "North") == "Must be lowered greenhouse; heavy limbs; anchor in this tree"
 }
@@ -101,8 +103,7 @@ test "New job in two tabs gives two sheets, so one garden's answers can't lift t
 
 test "after the example and a real survey, the page opens again on the real one" {
   tab = open_tab("/")
-  tab.click("Example")
-  tab.click("New job")
+  click_each(tab, ["Example", "New job"])
   answer(tab, "Wires", ["Yes, there are wires"])
   tab.close()
   expect stamp(open_tab("/")) == "On hold overhead wires"
@@ -129,7 +130,7 @@ test "a tab stays on its job when another starts later ones, and offers the late
 
   first.click("Open it")
   expect serial(first) == "No. 0004" and later_notices(first) == []
-  for label in ["Jobs", "Open No. 0002"] { first.click(label) }
+  open_from_jobs(first, 2)
   expect serial(first) == "No. 0002" and later_notices(first) == []
   expect later_notices(second) == []
 }
@@ -160,9 +161,7 @@ test "a tab that remembers a job which a crash took is told when it comes back" 
   tab.click("Example")
   older = stored_text(tab)
   tab.click("New job")
-  if each(false, true) {
-    for label in ["Jobs", "Open No. 0002"] { tab.click(label) }
-  }
+  if each(false, true) { open_from_jobs(tab, 2) }
 
   newer = stored_text(tab)
   store_text(tab, older, is_heard: false)
@@ -177,7 +176,8 @@ test "a job that was started while storage was full isn't news to its own tab la
   tab = open_tab("/")
   tab.click("Example")
   tab.set_storage_full(true)
-  for label in ["New job", "Jobs", "Open No. 0002"] { tab.click(label) }
+  tab.click("New job")
+  open_from_jobs(tab, 2)
   tab.set_storage_full(false)
   wait(10s)
   tab.reload()
@@ -211,7 +211,7 @@ fn Surveyor.make(edit self, move: Move, number: Int) {
       store_text(@tab, to_text(book))
     }
     :open => {
-      for label in ["Jobs", "Open {wording.serial(number)}"] { @tab.click(label) }
+      open_from_jobs(@tab, number)
       @choose(number)
     }
     :accept => if @unseen.max() is some(latest) {
@@ -222,9 +222,7 @@ fn Surveyor.make(edit self, move: Move, number: Int) {
       @tab.click(dismiss_later)
       @unseen = []
     }
-    :delete => for label in ["Jobs", "Delete {wording.serial(number)}", "Delete", "Close"] {
-      @tab.click(label)
-    }
+    :delete => delete_from_jobs(@tab, number)
     :tick => @tab.click("Lift the crown")
     :reload => @tab.reload()
   }

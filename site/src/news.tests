@@ -1,5 +1,7 @@
 import test_tabs { css, open_tab }
-import ./helpers { answer, entry, example_with_trees, note_of_change, open_on, remove_tree }
+import ./helpers {
+  answer, click_each, entry, example_with_trees, go_to, note_of_change, open_on, remove_tree,
+}
 
 with test_tabs
 
@@ -23,7 +25,8 @@ test "Undo goes back to a slip of the thumb, and restores all that it cleared" {
   tab = open_tab("/")
   expect tab.is_disabled("Undo")
   answer(tab, "North", ["Greenhouse", "Too heavy to hold", "In this tree", "Open lawn"])
-  answer(tab, "West", ["Undo"])
+  go_to(tab, "West")
+  tab.click("Undo")
   expect tab.is_visible("The north side") and tab.is_checked("In this tree")
   expect entry(tab, "North") == "Must be lowered greenhouse; heavy limbs; anchor in this tree"
 
@@ -60,7 +63,6 @@ test "a long note and the buttons keep to a third of a phone, and all of it can 
   expect note.y <= last.y and last.y + last.height <= note.y + note.height
 
   // The next note starts at its top.
-  tab.click("Remove tree")
-  tab.click("Remove")
+  click_each(tab, ["Remove tree", "Remove"])
   expect tab.bounding_box(css(".news p:first-child")).y >= tab.bounding_box(css(".note")).y
 }

@@ -1,14 +1,17 @@
 import messages
 import test_tabs { BrowserTab, css, open_tab, role, wait }
 import time
-import ./helpers { answer, answer_everything, entry, listed_jobs, stamp, store_text, stored_text }
+import ./helpers {
+  answer, answer_everything, click_each, delete_from_jobs, entry, go_to, listed_jobs, stamp,
+  store_text, stored_text, write_notes,
+}
 
 with test_tabs
 
 test "the details go through to the sheet, and everything is still there after a reload" {
   tab = open_tab("/")
   tab.type("Which tree", "Beech")
-  answer(tab, "Details", [])
+  go_to(tab, "Details")
   tab.type("Customer's name", "Mrs Achebe")
   tab.type("Site address", "4 Mill Lane")
   tab.type("Price quoted", "£640")
@@ -121,7 +124,8 @@ test "Undo works while the browser is too full to save" {
   tab = open_tab("/")
   answer(tab, "North", ["Open lawn"])
   tab.set_storage_full(true)
-  answer(tab, "North", ["Pond", "In this tree", "Too heavy to hold", "Undo", "Undo"])
+  answer(tab, "North", ["Pond", "In this tree", "Too heavy to hold"])
+  click_each(tab, ["Undo", "Undo"])
   expect entry(tab, "North") == "Must be lowered pond (2 questions open)"
 }
 
@@ -129,7 +133,8 @@ test "wires that couldn't be saved aren't lost without a word, once a notice has
   tab = open_tab("/")
   answer_everything(tab)
   tab.set_storage_full(true)
-  answer(tab, "Work", ["Over 15m", "Dismiss"])
+  answer(tab, "Work", ["Over 15m"])
+  tab.click("Dismiss")
   answer(tab, "Wires", ["Yes, there are wires"])
   expect tab.is_visible(role(:alert))
 
@@ -145,17 +150,14 @@ fn make(tab: BrowserTab, change: Edit) {
     :give => answer(tab, "Wires", ["I can't be sure"])
     :withdraw => answer(tab, "West", ["Open lawn"])
     :undo => tab.click("Undo")
-    :write => {
-      answer(tab, "Details", [])
-      tab.type("Notes for the crew", "Wasps")
-    }
+    :write => write_notes(tab, "Wasps")
     :add_tree => tab.click("Add tree")
     :remove_tree => {
       tab.click("Add tree")
       helpers.remove_tree(tab, "T1")
     }
     :start => tab.click("New job")
-    :delete => for label in ["Jobs", "Delete No. 0001", "Delete", "Close"] { tab.click(label) }
+    :delete => delete_from_jobs(tab, 1)
   }
 }
 
@@ -167,7 +169,8 @@ test "any change is saved once there's room, and until then the page warns of lo
   change = each(Edit.all)
   (is_full_at_first, is_full_later) = each((false, false), (true, false), (true, true))
   tab = open_tab("/")
-  answer(tab, "Work", ["Under 6m", "Example", "Lift the crown"])
+  answer(tab, "Work", ["Under 6m"])
+  click_each(tab, ["Example", "Lift the crown"])
   before = shown_work(tab)
   tab.set_storage_full(is_full_at_first)
   make(tab, change)

@@ -1,8 +1,8 @@
 import test_tabs { BrowserTab, css, open_tab }
 import ./helpers {
-  answer, block_headings, entry, example_with_trees, hold_notice, items, notices,
-  open_beech_and_apple, open_on, place, reason, remove_tree, stamp, store_text, stored_text,
-  switch_to,
+  answer, block_headings, delete_from_jobs, entry, example_with_trees, hold_notice, items, notices,
+  open_beech_and_apple, open_from_jobs, open_on, place, reason, remove_tree, stamp, store_text,
+  stored_text, switch_to, write_notes,
 }
 
 with test_tabs
@@ -178,20 +178,23 @@ type Meanwhile =
 fn make(tab: BrowserTab, change: Meanwhile) {
   match change {
     :answer => answer(tab, "Wires", ["I can't be sure"])
-    :answer_and_undo => answer(tab, "Wires", ["I can't be sure", "Undo"])
-    :name => tab.type("Which tree", "Oak")
-    :note => {
-      answer(tab, "Details", [])
-      tab.type("Notes for the crew", "Wasps")
+    :answer_and_undo => {
+      answer(tab, "Wires", ["I can't be sure"])
+      tab.click("Undo")
     }
+    :name => tab.type("Which tree", "Oak")
+    :note => write_notes(tab, "Wasps")
     :add_tree => tab.click("Add tree")
     :remove_tree => remove_tree(tab, "T2")
-    :delete_job => for label in ["Jobs", "Delete No. 0002", "Delete"] { tab.click(label) }
+    :delete_job => delete_from_jobs(tab, 2)
     :damage_job => {
       book = stored_text(tab)
       store_text(tab, book.replace(`"lawn"`, `"crane"`))
     }
-    :work_on_another_job => for label in ["Jobs", "Open No. 0001", "Over 15m"] { tab.click(label) }
+    :work_on_another_job => {
+      open_from_jobs(tab, 1)
+      tab.click("Over 15m")
+    }
     :start_another_job => tab.click("New job")
   }
 }

@@ -1,8 +1,8 @@
 import test_tabs { BrowserTab, css, open_tab }
 import ./garden { Garden }
 import ./helpers {
-  answer, answer_everything, block_headings, entry, example_with_trees, items, note_of_change,
-  notices, open_on, reason, stamp,
+  answer, answer_everything, block_headings, entry, example_with_trees, go_to, items,
+  note_of_change, notices, open_on, reason, stamp,
 }
 import ./loading
 import ./questions { Choice }
@@ -65,7 +65,8 @@ test "kit stays until the last side that needs it is cleared" {
 
 test "an anchor in a nearby tree brings the kit to climb it, however small this tree is" {
   tab = open_tab("/")
-  answer(tab, "Work", ["Example", "Under 6m"])
+  tab.click("Example")
+  answer(tab, "Work", ["Under 6m"])
   expect reason(tab, :climbing_kit) == ""
   answer(tab, "North", ["In a tree nearby"])
   expect reason(tab, :climbing_kit) == "to get into the crown: anchor in a nearby tree (north)"
@@ -194,7 +195,7 @@ test "as every choice is ticked at every stop, the page shows what the rules wor
   tab = open_tab("/")
   var survey = Survey(), ticked = Set<Choice>()
   for stop in Stop.all {
-    answer(tab, stop.label, [])
+    go_to(tab, stop.label)
     for choice in Choice.all {
       reach(tab, edit survey, stop, choice)
       if survey.has(stop, choice) { ticked.add(choice) }

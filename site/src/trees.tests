@@ -3,9 +3,9 @@ import test_tabs { BrowserTab, becomes_true, css, open_tab, wait }
 import ./book { from_text }
 import ./garden { Garden }
 import ./helpers {
-  answer, block_headings, change_unheard, entry, example_with_trees, hold_notice, items,
-  listed_jobs, note_of_change, notices, open_beech_and_apple, open_on, place, reason, remove_tree,
-  serial, stamp, store_text, stored_book, stored_text, switch_to,
+  answer, block_headings, change_unheard, click_each, delete_from_jobs, entry, example_with_trees,
+  go_to, hold_notice, items, listed_jobs, note_of_change, notices, open_beech_and_apple, open_on,
+  place, reason, remove_tree, serial, stamp, store_text, stored_book, stored_text, switch_to,
 }
 import ./survey { Answer }
 
@@ -32,13 +32,14 @@ test "the walk goes round each tree and then to Access, and Back retraces it" {
   }
 
   expect not tab.is_visible("Back")
-  answer(tab, "Access", ["Back"])
+  go_to(tab, "Access")
+  tab.click("Back")
   expect place(tab) == "T3 Wires"
 }
 
 test "switching trees keeps the stop, unless that's at the truck, and a reload keeps both" {
   tab = open_on(example_with_trees(2))
-  answer(tab, "West", [])
+  go_to(tab, "West")
   switch_to(tab, "T2")
   tab.click("Pond")
   tab.reload()
@@ -47,7 +48,7 @@ test "switching trees keeps the stop, unless that's at the truck, and a reload k
   expect tab.texts(css(".tag:not(.done)")) == ["T2"]
 
   tree = each("T1", "T2")
-  answer(tab, "Access", [])
+  go_to(tab, "Access")
   switch_to(tab, tree)
   expect place(tab) == "{tree} Work"
 }
@@ -61,7 +62,8 @@ test "a side of any plan opens that tree there" {
 
 test "the walk ends by offering each unfinished stop in turn, and Access only once" {
   tab = open_on(example_with_trees(2))
-  answer(tab, "Access", ["Clear: What happens to the wood?"])
+  go_to(tab, "Access")
+  tab.click("Clear: What happens to the wood?")
   answer(tab, "West", ["Open lawn"])
   switch_to(tab, "T2")
   answer(tab, "Work", ["Reduce the crown"])
@@ -70,12 +72,13 @@ test "the walk ends by offering each unfinished stop in turn, and Access only on
     ("2 stops", "Finish T2 Work", "Lift the crown"),
     ("1 stop", "Finish Access", "Take it all away"),
   ] {
-    answer(tab, "Details", [])
+    go_to(tab, "Details")
     expect tab.is_visible("{left} unfinished")
-    for label in [offer, choice] { tab.click(label) }
+    click_each(tab, [offer, choice])
   }
 
-  answer(tab, "Details", ["See the sheet"])
+  go_to(tab, "Details")
+  tab.click("See the sheet")
 }
 
 test "an added tree is blank and holds the job, and Undo frees its number" {
@@ -197,7 +200,7 @@ test "a tab says so if another removes its tree, and shows the first" {
   beech = first.texts(css("[data-tree=T1] .sides"))
   answer(first, "South", ["Open lawn"])
   switch_to(first, "T1")
-  answer(first, "Details", [])
+  go_to(first, "Details")
   expect stamp(first) == "Unfinished questions still open"
   first.click("Finish T2 South")
   expect place(first) == "T2 South"
@@ -210,14 +213,10 @@ test "a tab says so if another removes its tree, and shows the first" {
 
 test "a yes removes no other tree if the one that was named has gone, or its job has" {
   first = open_on(example_with_trees(3))
-  for label in ["New job", "Add tree", "Add tree", "Remove tree"] { first.click(label) }
+  click_each(first, ["New job", "Add tree", "Add tree", "Remove tree"])
   second = open_tab("/")
   is_job_deleted = each(false, true)
-  if is_job_deleted {
-    for label in ["Jobs", "Delete No. 0003", "Delete"] { second.click(label) }
-  } else {
-    remove_tree(second, "T3")
-  }
+  if is_job_deleted { delete_from_jobs(second, 3) } else { remove_tree(second, "T3") }
 
   first.click("Remove")
   expect first.count(css(".block")) == if is_job_deleted { 3 } else { 2 }
@@ -226,20 +225,20 @@ test "a yes removes no other tree if the one that was named has gone, or its job
 
 test "a yes removes nothing from a later job that was opened under the question" {
   first = open_tab("/")
-  for label in ["Add tree", "Remove tree"] { first.click(label) }
+  click_each(first, ["Add tree", "Remove tree"])
   second = open_tab("/")
-  for label in ["New job", "Add tree"] { second.click(label) }
-  for label in ["Open it", "Remove"] { first.click(label) }
+  click_each(second, ["New job", "Add tree"])
+  click_each(first, ["Open it", "Remove"])
   expect serial(first) == "No. 0002" and first.count(css(".tag")) == 2
 }
 
 test "a yes doesn't remove a newer tree that has the same number" {
   first = open_tab("/")
-  for label in ["Example", "Add tree"] { first.click(label) }
+  click_each(first, ["Example", "Add tree"])
   second = open_tab("/")
   switch_to(second, "T2")
   second.click("Remove tree")
-  for label in ["Undo", "Add tree"] { first.click(label) }
+  click_each(first, ["Undo", "Add tree"])
   first.type("Which tree", "Willow")
   answer(first, "Wires", ["Yes, there are wires", "Power"])
   second.click("Remove")
@@ -254,7 +253,7 @@ test "a yes doesn't remove a newer tree that has the same number" {
   switch_to(second, "T2")
   second.click("Remove tree")
   switch_to(first, "T1")
-  answer(first, "Work", [])
+  go_to(first, "Work")
   first.type("Which tree", "Beech")
   second.click("Remove")
   expect entry(first, "Tree") == "Beech" and stamp(first) == "Ready to load survey complete"
@@ -346,7 +345,7 @@ test "each of twelve trees can be reached on a phone" {
   job.garden.give(11, Answer { stop: :overhead, choice: :wires })  // This gives the longest button.
   tab = open_on(job)
   tab.resize(width, 667)
-  answer(tab, "Wires", [])
+  go_to(tab, "Wires")
   for number in 1..=12 {
     switch_to(tab, "T{number}")
     expect place(tab) == "T{number} Wires"
@@ -374,7 +373,8 @@ test "on a desk, a tree's plan comes into view however the form gets to that tre
   tab.resize(width, height)
   switch_to(tab, "T9")
   expect_plan_beside_form(tab, "T9", height)
-  answer(tab, "Wires", ["I can't be sure", "Next: T10 Work"])
+  answer(tab, "Wires", ["I can't be sure"])
+  tab.click("Next: T10 Work")
   expect_plan_beside_form(tab, "T10", height)
   switch_to(tab, "T2")
   expect_plan_beside_form(tab, "T2", height)
@@ -388,7 +388,7 @@ test "on a desk, a tree's plan comes into view however the form gets to that tre
   // Someone who scrolls away is left there, until she comes back to a tree from the truck.
   tab.click(css(".firm"))
   answer(tab, "Wires", ["I can't be sure"])
-  answer(tab, "Access", [])
+  go_to(tab, "Access")
   expect not is_in_sight(tab, "[data-tree=T13] .plan", height)
   tab.click("Back")
   expect_plan_beside_form(tab, "T13", height)
@@ -398,7 +398,8 @@ test "a job with one tree doesn't scroll, unless the form has just lost the othe
   set_time_limit(120s)
   tab = open_tab("/")
   tab.resize(1280, 576)
-  answer(tab, "Access", ["Back"])
+  go_to(tab, "Access")
+  tab.click("Back")
   expect is_in_sight(tab, "h1", 576) and not is_in_sight(tab, ".plan", 576)
 
   tab.click("Add tree")
@@ -415,7 +416,8 @@ test "on a phone, upright or on its side, switching trees leaves the form in sig
   switch_to(tab, "T9")
   wait(1s)
   expect place(tab) == "T9 Work" and is_in_sight(tab, "#tree-bar", height)
-  answer(tab, "Wires", ["Next: T10 Work"])
+  go_to(tab, "Wires")
+  tab.click("Next: T10 Work")
   wait(1s)
   expect place(tab) == "T10 Work" and is_in_sight(tab, "#tree-bar", height)
 }
@@ -446,9 +448,12 @@ test "random work on a tree, in either of two tabs, leaves every other tree as i
     match dice.below(6) {
       0 => answer(tab, "North", ["Pond"])
       1 => answer(tab, "Wires", ["Yes, there are wires", "To the west"])
-      2 => answer(tab, "East", ["Open lawn", "Road", "Undo"])
+      2 => {
+        answer(tab, "East", ["Open lawn", "Road"])
+        tab.click("Undo")
+      }
       3 => {
-        answer(tab, "Work", [])
+        go_to(tab, "Work")
         tab.type("Which tree", "{turn}")
       }
       4 if tree != "T1" and tree != "T2" => remove_tree(tab, tree)

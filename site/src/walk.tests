@@ -1,5 +1,5 @@
 import test_tabs { BrowserTab, css, open_tab }
-import ./helpers { answer, answer_everything }
+import ./helpers { answer, answer_everything, go_to }
 import ./questions { Choice }
 import ./survey { Answer, Survey }
 
@@ -40,7 +40,8 @@ test "a greenhouse brings up lowering and an anchor, and unticking it takes them
 
 test "a choice that was made by mistake can be cleared" {
   tab = open_tab("/")
-  answer(tab, "Work", ["Take the tree down", "Grind it out", "Clear: What happens to the stump?"])
+  answer(tab, "Work", ["Take the tree down", "Grind it out"])
+  tab.click("Clear: What happens to the stump?")
   expect not tab.is_checked("Grind it out")
   tab.click("Take the tree down")
   expect not tab.is_checked("Take the tree down")
@@ -51,11 +52,12 @@ test "the walk ends by going back for what was skipped" {
   tab = open_tab("/")
   answer_everything(tab)
   answer(tab, "South", ["Fence"])
-  answer(tab, "Details", [])
+  go_to(tab, "Details")
   expect tab.is_visible("1 stop unfinished")
   tab.click("Finish South")
   tab.click("Yes, the panels lift out")
-  answer(tab, "Details", ["See the sheet"])
+  go_to(tab, "Details")
+  tab.click("See the sheet")
   expect tab.is_focused(css("#sheet"))
 }
 
@@ -81,7 +83,7 @@ test "whatever is ticked on a side stays in sight, in each of the form's layouts
   tab = open_tab("/")
   tab.resize(width, height)
   tab.set_reduced_motion(true)
-  answer(tab, "North", [])
+  go_to(tab, "North")
   var survey = Survey()
   for choice in Choice.all {
     if not survey.asks(:north, choice.question) { continue }
