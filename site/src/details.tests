@@ -35,10 +35,10 @@ test "undoing once too often doesn't reach the last job's typing" {
 }
 
 // Each takes the tab from T1 of No. 0002 to another job or tree.
-type Move = new_job | example | open | later_job | job_deleted | switch_tree | tree_removed
+type Departure = new_job | example | open | later_job | job_deleted | switch_tree | tree_removed
 
-fn make(tab: BrowserTab, move: Move) {
-  match move {
+fn leave_by(tab: BrowserTab, departure: Departure) {
+  match departure {
     :new_job => tab.click("New job")
     :example => tab.click("Example")
     :open => open_from_jobs(tab, 1)
@@ -54,10 +54,10 @@ fn make(tab: BrowserTab, move: Move) {
 
 test "however the form leaves a job or a tree, undo and redo only bring back what was typed since" {
   set_time_limit(120s)
-  move = each(Move.all)
+  departure = each(Departure.all)
 
   // The details are the job's, so their typing can still be undone at another tree.
-  is_same_job = move is :switch_tree | :tree_removed
+  is_same_job = departure is :switch_tree | :tree_removed
   stop = if is_same_job { Stop.work } else { each(Stop.work, Stop.details) }
 
   // Chromium can only replay what was typed into an empty field.
@@ -68,7 +68,7 @@ test "however the form leaves a job or a tree, undo and redo only bring back wha
   go_to(tab, stop.label)
   expect not fields(tab).is_empty()
   for field in fields(tab) { tab.type(field, "Oak") }
-  make(tab, move)
+  leave_by(tab, departure)
   go_to(tab, stop.label)
 
   book = stored_text(tab)

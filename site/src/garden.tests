@@ -63,9 +63,12 @@ test "going back frees an added number, and keeps a name that was typed since" {
 }
 
 type SmallNumber = Int where 1 <= it <= 3
-type Edit = add | remove(SmallNumber) | rename(SmallNumber, Text) | give(SmallNumber, Answer)
+type TreeEdit = add | remove(SmallNumber) | rename(SmallNumber, Text) | give(SmallNumber, Answer)
 
-test "a job reads back as it was written, in either form" (details: Details, edits: List<Edit>) {
+test "a job reads back as it was written, in either form" (
+  details: Details,
+  edits: List<TreeEdit>,
+) {
   var job = Job { ..example.job(), details }
   for change in edits {
     match change {

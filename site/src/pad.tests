@@ -142,10 +142,10 @@ test "wires that couldn't be saved aren't lost without a word, once a notice has
   expect tab.browser_messages() == ["Leave site?"]
 }
 
-type Edit = give | withdraw | undo | write | start | delete | add_tree | remove_tree
+type ChangeToSave = give | withdraw | undo | write | start | delete | add_tree | remove_tree
 
 // Changes the example, or the book that it's in.
-fn make(tab: BrowserTab, change: Edit) {
+fn make(tab: BrowserTab, change: ChangeToSave) {
   match change {
     :give => answer(tab, "Wires", ["I can't be sure"])
     :withdraw => answer(tab, "West", ["Open lawn"])
@@ -166,7 +166,7 @@ fn shown_work(tab: BrowserTab) -> List<Text> { tab.texts(css("#sheet")) + listed
 
 test "any change is saved once there's room, and until then the page warns of losing it" {
   set_time_limit(120s)
-  change = each(Edit.all)
+  change = each(ChangeToSave.all)
   (is_full_at_first, is_full_later) = each((false, false), (true, false), (true, true))
   tab = open_tab("/")
   answer(tab, "Work", ["Under 6m"])

@@ -162,7 +162,7 @@ test "wires that are ticked in another tab hold what's printed while a tree's pa
   expect notices(first) == ["{hold_notice} Held by T1."]
 }
 
-type Meanwhile =
+type ChangeWhileWaiting =
   | answer
   | answer_and_undo
   | name
@@ -175,7 +175,7 @@ type Meanwhile =
   | start_another_job
 
 // The tab is on No. 0002.
-fn make(tab: BrowserTab, change: Meanwhile) {
+fn make(tab: BrowserTab, change: ChangeWhileWaiting) {
   match change {
     :answer => answer(tab, "Wires", ["I can't be sure"])
     :answer_and_undo => {
@@ -209,7 +209,7 @@ fn sheet_text(tab: BrowserTab) -> Text {
 
 test "whatever happens while a tree's page waits, the paper is never behind the screen" {
   set_time_limit(120s)
-  change = each(Meanwhile.all)
+  change = each(ChangeWhileWaiting.all)
   first = open_on(example_with_trees(2))
   print_by(first, "Print T2")
   trees_page = sheet_text(first)

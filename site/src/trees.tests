@@ -262,9 +262,9 @@ test "a yes doesn't remove a newer tree that has the same number" {
 const pond = Answer { stop: :west, choice: :pond }
 const lawn = Answer { stop: :west, choice: :lawn }
 
-type Meanwhile = rename | answer | withdraw | replace | tick_again | other_tree | access
+type ChangeWhileAsked = rename | answer | withdraw | replace | tick_again | other_tree | access
 
-fn Garden.undergo(edit self, change: Meanwhile) {
+fn Garden.undergo(edit self, change: ChangeWhileAsked) {
   match change {
     :rename => @rename(2, "Willow")
     :answer => @give(2, pond)
@@ -282,7 +282,7 @@ fn Garden.undergo(edit self, change: Meanwhile) {
 
 test "a yes removes a tree just when it's as it was, whether or not the tab heard of the change" {
   set_time_limit(120s)
-  (change, is_heard) = (each(Meanwhile.all), each(false, true))
+  (change, is_heard) = (each(ChangeWhileAsked.all), each(false, true))
   tab = open_on(example_with_trees(2))
   switch_to(tab, "T2")
   tab.click("Remove tree")
