@@ -1,5 +1,6 @@
-// Opens the built site in Chromium, for what a page test can't see: pixels, and the real service
-// worker. The scripts beside this file share it. It speaks the DevTools protocol over a pipe.
+// Opens the built site in Chromium, for what a page test can't see: pixels, the pages of a PDF, the
+// real service worker, and what's left after a crash. The scripts beside this file share it. It
+// speaks the DevTools protocol over a pipe.
 import { spawn } from "node:child_process";
 import { once } from "node:events";
 import { mkdtemp, readFile, rm } from "node:fs/promises";
@@ -103,6 +104,13 @@ class Tab {
 
     if (exceptionDetails) throw new Error(result.description);
     return result.value;
+  }
+
+  texts(selector) {
+    return this.run(
+      (selector) => [...document.querySelectorAll(selector)].map((it) => it.textContent),
+      selector,
+    );
   }
 
   async waitUntil(condition, ...values) {

@@ -4,12 +4,7 @@ import assert from "node:assert/strict";
 import { setTimeout as sleep } from "node:timers/promises";
 import { withBrowser } from "./chromium.mjs";
 
-const texts = (tab, selector) => tab.run(
-  (selector) => [...document.querySelectorAll(selector)].map((it) => it.textContent),
-  selector,
-);
-
-const openSheet = (tab) => texts(tab, ".serial, .stamp strong");
+const openSheet = (tab) => tab.texts(".serial, .stamp strong");
 
 // Chromium soon writes its first saves to disk, and then puts off the next for about a minute.
 async function reopen(browser, { isKilled }) {
@@ -30,7 +25,7 @@ const afterKill = withBrowser(async (browser) => {
 
   // Whether the page opens before or after the job is recovered is up to the browser.
   if ((await openSheet(tab))[0] !== "No. 0003") {
-    assert.match((await texts(tab, ".toast")).join(), /^No\. 0003 is a later job than this one\./);
+    assert.match((await tab.texts(".toast")).join(), /^No\. 0003 is a later job than this one\./);
     await tab.click("Open it");
   }
 
@@ -41,7 +36,7 @@ const afterQuit = withBrowser(async (browser) => {
   const tab = await reopen(browser, { isKilled: false });
   await sleep(2_000);
   assert.deepEqual(await openSheet(tab), ["No. 0003", "On hold"]);
-  assert.deepEqual(await texts(tab, ".toast"), []);
+  assert.deepEqual(await tab.texts(".toast"), []);
 });
 
 await Promise.all([afterKill, afterQuit]);

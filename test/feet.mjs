@@ -2,7 +2,8 @@
 // Prints sheets that nearly fill their last side, where a foot is most easily lost.
 import assert from "node:assert/strict";
 import { withBrowser, withTab } from "./chromium.mjs";
-import { a4, has, nameTree, print, squeezed, writeNotes } from "./printing.mjs";
+import { a4, has, print, squeezed } from "./printing.mjs";
+import { addBeech, makeBeechAndApple, nameTree, writeNotes } from "./steps.mjs";
 
 // Each side has the foot, its page count, and some of the sheet.
 function expectFeet(pages, foot, when) {
@@ -13,15 +14,6 @@ function expectFeet(pages, foot, when) {
     const rest = marks.reduce((text, mark) => text.replace(squeezed(mark), ""), squeezed(page));
     assert.notEqual(rest, "", `${where} has only its foot`);
   }
-}
-
-async function makeBeechAndApple(tab) {
-  await tab.click("Example", "Add tree");
-  await tab.run(nameTree, "Apple");
-  await tab.click("Take the tree down", "Grind it out", "Under 6m");
-  await tab.click("North", "Greenhouse", "One person could hold them", "In this tree");
-  for (const side of ["East", "South", "West"]) await tab.click(side, "Open lawn");
-  await tab.click("Wires", "None, I've looked all round");
 }
 
 // Runs in the page.
@@ -55,11 +47,7 @@ await withTab(async (tab) => {
   await makeBeechAndApple(tab);
   await tab.run(fillStorage);
   await tab.click("Yes, there are wires", "Power", "To the west");
-  await tab.click("Add tree", "Reduce the crown", "Over 15m");
-  await tab.click("North", "Greenhouse", "Too heavy to hold", "In this tree");
-  await tab.click("East", "Fence", "No, it stays up", "One person could hold them", "In this tree");
-  await tab.click("South", "Pavement", "Yes, there's a way round", "West", "Open lawn");
-  await tab.click("Wires", "None, I've looked all round");
+  await addBeech(tab);
   await expectSidesWhileUnsaved(tab, 2);
 });
 
@@ -67,7 +55,7 @@ await withTab(async (tab) => {
   await makeBeechAndApple(tab);
   await tab.click("I can't be sure", "Details");
   for (let lines = 0; lines <= 12; lines++) {
-    await tab.run(writeNotes, lines);
+    await writeNotes(tab, lines);
     await tab.pressPrint("Print T1");
     const foot = "No. 0002 · T1 · On hold: doubt about wires";
     const pages = await print(tab, a4);
@@ -80,7 +68,7 @@ await withTab(async (tab) => {
 await withTab(async (tab) => {
   await tab.click("Example", "Details");
   for (const between of ["\n\n", "\n".repeat(50), "\n".repeat(200), " \t\n".repeat(400)]) {
-    await tab.run(writeNotes, 3, between);
+    await writeNotes(tab, 3, between);
     const pages = await print(tab, a4);
     expectFeet(pages, "No. 0002 · Ready to load: survey complete", "With blank lines");
     for (const note of ["Note 1.", "Note 2.", "Note 3."]) assert(has(pages.join(""), note));
@@ -145,7 +133,7 @@ await withBrowser(async (browser) => {
 
   // The spaces need room in storage, and none on paper.
   await tab.run(fillStorage);
-  await tab.run(nameTree, "Copper beech on the corner" + " ".repeat(9));
+  await nameTree(tab, "Copper beech on the corner" + " ".repeat(9));
   await expectSamePaper("couldn't be saved on this device");
   await tab.click("Jobs");
   await expectSamePaper("Job book");

@@ -2,16 +2,15 @@
 // Prints sheets to PDF, since a page test doesn't split them into pages.
 import assert from "node:assert/strict";
 import { withTab } from "./chromium.mjs";
-import { a4, has, nameTree, print, squeezed, writeNotes } from "./printing.mjs";
+import { a4, has, print, squeezed } from "./printing.mjs";
+import { addBeech, nameTree, writeNotes } from "./steps.mjs";
 
 const papers = [a4, { ...a4, landscape: true }, { paperWidth: 8.5, paperHeight: 11 }];
 
 // Each page has to stand by itself, and no item or note may fall between two of them.
 async function expectWholePages(tab, stamp) {
-  const lines = await tab.run(() => [
-    ...document.querySelectorAll(".item, [data-entry=Notes] dd"),
-  ].flatMap((it) => it.textContent.split("\n")));
-
+  const texts = await tab.texts(".item, [data-entry=Notes] dd");
+  const lines = texts.flatMap((it) => it.split("\n"));
   for (const paper of papers) {
     const pages = await print(tab, paper);
     assert(pages.length > 1 && lines.length > 0);
@@ -25,18 +24,18 @@ async function expectWholePages(tab, stamp) {
 
 await withTab(async (tab) => {
   await tab.click("Example", "Wires", "Yes, there are wires", "Details");
-  await tab.run(writeNotes, 14);
+  await writeNotes(tab, 14);
   const pages = await print(tab, a4);
   assert.deepEqual(pages.map((page) => has(page, "On hold")), [true, true]);
   await expectWholePages(tab, "On hold");
 
   // These notes are longer than a page.
-  await tab.run(writeNotes, 100);
+  await writeNotes(tab, 100);
   await tab.click("Wires", "None, I've looked all round");
   await expectWholePages(tab, "Ready to load");
 
   await tab.click("Details");
-  await tab.run(writeNotes, 0);
+  await writeNotes(tab, 0);
   for (const side of ["North", "East", "South", "West"]) {
     await tab.click(side, "Shed or roof", "Pond", "Flower beds", "Parked cars", "Next door", "Road");
     await tab.click("No, too delicate", "Can't count on it", "Busy, or a bus route");
@@ -98,10 +97,7 @@ async function expectClimbersCopy(tab, sides) {
   assert.deepEqual(pages.map((page) => has(page, foot)), Array(sides).fill(true));
 
   const paper = pages.join("");
-  const items = await tab.run(
-    () => [...document.querySelectorAll("#sheet .item")].map((it) => it.textContent),
-  );
-
+  const items = await tab.texts("#sheet .item");
   assert.equal(items.filter((item) => has(paper, item)).length, 17);
   assert.deepEqual(squeezed(paper).match(/t\d+beech/g), ["t9beech"]);
   assert(has(paper, "Climber's copy, T9") && !has(paper, "Crew copy") && !has(paper, "Print"));
@@ -113,25 +109,17 @@ async function expectClimbersCopy(tab, sides) {
 
 await withTab(async (tab) => {
   await tab.click("Example");
-  await tab.run(nameTree, "Beech");
-  for (let number = 2; number <= 12; number++) {
-    await tab.click("Add tree", "Reduce the crown", "Over 15m");
-    await tab.run(nameTree, "Beech");
-    await tab.click("North", "Greenhouse", "Too heavy to hold", "In this tree");
-    await tab.click("East", "Fence", "No, it stays up");
-    await tab.click("One person could hold them", "In this tree");
-    await tab.click("South", "Pavement", "Yes, there's a way round", "West", "Open lawn");
-    await tab.click("Wires", "None, I've looked all round");
-  }
+  await nameTree(tab, "Beech");
+  for (let number = 2; number <= 12; number++) await addBeech(tab, "Beech");
 
   await expectWholePages(tab, "Ready to load");
   await expectWholeBlocks(tab);
   await expectNoLineEndsOnNumber(tab);
   await expectClimbersCopy(tab, 1);
   await tab.click("Details");
-  await tab.run(writeNotes, 30);
+  await writeNotes(tab, 30);
   await expectClimbersCopy(tab, 2);
-  await tab.run(writeNotes, 1);
+  await writeNotes(tab, 1);
 
   // Taller blocks break the pages elsewhere, and the reasons run to many lines.
   for (let number = 1; number <= 12; number++) {

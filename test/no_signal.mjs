@@ -23,8 +23,7 @@ await withTab(async (tab) => {
   tab.server.stop();
   await assert.rejects(fetch(tab.server.address));
   await tab.open();
-  const stamp = await tab.run(() => document.querySelector(".stamp").textContent);
-  assert.equal(stamp, "Ready to load survey complete");
+  assert.deepEqual(await tab.texts(".stamp"), ["Ready to load survey complete"]);
 
   const seen = new Set();
   for (const stop of ["Work", "North", "East", "South", "West", "Wires", "Access", "Details"]) {

@@ -11,16 +11,3 @@ export async function print(tab, paper) {
   const { data } = await tab.send("Page.printToPDF", paper);
   return readPages(Buffer.from(data, "base64"));
 }
-
-// These two run in the page.
-export function writeNotes(lines, between = "\n") {
-  const notes = document.querySelector("textarea");
-  notes.value = Array.from({ length: lines }, (_, i) => `Note ${i + 1}.`).join(between);
-  notes.dispatchEvent(new InputEvent("input", { bubbles: true }));
-}
-
-export function nameTree(name) {
-  const field = document.querySelector(".questions > label input");
-  field.value = name;
-  field.dispatchEvent(new InputEvent("input", { bubbles: true }));
-}
