@@ -1,11 +1,21 @@
-import test_tabs { BrowserTab, open_tab }
+import test_tabs { BrowserTab, css, open_tab }
 import ./helpers {
-  answer, click_each, delete_from_jobs, entry, fields, go_to, open_from_jobs, remove_tree,
-  stored_text, switch_to,
+  answer, click_each, delete_from_jobs, entry, fields, go_to, listed_jobs, open_from_jobs,
+  remove_tree, stored_text, switch_to,
 }
 import ./questions { Stop }
 
 with test_tabs
+
+test "a customer's name that's only spaces counts as none" {
+  tab = open_tab("/")
+  go_to(tab, "Details")
+  for (typed, listed, marks) in [("   ", "No name yet", 0), ("Mr Okoro", "Mr Okoro", 1)] {
+    tab.type("Customer's name", typed)
+    expect listed_jobs(tab, part: "td:nth-child(2)") == [listed]
+    expect tab.count(css("[aria-selected=true] .marker.done")) == marks
+  }
+}
 
 test "the browser's undo and redo don't bring one job's tree name into another" {
   set_time_limit(120s)

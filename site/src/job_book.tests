@@ -135,6 +135,18 @@ test "a tab stays on its job when another starts later ones, and offers the late
   expect later_notices(second) == []
 }
 
+test "a later job that can't be read brings no notice, but the next one does" {
+  first = open_tab("/")
+  first.click("Example")
+  with_torn_job = `,[3,"torn out"]],"last_number":3}`
+  store_text(first, stored_text(first).replace(`],"last_number":2}`, with_torn_job))
+  expect serial(first) == "No. 0002" and first.count(css(".toast")) == 0
+  expect listed_jobs(first)[0] == "No. 0003 Can't be read"
+
+  open_tab("/").click("New job")
+  expect later_notices(first) == ["No. 0004 is a later job than this one."]
+}
+
 test "the notice of a later job is in sight anywhere on a phone's page, and isn't printed" {
   set_time_limit(120s)
   tab = open_tab("/")

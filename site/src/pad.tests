@@ -2,7 +2,7 @@ import messages
 import test_tabs { BrowserTab, css, open_tab, role, wait }
 import time
 import ./helpers {
-  answer, answer_everything, click_each, delete_from_jobs, entry, go_to, listed_jobs, stamp,
+  answer, answer_everything, click_each, delete_from_jobs, entry, go_to, listed_jobs, place, stamp,
   store_text, stored_text, write_notes,
 }
 
@@ -32,6 +32,33 @@ test "a job keeps the date of its first answer" with Intl = messages.English {} 
   wait(48h)
   tab.click("Over 15m")
   expect entry(tab, "Surveyed") == today
+}
+
+test "adding or removing a tree doesn't date a job, and Undo doesn't take its date away" {
+  tab = open_tab("/")
+  tab.type("Which tree", "Oak")
+  tab.click("Add tree")
+  helpers.remove_tree(tab, "T2")
+  expect entry(tab, "Surveyed") == ""
+
+  click_each(tab, ["Lift the crown", "Undo"])
+  for _ in 0..2 {
+    expect entry(tab, "Work") == "(2 questions open)" and entry(tab, "Surveyed") == "Mar 1, 2027"
+    tab.reload()
+  }
+}
+
+test "undoing the adding of a tree goes back to where Add tree was pressed" {
+  tab = open_tab("/")
+  tab.click("Example")
+  for stop in ["South", "Access"] {
+    go_to(tab, stop)
+    tab.click("Add tree")
+    expect place(tab) == "T2 Work"
+    tab.click("Undo")
+    expect place(tab) == "T1 {stop}" and tab.count(css(".toast")) == 0
+    expect stamp(tab) == "Ready to load survey complete"
+  }
 }
 
 test "two tabs on one job keep each other's answers, and their own places" {

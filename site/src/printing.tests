@@ -119,6 +119,23 @@ test "kit that won't fit is only on the page of the tree that needs it" {
   expect notices(tab) == ["The tracked platform is too wide for the way in (T1)."]
 }
 
+test "the hold's notice comes before those of kit, and a tree's page has only its own of those" {
+  set_time_limit(120s)
+  platform = "The tracked platform is too wide for the way in (T1)."
+  grinder = "The stump grinder is too wide for the way in (T2)."
+  tab = open_beech_and_apple()
+  switch_to(tab, "T1")
+  answer(tab, "North", ["Nothing I'd trust", "A platform, in small pieces"])
+  answer(tab, "Access", ["Through the house"])
+  expect stamp(tab) == "Check access kit won't fit" and notices(tab) == [platform, grinder]
+
+  hold = "{hold_notice} Held by T1."
+  answer(tab, "Wires", ["I can't be sure"])
+  expect stamp(tab) == "On hold doubt about wires" and notices(tab) == [hold, platform, grinder]
+  print_by(tab, "Print T2")
+  expect stamp(tab) == "On hold doubt about wires" and notices(tab) == [hold, grinder]
+}
+
 test "wires at one tree hold every tree's page, but only its own lists the calls to make" {
   set_time_limit(120s)
   tab = open_beech_and_apple()

@@ -1,8 +1,8 @@
 import test_tabs { BrowserTab, css, open_tab }
 import ./garden { Garden }
 import ./helpers {
-  answer, answer_everything, block_headings, entry, example_with_trees, go_to, items,
-  note_of_change, notices, open_on, reason, stamp,
+  answer, answer_everything, block_headings, entry, example_with_trees, go_to, hold_notice, items,
+  note_of_change, notices, open_beech_and_apple, open_on, reason, remove_tree, stamp, write_notes,
 }
 import ./loading
 import ./questions { Choice }
@@ -143,6 +143,39 @@ test "each tree has a block of its own, and they share one list" {
   expect entry(tab, "Access") == "in by a side gate; logs left, the rest chipped"
   expect reason(tab, :lowering_rope)
     == "so nothing falls free: T1 greenhouse (north), fence stays up (east); T3 fence stays up (east)"
+}
+
+test "a gap in the notes is saved as it was typed, and the sheet shows up to twenty blank lines" {
+  set_time_limit(120s)
+  tab = open_tab("/")
+  typed = "Dog{"\n".repeat(each(30, 20) + 1)}Gate"
+  write_notes(tab, typed)
+  tab.reload()
+  expect tab.value("Notes for the crew") == typed
+
+  // The tab reads any gap as one space, so this goes by its height.
+  height = tab.bounding_box(css("[data-entry=Notes] dd")).height
+  write_notes(tab, "Dog\n{"and\n".repeat(20)}Gate")
+  expect tab.bounding_box(css("[data-entry=Notes] dd")).height == height
+}
+
+test "a job whose only tree is T2 still numbers it, on the form, in the note and on the sheet" {
+  tab = open_beech_and_apple()
+  remove_tree(tab, "T1")
+  answer(tab, "East", ["Pond"])
+  answer(tab, "North", ["Open lawn"])
+  expect tab.texts(css("#stop-heading")) == ["T2 · The north side"]
+  expect note_of_change(tab) == [
+    "Taken off Light pulley · Anchor strop · Plywood and blankets",
+    "Kept Lowering rope and slings: T2",
+    "Kept Tag line: T2",
+  ]
+
+  answer(tab, "Wires", ["I can't be sure"])
+  tab.reload()
+  expect block_headings(tab) == ["T2 Apple"] and notices(tab) == ["{hold_notice} Held by T2."]
+  expect tab.texts(css(".top dt")) == ["Customer", "Site", "Surveyed", "Price"]
+  expect not tab.is_visible("Print T2")
 }
 
 // The proofs know a choice by its name, and can't tell if it has been given another one's label.

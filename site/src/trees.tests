@@ -195,6 +195,17 @@ test "removing a tree asks first, takes off its kit, and can be undone" {
   expect place(tab) == "T3 Work"
 }
 
+test "the question leaves out the spaces round a tree's name, and a name that's only spaces" {
+  tab = open_tab("/")
+  tab.click("Add tree")
+  for (name, question) in [("   ", "Remove T2?"), ("  Ash  ", "Remove T2 (Ash)?")] {
+    tab.type("Which tree", name)
+    tab.click("Remove tree")
+    expect tab.is_visible(question)
+    tab.click("Cancel")
+  }
+}
+
 test "a tab says so if another removes its tree, and shows the first" {
   first = open_beech_and_apple()
   beech = first.texts(css("[data-tree=T1] .sides"))
@@ -209,6 +220,16 @@ test "a tab says so if another removes its tree, and shows the first" {
   expect first.is_visible("T2 was removed. This is T1.") and place(first) == "T1 Work"
   expect first.is_checked("Reduce the crown") and first.texts(css(".sides")) == beech
   expect first.is_disabled("Undo")
+}
+
+test "a tab that's at Access stays there when another removes its tree" {
+  first = open_beech_and_apple()
+  first.click("Next: Access")
+  remove_tree(open_tab("/"), "T2")
+  expect first.is_visible("T2 was removed. This is T1.")
+  expect place(first) == "T1 Access" and first.is_checked("A side gate")
+  first.click("Back")
+  expect place(first) == "T1 Wires"
 }
 
 test "a yes removes no other tree if the one that was named has gone, or its job has" {
