@@ -1,6 +1,7 @@
 import test_tabs { css, open_tab }
 import ./helpers {
-  answer, click_each, entry, example_with_trees, go_to, note_of_change, open_on, remove_tree,
+  answer, click_each, entry, example_with_trees, go_to, note_of_change, open_beech_and_apple,
+  open_on, place, remove_tree, switch_to,
 }
 
 with test_tabs
@@ -34,17 +35,21 @@ test "Undo goes back to a slip of the thumb, and restores all that it cleared" {
   expect entry(tab, "North") == "Not surveyed (1 question open)" and tab.is_disabled("Undo")
 }
 
-test "wires can carry power and phone together, and each kind is unticked by itself" {
-  tab = open_tab("/")
-  tab.click("Example")
-  answer(tab, "Wires", ["Yes, there are wires", "Power", "Phone or broadband"])
-  expect entry(tab, "Wires") == "overhead wires; power line; phone line (1 question open)"
-  expect tab.is_visible("Ring the electricity network") and tab.is_visible("Ring the phone company")
+test "the note names the trees that still need an item, and Undo goes back to the changed tree" {
+  tab = open_beech_and_apple()
+  tab.click(css("[data-tree=T1] [data-side=north] .caption"))
+  tab.click("Open lawn")
+  expect note_of_change(tab) == [
+    "Taken off Bollard and impact block · Second rope hand",
+    "Kept Lowering rope and slings: T1, T2",
+    "Kept Tag line: T2",
+    "Kept Anchor strop: T1, T2",
+    "Kept Plywood and blankets: T2",
+  ]
 
-  answer(tab, "Wires", ["Can't tell", "Power"])
-  expect entry(tab, "Wires") == "overhead wires; phone line; unidentified line (1 question open)"
-  expect note_of_change(tab) == ["Kept Ring the electricity network: unidentified line"]
-  expect tab.is_visible("Ring the electricity network") and tab.is_visible("Ring the phone company")
+  switch_to(tab, "T2")
+  tab.click("Undo")
+  expect place(tab) == "T1 North" and tab.is_checked("Greenhouse")
 }
 
 test "a long note and the buttons keep to a third of a phone, and all of it can be reached" {

@@ -1,5 +1,5 @@
 import test_tabs { BrowserTab, css, open_tab }
-import ./helpers { answer, entry, reason, stamp }
+import ./helpers { answer, entry, example_with_trees, open_on, place, reason, stamp }
 
 with test_tabs
 
@@ -86,4 +86,11 @@ test "a click on the plan goes to that side's questions" {
   tab.click(css("[data-side=west] .caption"))
   expect tab.texts(css("#stop-heading")) == ["The west side"]
   expect tab.texts(css(".here .compass")) == ["W"]
+}
+
+test "a side of any plan opens that tree there" {
+  tab = open_on(example_with_trees(3))
+  tab.click(css("[data-tree=T2] [data-side=east] .caption"))
+  expect place(tab) == "T2 East"
+  expect tab.count(css(".here")) == 1 and tab.texts(css("[data-tree=T2] .here .compass")) == ["E"]
 }

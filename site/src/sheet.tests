@@ -2,7 +2,8 @@ import test_tabs { BrowserTab, css, open_tab }
 import ./garden { Garden }
 import ./helpers {
   answer, answer_everything, block_headings, entry, example_with_trees, go_to, hold_notice, items,
-  note_of_change, notices, open_beech_and_apple, open_on, reason, remove_tree, stamp, write_notes,
+  listed_jobs, note_of_change, notices, open_beech_and_apple, open_on, place, reason, remove_tree,
+  stamp, switch_to, write_notes,
 }
 import ./loading
 import ./questions { Choice }
@@ -143,6 +144,36 @@ test "each tree has a block of its own, and they share one list" {
   expect entry(tab, "Access") == "in by a side gate; logs left, the rest chipped"
   expect reason(tab, :lowering_rope)
     == "so nothing falls free: T1 greenhouse (north), fence stays up (east); T3 fence stays up (east)"
+}
+
+test "two finished trees make one job that's ready, with one list" {
+  tab = open_beech_and_apple()
+  expect stamp(tab) == "Ready to load survey complete" and tab.count(css(".item")) == 21
+  expect reason(tab, :lowering_rope)
+    == "so nothing falls free: T1 greenhouse (north), fence stays up (east); T2 greenhouse (north)"
+
+  tab.reload()
+  expect place(tab) == "T2 Wires"
+  tab.click("Next: Access")
+  expect tab.is_visible("Back to the truck") and tab.is_checked("A side gate")
+}
+
+test "the notices name their trees, and wires shade only their own tree" {
+  tab = open_beech_and_apple()
+  answer(tab, "Access", ["Through the house"])
+  expect stamp(tab) == "Check access kit won't fit"
+  expect notices(tab) == ["The stump grinder is too wide for the way in (T2)."]
+
+  switch_to(tab, "T1")
+  answer(tab, "Wires", ["I can't be sure"])
+  switch_to(tab, "T2")
+  answer(tab, "Wires", ["Yes, there are wires", "Power", "To the west"])
+  expect stamp(tab) == "On hold overhead wires"
+  expect tab.texts(css(".hold")) == ["{hold_notice} Held by T1, T2."]
+  expect entry(tab, "West") == "May drop open lawn|Wires: do not cut open lawn"
+  expect reason(tab, :check_wires)
+    == "before anyone is sent: T1 doubt about wires; T2 overhead wires"
+  expect listed_jobs(tab, part: "td:has(.badge)")[0] == "On hold overhead wires"
 }
 
 test "a gap in the notes is saved as it was typed, and the sheet shows up to twenty blank lines" {

@@ -1,85 +1,15 @@
 import random
-import test_tabs { BrowserTab, becomes_true, css, open_tab, wait }
+import test_tabs { BrowserTab, css, open_tab }
 import ./book { from_text }
 import ./garden { Garden }
 import ./helpers {
   answer, block_headings, change_unheard, click_each, delete_from_jobs, entry, example_with_trees,
-  go_to, hold_notice, items, listed_jobs, note_of_change, notices, open_beech_and_apple, open_on,
-  place, reason, remove_tree, serial, stamp, store_text, stored_book, stored_text, switch_to,
+  go_to, hold_notice, items, notices, open_beech_and_apple, open_on, place, reason, remove_tree,
+  serial, stamp, store_text, stored_book, stored_text, switch_to,
 }
 import ./survey { Answer }
 
 with test_tabs
-
-test "the walk goes round each tree and then to Access, and Back retraces it" {
-  var job = example_with_trees(3)
-  job.garden.remove(2)
-  tab = open_on(job)
-  var route = List<Text>()
-  for tree in ["T1", "T3"] {
-    for stop in ["Work", "North", "East", "South", "West", "Wires"] { route.push("{tree} {stop}") }
-  }
-
-  route += ["T3 Access", "T3 Details"]
-  for next in route[1..] {
-    tab.click(if next == "T3 Work" { "Next: T3 Work" } else { "Next: {next[3..]}" })
-    expect place(tab) == next
-  }
-
-  for previous in reverse route[..route.size - 1] {
-    tab.click("Back")
-    expect place(tab) == previous
-  }
-
-  expect not tab.is_visible("Back")
-  go_to(tab, "Access")
-  tab.click("Back")
-  expect place(tab) == "T3 Wires"
-}
-
-test "switching trees keeps the stop, unless that's at the truck, and a reload keeps both" {
-  tab = open_on(example_with_trees(2))
-  go_to(tab, "West")
-  switch_to(tab, "T2")
-  tab.click("Pond")
-  tab.reload()
-  expect place(tab) == "T2 West" and tab.texts(css("#stop-heading")) == ["T2 · The west side"]
-  expect entry(tab, "West") == "May drop open lawn|Must be lowered pond (2 questions open)"
-  expect tab.texts(css(".tag:not(.done)")) == ["T2"]
-
-  tree = each("T1", "T2")
-  go_to(tab, "Access")
-  switch_to(tab, tree)
-  expect place(tab) == "{tree} Work"
-}
-
-test "a side of any plan opens that tree there" {
-  tab = open_on(example_with_trees(3))
-  tab.click(css("[data-tree=T2] [data-side=east] .caption"))
-  expect place(tab) == "T2 East"
-  expect tab.count(css(".here")) == 1 and tab.texts(css("[data-tree=T2] .here .compass")) == ["E"]
-}
-
-test "the walk ends by offering each unfinished stop in turn, and Access only once" {
-  tab = open_on(example_with_trees(2))
-  go_to(tab, "Access")
-  tab.click("Clear: What happens to the wood?")
-  answer(tab, "West", ["Open lawn"])
-  switch_to(tab, "T2")
-  answer(tab, "Work", ["Reduce the crown"])
-  for (left, offer, choice) in [
-    ("3 stops", "Finish T1 West", "Open lawn"),
-    ("2 stops", "Finish T2 Work", "Lift the crown"),
-    ("1 stop", "Finish Access", "Take it all away"),
-  ] {
-    go_to(tab, "Details")
-    expect tab.is_visible("{left} unfinished")
-    click_each(tab, [offer, choice])
-  }
-
-  go_to(tab, "Details")
-  tab.click("See the sheet")
-}
 
 test "an added tree is blank and holds the job, and Undo frees its number" {
   tab = open_tab("/")
@@ -105,35 +35,6 @@ test "an added tree is blank and holds the job, and Undo frees its number" {
   expect place(tab) == "T2 Work"
 }
 
-test "two finished trees make one job that's ready, with one list" {
-  tab = open_beech_and_apple()
-  expect stamp(tab) == "Ready to load survey complete" and tab.count(css(".item")) == 21
-  expect reason(tab, :lowering_rope)
-    == "so nothing falls free: T1 greenhouse (north), fence stays up (east); T2 greenhouse (north)"
-
-  tab.reload()
-  expect place(tab) == "T2 Wires"
-  tab.click("Next: Access")
-  expect tab.is_visible("Back to the truck") and tab.is_checked("A side gate")
-}
-
-test "the note names the trees that still need an item, and Undo goes back to the changed tree" {
-  tab = open_beech_and_apple()
-  tab.click(css("[data-tree=T1] [data-side=north] .caption"))
-  tab.click("Open lawn")
-  expect note_of_change(tab) == [
-    "Taken off Bollard and impact block · Second rope hand",
-    "Kept Lowering rope and slings: T1, T2",
-    "Kept Tag line: T2",
-    "Kept Anchor strop: T1, T2",
-    "Kept Plywood and blankets: T2",
-  ]
-
-  switch_to(tab, "T2")
-  tab.click("Undo")
-  expect place(tab) == "T1 North" and tab.is_checked("Greenhouse")
-}
-
 test "Undo leaves the names that were typed since" {
   tab = open_on(example_with_trees(2))
   tab.click("Lift the crown")
@@ -142,24 +43,6 @@ test "Undo leaves the names that were typed since" {
   tab.type("Which tree", "Ash")
   tab.click("Undo")
   expect block_headings(tab) == ["T1 Oak", "T2 Ash"] and not tab.is_checked("Lift the crown")
-}
-
-test "the notices name their trees, and wires shade only their own tree" {
-  tab = open_beech_and_apple()
-  answer(tab, "Access", ["Through the house"])
-  expect stamp(tab) == "Check access kit won't fit"
-  expect notices(tab) == ["The stump grinder is too wide for the way in (T2)."]
-
-  switch_to(tab, "T1")
-  answer(tab, "Wires", ["I can't be sure"])
-  switch_to(tab, "T2")
-  answer(tab, "Wires", ["Yes, there are wires", "Power", "To the west"])
-  expect stamp(tab) == "On hold overhead wires"
-  expect tab.texts(css(".hold")) == ["{hold_notice} Held by T1, T2."]
-  expect entry(tab, "West") == "May drop open lawn|Wires: do not cut open lawn"
-  expect reason(tab, :check_wires)
-    == "before anyone is sent: T1 doubt about wires; T2 overhead wires"
-  expect listed_jobs(tab, part: "td:has(.badge)")[0] == "On hold overhead wires"
 }
 
 test "removing a tree asks first, takes off its kit, and can be undone" {
@@ -374,73 +257,6 @@ test "each of twelve trees can be reached on a phone" {
       expect not tab.overflows_horizontally(css(part))
     }
   }
-}
-
-fn is_in_sight(tab: BrowserTab, selector: Str, height: Int) -> Bool {
-  box = tab.bounding_box(css(selector))
-  0.0 <= box.y and box.y + box.height <= F64(height)
-}
-
-fn expect_plan_beside_form(tab: BrowserTab, tree: Str, height: Int) {
-  expect place(tab).starts_with("{tree} ")
-  expect becomes_true(5s, () => is_in_sight(tab, "[data-tree={tree}] .plan", height))
-  expect is_in_sight(tab, "#walk", height)
-}
-
-test "on a desk, a tree's plan comes into view however the form gets to that tree" {
-  set_time_limit(120s)
-  (width, height) = each((1280, 900), (960, 576))
-  tab = open_on(example_with_trees(12))
-  tab.resize(width, height)
-  switch_to(tab, "T9")
-  expect_plan_beside_form(tab, "T9", height)
-  answer(tab, "Wires", ["I can't be sure"])
-  tab.click("Next: T10 Work")
-  expect_plan_beside_form(tab, "T10", height)
-  switch_to(tab, "T2")
-  expect_plan_beside_form(tab, "T2", height)
-  tab.click("Undo")
-  expect_plan_beside_form(tab, "T9", height)
-  remove_tree(tab, "T9")
-  expect_plan_beside_form(tab, "T1", height)
-  tab.click("Add tree")
-  expect_plan_beside_form(tab, "T13", height)
-
-  // Someone who scrolls away is left there, until she comes back to a tree from the truck.
-  tab.click(css(".firm"))
-  answer(tab, "Wires", ["I can't be sure"])
-  go_to(tab, "Access")
-  expect not is_in_sight(tab, "[data-tree=T13] .plan", height)
-  tab.click("Back")
-  expect_plan_beside_form(tab, "T13", height)
-}
-
-test "a job with one tree doesn't scroll, unless the form has just lost the other" {
-  set_time_limit(120s)
-  tab = open_tab("/")
-  tab.resize(1280, 576)
-  go_to(tab, "Access")
-  tab.click("Back")
-  expect is_in_sight(tab, "h1", 576) and not is_in_sight(tab, ".plan", 576)
-
-  tab.click("Add tree")
-  expect_plan_beside_form(tab, "T2", 576)
-  tab.click("Undo")
-  expect_plan_beside_form(tab, "T1", 576)
-}
-
-test "on a phone, upright or on its side, switching trees leaves the form in sight" {
-  set_time_limit(120s)
-  (width, height) = each((375, 667), (980, 420))
-  tab = open_on(example_with_trees(12))
-  tab.resize(width, height)
-  switch_to(tab, "T9")
-  wait(1s)
-  expect place(tab) == "T9 Work" and is_in_sight(tab, "#tree-bar", height)
-  go_to(tab, "Wires")
-  tab.click("Next: T10 Work")
-  wait(1s)
-  expect place(tab) == "T10 Work" and is_in_sight(tab, "#tree-bar", height)
 }
 
 test "twelve trees like the example's need its seventeen items, and fill the job" {

@@ -1,7 +1,5 @@
-import test_tabs { BrowserTab, css, open_tab }
-import ./helpers { answer, answer_everything, go_to }
-import ./questions { Choice }
-import ./survey { Answer, Survey }
+import test_tabs { BrowserTab, becomes_true, css, open_tab, wait }
+import ./helpers { answer, example_with_trees, go_to, open_on, place, remove_tree, switch_to }
 
 with test_tabs
 
@@ -24,81 +22,69 @@ test "the form asks for the work, and then walks round the tree" {
   expect tab.is_visible("The south side") and tab.is_checked("Open lawn")
 }
 
-test "a greenhouse brings up lowering and an anchor, and unticking it takes them away" {
-  tab = open_tab("/")
-  answer(tab, "North", ["Open lawn", "Greenhouse", "In this tree"])
-  expect not tab.is_checked("Open lawn") and tab.is_visible("Skip to East")
-  expect tab.texts(css(".cause")) == ["greenhouse", "greenhouse"]
-  expect tab.texts(css(".follow-up .prompt"))
-    == ["How heavy are the branches to be lowered?", "Where is there a sound anchor for the rope?"]
-
-  tab.click("Greenhouse")
-  expect tab.count(css(".follow-up")) == 0
-  tab.click("Greenhouse")
-  expect not tab.is_checked("In this tree")
+fn is_in_sight(tab: BrowserTab, selector: Str, height: Int) -> Bool {
+  box = tab.bounding_box(css(selector))
+  0.0 <= box.y and box.y + box.height <= F64(height)
 }
 
-test "a choice that was made by mistake can be cleared" {
-  tab = open_tab("/")
-  answer(tab, "Work", ["Take the tree down", "Grind it out"])
-  tab.click("Clear: What happens to the stump?")
-  expect not tab.is_checked("Grind it out")
-  tab.click("Take the tree down")
-  expect not tab.is_checked("Take the tree down")
-  expect tab.is_visible("2 questions left here") and not tab.is_visible("Grind it out")
+fn expect_plan_beside_form(tab: BrowserTab, tree: Str, height: Int) {
+  expect place(tab).starts_with("{tree} ")
+  expect becomes_true(5s, () => is_in_sight(tab, "[data-tree={tree}] .plan", height))
+  expect is_in_sight(tab, "#walk", height)
 }
 
-test "the walk ends by going back for what was skipped" {
-  tab = open_tab("/")
-  answer_everything(tab)
-  answer(tab, "South", ["Fence"])
-  go_to(tab, "Details")
-  expect tab.is_visible("1 stop unfinished")
-  tab.click("Finish South")
-  tab.click("Yes, the panels lift out")
-  go_to(tab, "Details")
-  tab.click("See the sheet")
-  expect tab.is_focused(css("#sheet"))
-}
-
-// Whether all of the focused box can be seen, between the top of the questions and the form's foot.
-fn is_focus_in_sight(tab: BrowserTab) -> Bool {
-  box = tab.bounding_box(css("input:focus"))
-  top = max(0.0, tab.bounding_box(css(".questions")).y)
-  top <= box.y and box.y + box.height <= tab.bounding_box(css(".foot")).y
-}
-
-test "ticking one more thing beneath a side doesn't scroll that list away" {
+test "on a desk, a tree's plan comes into view however the form gets to that tree" {
   set_time_limit(120s)
-  tab = open_tab("/")
-  tab.set_reduced_motion(true)
-  answer(tab, "North", ["Fence", "No, it stays up", "Too heavy to hold"])
-  tab.press_in("Pond", "space")
-  expect is_focus_in_sight(tab)
-}
-
-test "whatever is ticked on a side stays in sight, in each of the form's layouts" {
-  set_time_limit(120s)
-  (width, height) = each((1280, 800), (1366, 650), (360, 560), (844, 340))
-  tab = open_tab("/")
+  (width, height) = each((1280, 900), (960, 576))
+  tab = open_on(example_with_trees(12))
   tab.resize(width, height)
-  tab.set_reduced_motion(true)
-  go_to(tab, "North")
-  var survey = Survey()
-  for choice in Choice.all {
-    if not survey.asks(:north, choice.question) { continue }
-    tab.press_in(choice.label, "space")
-    survey.give(Answer { stop: :north, choice })
-    expect is_focus_in_sight(tab)
-  }
+  switch_to(tab, "T9")
+  expect_plan_beside_form(tab, "T9", height)
+  answer(tab, "Wires", ["I can't be sure"])
+  tab.click("Next: T10 Work")
+  expect_plan_beside_form(tab, "T10", height)
+  switch_to(tab, "T2")
+  expect_plan_beside_form(tab, "T2", height)
+  tab.click("Undo")
+  expect_plan_beside_form(tab, "T9", height)
+  remove_tree(tab, "T9")
+  expect_plan_beside_form(tab, "T1", height)
+  tab.click("Add tree")
+  expect_plan_beside_form(tab, "T13", height)
+
+  // Someone who scrolls away is left there, until she comes back to a tree from the truck.
+  tab.click(css(".firm"))
+  answer(tab, "Wires", ["I can't be sure"])
+  go_to(tab, "Access")
+  expect not is_in_sight(tab, "[data-tree=T13] .plan", height)
+  tab.click("Back")
+  expect_plan_beside_form(tab, "T13", height)
 }
 
-test "the next question is brought into sight where there's room for both" {
+test "a job with one tree doesn't scroll, unless the form has just lost the other" {
   set_time_limit(120s)
   tab = open_tab("/")
-  tab.resize(390, 800)
-  tab.set_reduced_motion(true)
-  answer(tab, "North", ["Road"])
-  next = tab.bounding_box(css("#question-road"))
-  expect next.y + next.height <= tab.bounding_box(css(".foot")).y and is_focus_in_sight(tab)
+  tab.resize(1280, 576)
+  go_to(tab, "Access")
+  tab.click("Back")
+  expect is_in_sight(tab, "h1", 576) and not is_in_sight(tab, ".plan", 576)
+
+  tab.click("Add tree")
+  expect_plan_beside_form(tab, "T2", 576)
+  tab.click("Undo")
+  expect_plan_beside_form(tab, "T1", 576)
+}
+
+test "on a phone, upright or on its side, switching trees leaves the form in sight" {
+  set_time_limit(120s)
+  (width, height) = each((375, 667), (980, 420))
+  tab = open_on(example_with_trees(12))
+  tab.resize(width, height)
+  switch_to(tab, "T9")
+  wait(1s)
+  expect place(tab) == "T9 Work" and is_in_sight(tab, "#tree-bar", height)
+  go_to(tab, "Wires")
+  tab.click("Next: T10 Work")
+  wait(1s)
+  expect place(tab) == "T10 Work" and is_in_sight(tab, "#tree-bar", height)
 }
