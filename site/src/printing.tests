@@ -1,11 +1,96 @@
 import test_tabs { BrowserTab, css, open_tab }
 import ./helpers {
-  answer, block_headings, delete_from_jobs, entry, example_with_trees, hold_notice, items, notices,
-  open_beech_and_apple, open_from_jobs, open_on, place, reason, remove_tree, stamp, store_text,
-  stored_text, switch_to, write_notes,
+  answer, block_headings, click_each, delete_from_jobs, entry, example_with_trees, go_to,
+  hold_notice, items, notices, open_beech_and_apple, open_from_jobs, open_on, place, reason,
+  remove_tree, stamp, store_text, stored_text, switch_to, write_notes,
 }
+import ./verdicts { Stamp }
 
 with test_tabs
+
+// The whole sheet.
+
+// This is A4 inside its margins, in pixels.
+const paper_width = 718
+const paper_height = 1046
+
+test "the example prints as the sheet alone, on one side of A4" {
+  set_time_limit(120s)
+  tab = open_tab("/")
+  tab.resize(paper_width, paper_height)
+  tab.click("Lift the crown")
+  tab.click("Example")
+  expect tab.is_visible(css("#walk")) and tab.is_visible("Print") and tab.is_visible(css(".toast"))
+
+  tab.set_printing(true)
+  expect not (tab.is_visible(css("#walk"))
+    or tab.is_visible("Print")
+    or tab.is_visible(css(".toast")))
+  expect tab.is_visible(css(".stamp")) and tab.bounding_box(css("main")).height < F64(paper_height)
+}
+
+// Changes the example so that it gets the stamp, and returns the notices that it should then have.
+fn earn(tab: BrowserTab, wanted: Stamp) -> List<Text> {
+  match wanted {
+    :wires => answer(tab, "Wires", ["Yes, there are wires", "Power", "To the east"])
+    :doubt => answer(tab, "Wires", ["I can't be sure"])
+    :unchecked => {
+      go_to(tab, "Wires")
+      tab.click(css(".clear"))
+    }
+    :stuck => answer(tab, "North", ["Nothing I'd trust", "A platform, in small pieces"])
+    :unfinished => answer(tab, "West", ["Open lawn"])
+    :ready => {}
+  }
+
+  match wanted {
+    :wires | :doubt | :unchecked => [hold_notice]
+    :stuck => ["The tracked platform is too wide for the way in."]
+    :unfinished | :ready => []
+  }
+}
+
+test "every word of the sheet is printed, whatever its stamp" {
+  set_time_limit(120s)
+  wanted = each(Stamp.all)
+  tab = open_tab("/")
+  tab.click("Example")
+  its_notices = earn(tab, wanted)
+  on_screen = tab.texts(css("#sheet"))
+
+  tab.resize(paper_width, paper_height)
+  tab.set_printing(true)
+  expect tab.texts(css("#sheet")) == on_screen
+  expect stamp(tab) == "{wanted.title} {wanted.detail}"
+  expect notices(tab) == its_notices
+  expect tab.texts(css("[data-item=plywood]"))
+    == ["Plywood and blankets to cover the glass: greenhouse (north)"]
+  expect tab.bounding_boxes(css(".plan .quarter")).size == 4
+  expect tab.is_visible(css(".plan .wires")) == (wanted == :wires)
+}
+
+test "the sheet is printed even while the page is asking whether to delete a job" {
+  set_time_limit(120s)
+  tab = open_tab("/")
+  click_each(tab, ["Example", "Jobs", "Delete No. 0001"])
+  expect tab.is_visible("Delete job No. 0001?")
+  tab.set_printing(true)
+  expect tab.is_visible(css("#sheet")) and not tab.is_visible("Delete job No. 0001?")
+}
+
+test "the paper has the sheet and nothing else, whatever is open or has gone wrong" {
+  set_time_limit(120s)
+  dialogs = each(0..=2)
+  tab = open_tab("/")
+  tab.set_storage_full(each(false, true))
+  click_each(tab, ["Over 15m", "Example"])
+  click_each(tab, ["Jobs", "Delete No. 0001"][..dialogs])
+  on_sheet = tab.texts(css("#sheet"))
+  tab.set_printing(true)
+  expect tab.texts(css("body")) == on_sheet
+}
+
+// A climber's copy.
 
 // Presses the button, and leaves the tab showing what goes on paper.
 fn print_by(tab: BrowserTab, button: Str) {
