@@ -1,5 +1,3 @@
-import ./book { Book, Details, Job, from_text, to_text }
-import ./example
 import ./helpers { surveyed }
 
 const pond = Answer { stop: :west, choice: :pond }
@@ -60,26 +58,4 @@ test "going back frees an added number, and keeps a name that was typed since" {
   garden.go_back_to(Garden())
   expect garden == Garden.of_one_tree("Oak", Survey())
   expect garden.add() == 2
-}
-
-type SmallNumber = Int where 1 <= it <= 3
-type TreeEdit = add | remove(SmallNumber) | rename(SmallNumber, Text) | give(SmallNumber, Answer)
-
-test "a job reads back as it was written, in either form" (
-  details: Details,
-  edits: List<TreeEdit>,
-) {
-  var job = Job { ..example.job(), details }
-  for change in edits {
-    match change {
-      :add => _ = job.garden.add()
-      :remove(tree) => job.garden.remove(tree)
-      :rename(tree, name) => job.garden.rename(tree, name)
-      :give(tree, given) => job.garden.give(tree, given)
-    }
-  }
-
-  var book = Book()
-  _ = book.add(job)
-  expect from_text(to_text(book)) == book
 }

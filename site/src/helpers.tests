@@ -49,6 +49,27 @@ pub fn open_on(job: Job) -> BrowserTab {
   open_tab("/")
 }
 
+const gardens = [("Ash", "Pond"), ("Birch", "Fence"), ("Cedar", "Road")]
+
+// Saves three jobs, each with a customer and an answer, and leaves the third open.
+pub fn open_three_jobs() -> BrowserTab {
+  tab = open_tab("/")
+  for i, (customer, thing) in gardens {
+    if i > 0 { tab.click("New job") }
+    answer(tab, "East", [thing])
+    go_to(tab, "Details")
+    tab.type("Customer's name", customer)
+  }
+
+  // If filling in one job had wiped another, the tests would compare blanks with blanks.
+  for i, (customer, thing) in gardens {
+    text = stored_jobs(tab).get(i + 1) else panic("a job wasn't saved")
+    for part in ["2027-03-01", customer, thing.lower_ascii()] { expect text.contains(part) }
+  }
+
+  tab
+}
+
 // The example, and an apple as T2 that's coming down. The form is left at T2's Wires.
 pub fn open_beech_and_apple() -> BrowserTab {
   tab = open_tab("/")
@@ -178,3 +199,13 @@ pub fn change_unheard(tab: BrowserTab, make_change: pure fn(edit Garden)) -> Tex
   store_text(tab, text, is_heard: false)
   text
 }
+
+// Stores the text in place of a job's.
+pub fn overwrite(tab: BrowserTab, number: Int, text: Str) {
+  job = stored_jobs(tab).get(number) else panic("there's no such job")
+  store_text(tab, stored_text(tab).replace(job, text))
+}
+
+// A damaged job: it has an answer to a question that isn't asked.
+pub const stray_crane =
+  `{"details":{"customer":"Cedar"},"survey":{"answers":[{"stop":"north","choice":"crane"}]}}`

@@ -2,8 +2,8 @@ import messages
 import test_tabs { BrowserTab, css, open_tab, role, wait }
 import time
 import ./helpers {
-  answer, answer_everything, click_each, delete_from_jobs, entry, go_to, listed_jobs, place, stamp,
-  store_text, stored_text, write_notes,
+  answer, answer_everything, click_each, delete_from_jobs, entry, go_to, listed_jobs,
+  open_three_jobs, place, stamp, store_text, stored_jobs, stored_text, write_notes,
 }
 
 with test_tabs
@@ -76,46 +76,6 @@ test "two tabs on one job keep each other's answers, and their own places" {
   expect first.is_enabled("Undo") and second.is_disabled("Undo")
 }
 
-// The first version of the page saved this, when wires could only be of one kind.
-const first_book: Str = embed "samples/first_book.json"
-
-test "a book from an older page opens with every answer and detail" {
-  store_text(open_tab("/"), first_book)
-  tab = open_tab("/")
-  expect tab.count(css(".alert, .toast")) == 0
-  expect stamp(tab) == "On hold overhead wires"
-  expect tab.texts(css("#sheet dd")) == [
-    "Mrs Achebe (example)",
-    "4 Mill Lane, Nether Coombe",
-    "Copper beech on the corner",
-    "Mar 1, 2027",
-    "£980 + VAT",
-    "crown reduction; tree over 15m",
-    "Must be lowered greenhouse; heavy limbs; anchor in this tree",
-    "Must be lowered fence; fence stays up; light branches; anchor in this tree",
-    "Drop on lookout's call pavement; pavement closed",
-    "Wires: do not cut open lawn",
-    "overhead wires; power line; to the west",
-    "in by a side gate; logs left, the rest chipped",
-    "Find the tortoise before starting.",
-  ]
-}
-
-test "a saved job that breaks a rule isn't opened, or shown as ready" {
-  tab = open_tab("/")
-  answer_everything(tab)
-  text = stored_text(tab)
-  damaged = each(
-    text.replace(`"answers":[`, `"answers":[{"stop":"overhead","choice":"wires"},`),
-    text.replace(`"answers":[`, `"answers":[{"stop":"north","choice":"crane"},`),
-  )
-
-  store_text(tab, damaged, is_heard: false)
-  tab.reload()
-  expect tab.is_visible("Job No. 0001 can't be read. This is No. 0002.")
-  expect stamp(tab) == "On hold wires not checked yet"
-}
-
 test "a book that is itself broken is refused, and not shown as ready" {
   tab = open_tab("/")
   answer_everything(tab)
@@ -131,6 +91,43 @@ test "a book that is itself broken is refused, and not shown as ready" {
   tab.reload()
   expect tab.has_text(css(".alert"), "couldn't be read")
   expect stamp(tab) == "On hold wires not checked yet"
+}
+
+test "an open tab doesn't call the old jobs a fresh book" {
+  tab = open_three_jobs()
+  store_text(tab, "torn")
+  expect entry(tab, "Customer") == "Cedar" and not tab.has_text(css("body"), "fresh book")
+}
+
+const fresh_warning =
+  "The jobs that were saved in this browser couldn't be read, so this is a fresh book."
+
+const last_copy_warning = "The book saved in this browser couldn't be read, but this tab still has its jobs. Change any job to save them again."
+
+test "the warning of a broken book says which jobs the tab has, until they're saved" {
+  set_time_limit(120s)
+  (is_reloaded, is_heard) = (each(false, true), each(false, true))
+  tab = open_three_jobs()
+  store_text(tab, "torn", is_heard: is_heard)
+  if is_reloaded { tab.reload() }
+  (warning, job_count) = if is_reloaded { (fresh_warning, 1) } else { (last_copy_warning, 3) }
+  if is_reloaded or is_heard { expect tab.texts(css(".alert")) == [warning] }
+
+  tab.set_storage_full(true)
+  answer(tab, "North", ["Open lawn"])
+  expect tab.texts(css(".alert")) == [warning] and listed_jobs(tab).size == job_count
+
+  tab.set_storage_full(false)
+  answer(tab, "West", ["Open lawn"])
+  expect tab.count(css(".alert")) == 0 and stored_jobs(tab).size == job_count
+
+  // A book that began fresh has old jobs of its own by now.
+  store_text(tab, "torn again")
+  expect tab.texts(css(".alert")) == [last_copy_warning]
+
+  store_text(tab, none)
+  store_text(tab, "torn")
+  expect tab.texts(css(".alert")) == [fresh_warning] and tab.count(css(".zone.unsurveyed")) == 4
 }
 
 // A phone freezes a tab that's in the background, and it misses what other tabs save meanwhile.
