@@ -37,7 +37,7 @@ claim never uses Storage.set except [
   pad.save_new_job,
   pad.delete_job,
   pad.save_again,
-  pad.save_number,
+  pad.save_job_number,
   pad.save_newest_seen,
   pad.save_place,
 ]
@@ -66,7 +66,7 @@ view Page() {
     <main>
       <Walk/>
       <Sheet
-        number={pad.number}
+        job_number={pad.job_number}
         job={pad.job}
         here={pad.place}
         on.visit={walk.show(value)}
@@ -74,8 +74,10 @@ view Page() {
       />
     </main>
     // This is only seen on paper, so the screen keeps its place while a tree's page is printed.
-    if printing.waiting_tree is some(tree) {
-      <div class="climbers-copy"><Sheet number={pad.number} job={pad.job} only={tree}/></div>
+    if printing.waiting_tree_number is some(tree_number) {
+      <div class="climbers-copy">
+        <Sheet job_number={pad.job_number} job={pad.job} only={tree_number}/>
+      </div>
     }
     <Shadings/>
     <dialog.ConfirmDialog/>

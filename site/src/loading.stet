@@ -4,7 +4,7 @@ import ./kit { Item, calls_for }
 import ./survey { Answer, Survey }
 
 // An answer, and the number of the tree that it's about. One from Access has no tree.
-pub data Reason { tree: Int?, answer: Answer }
+pub data Reason { tree_number: Int?, answer: Answer }
 
 // `reasons` has every answer that calls for the item, in the order of the walk.
 pub data Line { key item: Item, reasons: List<Reason> }
@@ -16,9 +16,12 @@ pub fn needs(survey: Survey, item: Item) -> Bool {
 pub fn is_needed(garden: Garden, item: Item) -> Bool {
   claim result == (any it: Reason { is_given(garden, it) and calls_for(it.answer.choice, item) })
 
-  prove every answer in garden.access.answers { is_given(garden, Reason { tree: none, answer }) }
+  prove every answer in garden.access.answers {
+    is_given(garden, Reason { tree_number: none, answer })
+  }
+
   prove every number, tree in garden.trees {
-    every answer in tree.survey.answers { is_given(garden, Reason { tree: number, answer }) }
+    every answer in tree.survey.answers { is_given(garden, Reason { tree_number: number, answer }) }
   }
 
   needs(garden.access, item) or garden.trees.any((_, tree) => needs(tree.survey, item))
@@ -33,19 +36,21 @@ pub fn trees_that_need(garden: Garden, item: Item) -> List<Int> {
 }
 
 fn is_given(garden: Garden, reason: Reason) -> Bool {
-  number = reason.tree else return garden.access.answers.has(reason.answer)
+  number = reason.tree_number else return garden.access.answers.has(reason.answer)
   garden.trees.get(number) is some(tree) and tree.survey.answers.has(reason.answer)
 }
 
-fn reasons_in(survey: Survey, tree: Int?, item: Item) -> List<Reason> {
+fn reasons_in(survey: Survey, tree_number: Int?, item: Item) -> List<Reason> {
   claim every it: Reason {
     result.has(it)
-      == (it.tree == tree and survey.answers.has(it.answer) and calls_for(it.answer.choice, item))
+      == (it.tree_number == tree_number
+        and survey.answers.has(it.answer)
+        and calls_for(it.answer.choice, item))
   }
 
   var answers = survey.answers.filter(answer => calls_for(answer.choice, item))
   answers.sort_by(answer => (Int(answer.stop), Int(answer.choice)))
-  answers.map(answer => Reason { tree, answer })
+  answers.map(answer => Reason { tree_number, answer })
 }
 
 pub fn reasons_for(garden: Garden, item: Item) -> List<Reason> {
@@ -58,8 +63,8 @@ pub fn reasons_for(garden: Garden, item: Item) -> List<Reason> {
   for done, number in numbers {
     invariant every it: Reason {
       reasons.has(it)
-        == (it.tree is some(tree)
-          and numbers[..done].has(tree)
+        == (it.tree_number is some(tree_number)
+          and numbers[..done].has(tree_number)
           and is_given(garden, it)
           and calls_for(it.answer.choice, item))
     }
@@ -97,9 +102,9 @@ pub fn list(garden: Garden) -> List<Line> {
   lines
 }
 
-// `reasons` has those that the item had before and still has. `trees` has every tree that needs it
-// now, even one that has just swapped its reason for another.
-pub data Kept { key item: Item, reasons: List<Reason>, trees: List<Int> }
+// `reasons` has those that the item had before and still has. `tree_numbers` has every tree that
+// needs it now, even one that has just swapped its reason for another.
+pub data Kept { key item: Item, reasons: List<Reason>, tree_numbers: List<Int> }
 
 // What a change did to the list. `kept` has the items that lost one reason and stayed for another
 // that they already had.
@@ -126,7 +131,7 @@ pub fn difference(before: Garden, after: Garden) -> Difference {
     }
   }
 
-  claim every line in result.kept { line.trees == trees_that_need(after, line.item) }
+  claim every line in result.kept { line.tree_numbers == trees_that_need(after, line.item) }
 
   // Each list is in the order of the loading list, so it names nothing twice.
   claim is_in_order(result.added) and is_in_order(result.removed)
@@ -157,7 +162,7 @@ pub fn difference(before: Garden, after: Garden) -> Difference {
     } else if not is_needed(after, item) {
       found.removed.push(item)
     } else if 0 < remaining.size < earlier.size {
-      found.kept.push(Kept { item, reasons: remaining, trees: trees_that_need(after, item) })
+      found.kept.push(Kept { item, reasons: remaining, tree_numbers: trees_that_need(after, item) })
     }
   }
 

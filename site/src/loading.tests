@@ -25,11 +25,11 @@ test "clearing one side removes its kit, and keeps what another side needs" {
   var after = copy before
   after.give(1, Answer { stop: :north, choice: :lawn })
 
-  fence = Reason { tree: 1, answer: Answer { stop: :east, choice: :fence_stays } }
+  fence = Reason { tree_number: 1, answer: Answer { stop: :east, choice: :fence_stays } }
   expect items(after) == [:lowering_rope, :pulley]
   expect difference(before, after) == Difference {
     removed: [:tag_line, :bollard, :plywood, :rope_hand],
-    kept: [Kept { item: :lowering_rope, reasons: [fence], trees: [1] }],
+    kept: [Kept { item: :lowering_rope, reasons: [fence], tree_numbers: [1] }],
   }
 }
 
@@ -57,5 +57,6 @@ test "a tree that swaps one anchor for another is still among those that need th
   for choice in [Choice.shed, :own_anchor] { before.give(2, Answer { stop: :east, choice }) }
   var after = copy before
   after.give(1, Answer { stop: :north, choice: :nearby_anchor })
-  expect difference(before, after).kept.map(it => (it.item, it.trees)) == [(:anchor_strop, [1, 2])]
+  expect difference(before, after).kept.map(it => (it.item, it.tree_numbers))
+    == [(:anchor_strop, [1, 2])]
 }

@@ -16,7 +16,7 @@ pub view News(difference: Difference, is_numbered: Bool) {
         }
         for line in difference.kept {
           why = if is_numbered {
-            wording.tags(line.trees)
+            wording.tags(line.tree_numbers)
           } else {
             wording.reasons(line.reasons, false)
           }

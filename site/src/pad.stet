@@ -24,8 +24,8 @@ live saved = storage.slot(
 )
 
 // Each tab keeps its own place, and comes back to it after a reload.
-live saved_number = storage.slot<Int?>("open-job", none, area: :session)
-live saved_tree = storage.slot<Int?>("open-tree", none, area: :session)
+live saved_job_number = storage.slot<Int?>("open-job", none, area: :session)
+live saved_tree_number = storage.slot<Int?>("open-tree", none, area: :session)
 live saved_stop = storage.slot("stop", Stop.work, area: :session)
 live saved_newest_seen = storage.slot<Int?>("newest-seen", none, area: :session)
 
@@ -41,27 +41,31 @@ pub live damaged_numbers = @saved.value.damaged.keys()
 
 live newest = @saved.value.newest()
 
-pub live number = if @saved_number.value is some(held) and @jobs.has(held) { held } else { @newest }
+pub live job_number = if @saved_job_number.value is some(held) and @jobs.has(held) {
+  held
+} else {
+  @newest
+}
 
 // The surveyor knows of the jobs up to this one. It comes down if the book loses its latest jobs,
 // since a crash or a failed save may bring their numbers round again.
 live newest_seen = min(@saved_newest_seen.value else @newest, @newest)
-live later_job: Int? = if @newest > max(@newest_seen, @number) { @newest } else { none }
+live later_job: Int? = if @newest > max(@newest_seen, @job_number) { @newest } else { none }
 
-pub live job: Job = @jobs.get(@number) else panic("the open job is in the book")
+pub live job: Job = @jobs.get(@job_number) else panic("the open job is in the book")
 pub live garden = @job.garden
 pub live is_numbered = wording.is_numbered(@garden)
-live first_tree = @garden.numbers()[0]
+live first_tree_number = @garden.numbers()[0]
 
-pub live tree_number = if @saved_tree.value is some(held) and @garden.trees.has(held) {
+pub live tree_number = if @saved_tree_number.value is some(held) and @garden.trees.has(held) {
   held
 } else {
-  @first_tree
+  @first_tree_number
 }
 
 pub live tree: Tree = @garden.trees[@tree_number]
 pub live stop = @saved_stop.value
-pub live place = Place { tree: @tree_number, stop: @stop }
+pub live place = Place { tree_number: @tree_number, stop: @stop }
 pub live current: Survey = @garden.survey_at(@tree_number, @stop)
 
 // Undo goes back to the place where the change was made, so that it never happens out of sight.
@@ -73,24 +77,24 @@ pub var last_difference = Difference {}
 // These seven are all that may write to storage, as app.stet claims, so keep each to one purpose.
 // The first takes no number, so that its callers can't reach another job.
 fn save_open_job<R: Owned>(make_change: pure fn(edit Job) -> R) -> ignorable R? {
-  open = @number
+  open = @job_number
   @saved.change(book => book.change(open, make_change))
 }
 
 fn save_new_job(fresh: Job, own: Int?) -> Int { @saved.change(book => book.start(fresh, own)) }
 
-pub fn delete_job(chosen: Int) { @saved.change(book => book.remove(chosen)) }
+pub fn delete_job(job_number: Int) { @saved.change(book => book.remove(job_number)) }
 
 fn save_again() {
   @saved.change(_ => {})
 }
 
-fn save_number(open: Int) { @saved_number.set(open) }
+fn save_job_number(open: Int) { @saved_job_number.set(open) }
 
 fn save_newest_seen(seen: Int) { @saved_newest_seen.set(seen) }
 
 fn save_place(next: Place) {
-  @saved_tree.set(next.tree)
+  @saved_tree_number.set(next.tree_number)
   @saved_stop.set(next.stop)
 }
 
@@ -120,25 +124,31 @@ pub fn add_tree() -> Int? {
 }
 
 // Another tab may have deleted the job, or changed its trees, while the surveyor was being asked.
-pub fn remove_tree(job_number: Int, chosen: Int, seen: Tree) {
-  if job_number != @number { return }
-  if @garden.has_changed(chosen, seen) { return say_not_removed(chosen) }
-  if not @garden.can_remove(chosen) { return }
-  @history.record((@place.at_tree(chosen), @garden))
-  save_with_note(it => it.garden.remove_as_seen(chosen, seen))
+pub fn remove_tree(job_number: Int, tree_number: Int, seen: Tree) {
+  if job_number != @job_number { return }
+  if @garden.has_changed(tree_number, seen) { return say_not_removed(tree_number) }
+  if not @garden.can_remove(tree_number) { return }
+  @history.record((@place.at_tree(tree_number), @garden))
+  save_with_note(it => it.garden.remove_as_seen(tree_number, seen))
 
   // A tab that was frozen only hears of the change as it saves.
-  if job_number == @number and @garden.has_changed(chosen, seen) { return say_not_removed(chosen) }
+  if job_number == @job_number and @garden.has_changed(tree_number, seen) {
+    return say_not_removed(tree_number)
+  }
+
   go_to_first_tree()
 }
 
-fn say_not_removed(chosen: Int) {
-  toasts.show("{wording.tag(chosen)} has changed, so it wasn't removed.")
+fn say_not_removed(tree_number: Int) {
+  toasts.show("{wording.tag(tree_number)} has changed, so it wasn't removed.")
 }
 
 // Staying at the same side would invite a tick that was meant for the tree which has gone.
 fn go_to_first_tree() {
-  save_place(Place { tree: @first_tree, stop: if @stop.is_at_tree() { :work } else { @stop } })
+  save_place(Place {
+    tree_number: @first_tree_number,
+    stop: if @stop.is_at_tree() { :work } else { @stop },
+  })
 }
 
 pub fn undo_change() {
@@ -172,11 +182,11 @@ pub fn change_details(make_change: pure fn(edit Details)) {
   save_open_job(it => make_change(edit it.details))
 }
 
-pub fn open_job(chosen: Int) {
-  save_number(chosen)
+pub fn open_job(job_number: Int) {
+  save_job_number(job_number)
   save_newest_seen(@newest)
   forget_changes()
-  walk_to(Place { tree: @first_tree, stop: :work })
+  walk_to(Place { tree_number: @first_tree_number, stop: :work })
 }
 
 var last_started: Int? = none
@@ -184,9 +194,9 @@ var last_started: Int? = none
 pub fn start_job(fresh: Job) {
   started = save_new_job(fresh, @last_started)
   @last_started = started
-  is_put_away = started != @number and @job != Job() and not @saved.has_failed
+  is_put_away = started != @job_number and @job != Job() and not @saved.has_failed
   if is_put_away {
-    toasts.show("Job {wording.serial(@number)} is saved under Jobs.")
+    toasts.show("Job {wording.serial(@job_number)} is saved under Jobs.")
   }
 
   open_job(started)
@@ -205,7 +215,7 @@ task save_when_possible {
   loop {
     await sleep(5s)
     save_again()
-    save_number(@number)
+    save_job_number(@job_number)
     save_newest_seen(@newest_seen)
     save_place(@place)
   }
@@ -238,21 +248,21 @@ task offer_later_job {
 
 // A tab holds on to its job and its tree while other tabs add more, and says so if it has to leave.
 task hold_place {
-  restart on @number, @tree_number, @saved_tree.value
+  restart on @job_number, @tree_number, @saved_tree_number.value
 
-  if @saved_number.value != @number { settle_on_job() }
-  if @saved_tree.value != @tree_number { settle_on_tree() }
+  if @saved_job_number.value != @job_number { settle_on_job() }
+  if @saved_tree_number.value != @tree_number { settle_on_tree() }
 }
 
 fn settle_on_job() {
-  held = @saved_number.value else return save_number(@number)
+  held = @saved_job_number.value else return save_job_number(@job_number)
   fate = if @damaged_numbers.has(held) { "can't be read" } else { "was deleted" }
-  toasts.show("Job {wording.serial(held)} {fate}. This is {wording.serial(@number)}.")
-  open_job(@number)
+  toasts.show("Job {wording.serial(held)} {fate}. This is {wording.serial(@job_number)}.")
+  open_job(@job_number)
 }
 
 fn settle_on_tree() {
-  held = @saved_tree.value else return save_place(@place)
+  held = @saved_tree_number.value else return save_place(@place)
   toasts.show("{wording.tag(held)} was removed. This is {wording.tag(@tree_number)}.")
   go_to_first_tree()
 }

@@ -3,13 +3,13 @@ import ./book { Job }
 import ./pad
 
 // The job is only kept to tell whether it has changed since the button was pressed.
-data Request { number: Int, job: Job, tree: Int }
+data Request { job_number: Int, job: Job, tree_number: Int }
 
 var request: Request? = none
 
 // The tree of the open job whose page is waiting to be printed.
-pub live waiting_tree: Int? = match @request {
-  some(it) if it.number == pad.number and it.job == pad.job => it.tree
+pub live waiting_tree_number: Int? = match @request {
+  some(it) if it.job_number == pad.job_number and it.job == pad.job => it.tree_number
   else => none
 }
 
@@ -19,7 +19,8 @@ pub action send(wanted: Int?) {
 
   claim never uses Storage
 
-  @request = wanted.map(tree => Request { number: pad.number, job: pad.job, tree })
+  @request =
+    wanted.map(tree_number => Request { job_number: pad.job_number, job: pad.job, tree_number })
   await next_draw()
   Window.print()
 }
@@ -29,9 +30,9 @@ pub action send(wanted: Int?) {
 // So does a change to the job, even if that's then undone.
 task put_copy_away {
   run while @request is not none
-  restart on @waiting_tree
+  restart on @waiting_tree_number
 
-  if @waiting_tree is not none {
+  if @waiting_tree_number is not none {
     await Window.wait_for(["afterprint", "pointerdown", "keydown"])
   }
 

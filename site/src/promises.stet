@@ -219,8 +219,8 @@ pub proof fn a_trees_page_lists_just_what_it_and_access_need(
   claim loading.list(page).any(line => line.item == item)
     == (needs(survey, item) or needs(garden.access, item))
 
-  spec is_its_own = (reason.tree == number and survey.answers.has(reason.answer))
-    or (reason.tree is none and garden.access.answers.has(reason.answer))
+  spec is_its_own = (reason.tree_number == number and survey.answers.has(reason.answer))
+    or (reason.tree_number is none and garden.access.answers.has(reason.answer))
   claim every line in loading.list(page) {
     line.reasons.has(reason) == (is_its_own and calls_for(reason.answer.choice, line.item))
   }

@@ -2,28 +2,32 @@
 import ./garden { Garden }
 import ./questions { Stop }
 
-// At Access and Details, `tree` is the one that the surveyor was at last.
-pub data Place { tree: Int, stop: Stop }
+// At Access and Details, the tree is the one that the surveyor was at last.
+pub data Place { tree_number: Int, stop: Stop }
 
 // Coming from the truck, a tree begins at Work.
-pub fn Place.at_tree(self, tree: Int) -> Place {
-  Place { tree, stop: if @stop.is_at_tree() { @stop } else { :work } }
+pub fn Place.at_tree(self, tree_number: Int) -> Place {
+  Place { tree_number, stop: if @stop.is_at_tree() { @stop } else { :work } }
 }
 
 fn places(garden: Garden, here: Place) -> List<Place> {
   claim every it: Place {
     result.has(it)
-      == if it.stop.is_at_tree() { garden.trees.has(it.tree) } else { it.tree == here.tree }
+      == if it.stop.is_at_tree() {
+        garden.trees.has(it.tree_number)
+      } else {
+        it.tree_number == here.tree_number
+      }
   }
 
   var found = List<Place>()
   numbers = garden.numbers()
-  for done, tree in numbers {
+  for done, tree_number in numbers {
     invariant every it: Place {
-      found.has(it) == (it.stop.is_at_tree() and numbers[..done].has(it.tree))
+      found.has(it) == (it.stop.is_at_tree() and numbers[..done].has(it.tree_number))
     }
 
-    found += Stop.all.filter(stop => stop.is_at_tree()).map(stop => Place { tree, stop })
+    found += Stop.all.filter(stop => stop.is_at_tree()).map(stop => Place { tree_number, stop })
   }
 
   found + [Place { ..here, stop: :access }, Place { ..here, stop: :details }]
@@ -36,5 +40,5 @@ pub fn step(garden: Garden, here: Place, stops: Int) -> Place? {
 }
 
 pub fn unfinished(garden: Garden, here: Place) -> List<Place> {
-  places(garden, here).filter(it => not garden.survey_at(it.tree, it.stop).is_done(it.stop))
+  places(garden, here).filter(it => not garden.survey_at(it.tree_number, it.stop).is_done(it.stop))
 }

@@ -15,17 +15,17 @@ import ./wording
 
 // `only` is the tree of a climber's copy. `on.print` hears which tree's copy is wanted.
 pub view Sheet(
-  number: Int,
+  job_number: Int,
   job: Job,
   only: Int? = none,
   here: Place? = none,
   on.visit: Place,
   on.print: Int,
 ) {
-  live garden = if only is some(tree) { job.garden.only(tree) } else { job.garden }
+  live garden = if only is some(tree_number) { job.garden.only(tree_number) } else { job.garden }
   live is_numbered = wording.is_numbered(job.garden)
-  live stamp = if only is some(tree) {
-    verdicts.climbers_stamp(job.garden, tree)
+  live stamp = if only is some(tree_number) {
+    verdicts.climbers_stamp(job.garden, tree_number)
   } else {
     verdicts.stamp(job.garden)
   }
@@ -41,10 +41,14 @@ pub view Sheet(
       <h2>
         "Job sheet"
         <small>
-          if only is some(tree) { "Climber's copy, {wording.tag(tree)}" } else { "Crew copy" }
+          if only is some(tree_number) {
+            "Climber's copy, {wording.tag(tree_number)}"
+          } else {
+            "Crew copy"
+          }
         </small>
       </h2>
-      <p class="serial">{wording.serial(number)}</p>
+      <p class="serial">{wording.serial(job_number)}</p>
     </header>
     <div class="top">
       <Particulars job={job}/>
@@ -59,12 +63,12 @@ pub view Sheet(
     <h3>"Where the branches land"</h3>
     for tree_number in @garden.numbers() {
       <TreeBlock
-        number={tree_number}
+        tree_number={tree_number}
         tree={@garden.trees[tree_number]}
-        has_heading={@is_numbered}
+        is_numbered={@is_numbered}
         can_print={@garden.trees.size > 1}
-        here={if here?.tree == tree_number { here?.stop } else { none }}
-        on.visit={on.visit(Place { tree: tree_number, stop: value })}
+        here={if here?.tree_number == tree_number { here?.stop } else { none }}
+        on.visit={on.visit(Place { tree_number, stop: value })}
         on.print={on.print(tree_number)}
       />
     }
@@ -81,8 +85,8 @@ pub view Sheet(
       "The crew still makes its own risk assessment on the day."
     </footer>
     <p class="running-foot" class.held={@stamp.is_hold}>
-      "{wording.serial(number)} · "
-      if only is some(tree) { "{wording.tag(tree)} · " }
+      "{wording.serial(job_number)} · "
+      if only is some(tree_number) { "{wording.tag(tree_number)} · " }
       "{@stamp.title}: {@stamp.detail}"
     </p>
   </article>
@@ -107,21 +111,21 @@ view Particulars(job: Job) {
 }
 
 view TreeBlock(
-  number: Int,
+  tree_number: Int,
   tree: Tree,
-  has_heading: Bool,
+  is_numbered: Bool,
   can_print: Bool,
   here: Stop?,
   on.visit: Stop,
   on.print,
 ) {
-  <section class="block" data-tree={wording.tag(number)}>
-    if has_heading {
+  <section class="block" data-tree={wording.tag(tree_number)}>
+    if is_numbered {
       <div class="heading">
-        <h4><b>{wording.tag(number)}</b>" "<span class="carbon">{tree.name}</span></h4>
+        <h4><b>{wording.tag(tree_number)}</b>" "<span class="carbon">{tree.name}</span></h4>
         if can_print {
           <button on.click={on.print()}>
-            <Icon name={icons.printer}/>"Print {wording.tag(number)}"
+            <Icon name={icons.printer}/>"Print {wording.tag(tree_number)}"
           </button>
         }
       </div>
@@ -165,9 +169,9 @@ view Warnings(garden: Garden, stamp: Stamp, held_by: [Int], is_numbered: Bool) {
     </p>
   }
   for item in Item.all if verdicts.is_stuck(garden, item) {
-    trees = if is_numbered { " ({wording.tags(trees_that_need(garden, item))})" } else { "" }
+    tags = if is_numbered { " ({wording.tags(trees_that_need(garden, item))})" } else { "" }
     <p class="notice too-wide">
-      "The {item.label.lower_ascii()} is too wide for the way in{trees}."
+      "The {item.label.lower_ascii()} is too wide for the way in{tags}."
     </p>
   }
 }

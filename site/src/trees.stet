@@ -9,7 +9,7 @@ import ./wording
 
 pub view TreeBar(on.visit: Place) {
   fn add_tree() {
-    if pad.add_tree() is some(tree) { on.visit(Place { tree, stop: :work }) }
+    if pad.add_tree() is some(tree_number) { on.visit(Place { tree_number, stop: :work }) }
   }
 
   <div class="tree-bar" id="tree-bar">
@@ -21,8 +21,10 @@ pub view TreeBar(on.visit: Place) {
       selected={pad.tree_number}
       on.select={pad.walk_to(pad.place.at_tree(value))}
     >
-      view label(number) {
-        if pad.garden.trees.get(number) is some(tree) { <TreeTag number={number} tree={tree}/> }
+      view label(tree_number) {
+        if pad.garden.trees.get(tree_number) is some(tree) {
+          <TreeTag tree_number={tree_number} tree={tree}/>
+        }
       }
     </tabs.Tabs>
     <div class="buttons">
@@ -32,7 +34,7 @@ pub view TreeBar(on.visit: Place) {
       <button
         class="ghost"
         disabled={not pad.garden.can_remove(pad.tree_number)}
-        on.click={ask_to_remove(pad.number, pad.tree_number, pad.tree)}
+        on.click={ask_to_remove(pad.job_number, pad.tree_number, pad.tree)}
       >
         <Icon name={icons.trash_2}/>"Remove tree"
       </button>
@@ -40,17 +42,17 @@ pub view TreeBar(on.visit: Place) {
   </div>
 }
 
-action ask_to_remove(job_number: Int, tree: Int, seen: Tree) {
+action ask_to_remove(job_number: Int, tree_number: Int, seen: Tree) {
   skip if running
 
   name = if seen.name.is_blank() { "" } else { " ({seen.name.trim()})" }
   if await dialog.confirm(
-    "Remove {wording.tag(tree)}{name}?",
+    "Remove {wording.tag(tree_number)}{name}?",
     "Its answers come off the sheet, and the other trees keep their numbers.",
     accept: "Remove",
     is_destructive: true,
   ) {
-    pad.remove_tree(job_number, tree, seen)
+    pad.remove_tree(job_number, tree_number, seen)
     Window.focus("stop-heading")
   }
 }
@@ -60,11 +62,11 @@ fn leave_truck() {
   if not pad.stop.is_at_tree() { pad.walk_to(pad.place.at_tree(pad.tree_number)) }
 }
 
-view TreeTag(number: Int, tree: Tree) {
+view TreeTag(tree_number: Int, tree: Tree) {
   live is_done = tree.is_done()
 
   <span class="tag" class.done={@is_done} role="presentation" on.click={leave_truck()}>
-    {wording.tag(number)}
+    {wording.tag(tree_number)}
   </span>
   <span class="sr-only">
     if @is_done { ", done" } else { ", unfinished" }

@@ -16,15 +16,15 @@ import ./wording
 const desk = "(width >= 60rem) and (height >= 36rem)"
 
 pub view Walk() {
-  var last_tree = pad.tree_number
+  var last_tree_number = pad.tree_number
 
   // A job with one tree is left where it is, unless the form has just come from another.
   task follow_tree {
     run while pad.stop.is_at_tree()
     restart on pad.tree_number
 
-    has_others = pad.garden.trees.size > 1 or pad.tree_number != @last_tree
-    @last_tree = pad.tree_number
+    has_others = pad.garden.trees.size > 1 or pad.tree_number != @last_tree_number
+    @last_tree_number = pad.tree_number
     if has_others and Window.matches_media(desk) { Window.scroll_into_view("current-plan") }
   }
 
@@ -57,7 +57,7 @@ view Stops() {
 
   // Each job and each tree has fields of its own, so that neither typing nor the browser's undo can
   // run on from one into another.
-  <tabs.Panel id="stops" class="stop" key={(pad.number, name_of(pad.place))}>
+  <tabs.Panel id="stops" class="stop" key={(pad.job_number, name_of(pad.place))}>
     <Scene survey={pad.tree.survey} stop={pad.stop}/>
     <header>
       <h2 id="stop-heading" tabindex="-1">
@@ -82,7 +82,7 @@ view Stops() {
 // Such as "T2 South", or "Access".
 fn name_of(place: Place) -> Text {
   if not (pad.is_numbered and place.stop.is_at_tree()) { return place.stop.label }
-  "{wording.tag(place.tree)} {place.stop.label}"
+  "{wording.tag(place.tree_number)} {place.stop.label}"
 }
 
 view StopLabel(stop: Stop) {
@@ -140,7 +140,7 @@ view Steps() {
       <Icon name={icons.undo_2}/><span class="wide-only">"Undo"</span>
     </button>
     if route.step(pad.garden, pad.place, 1) is some(next) {
-      name: Text = if next.tree == pad.tree_number { next.stop.label } else { name_of(next) }
+      name: Text = if next.tree_number == pad.tree_number { next.stop.label } else { name_of(next) }
       if @open == 0 {
         <Onward status="Nothing more to ask here" class="primary" on.click={show(next)}>
           "Next: {name}"

@@ -12,18 +12,23 @@ pub fn summary(survey: Survey, stop: Stop) -> Text {
 // A job whose only tree is T1 has no need to name it.
 pub fn is_numbered(garden: Garden) -> Bool { garden.trees.size > 1 or not garden.trees.has(1) }
 
-pub fn tag(tree: Int) -> Text { "T{tree}" }
+pub fn tag(tree_number: Int) -> Text { "T{tree_number}" }
 
-pub fn tags(trees: [Int]) -> Text { trees.map(tag).join(", ") }
+pub fn tags(tree_numbers: [Int]) -> Text { tree_numbers.map(tag).join(", ") }
 
 const no_break_space = "\u{a0}"
 
 // Such as "T1 greenhouse (north); T2 pond (west)". A line can't end on a tree's number.
-pub fn reasons(given: [Reason], names_trees: Bool) -> Text {
+pub fn reasons(given: [Reason], is_numbered: Bool) -> Text {
   var groups = List<Text>()
-  for tree in Set.of(given.map(it => it.tree)) {
-    words = notes(given.filter(it => it.tree == tree).map(it => it.answer))
-    label = if names_trees and tree is some(number) { tag(number) + no_break_space } else { "" }
+  for tree_number in Set.of(given.map(it => it.tree_number)) {
+    words = notes(given.filter(it => it.tree_number == tree_number).map(it => it.answer))
+    label = if is_numbered and tree_number is some(number) {
+      tag(number) + no_break_space
+    } else {
+      ""
+    }
+
     groups.push(label + words)
   }
 
@@ -41,7 +46,7 @@ fn notes(answers: [Answer]) -> Text {
   parts.join(", ")
 }
 
-pub fn serial(number: Int) -> Text { "No. {number.zero_pad(4)}" }
+pub fn serial(job_number: Int) -> Text { "No. {job_number.zero_pad(4)}" }
 
 // This is well under a side of paper, even in landscape.
 const max_blank_lines = 20

@@ -18,9 +18,9 @@ test "a job reads back as it was written, in either form" (
   for change in edits {
     match change {
       :add => _ = job.garden.add()
-      :remove(tree) => job.garden.remove(tree)
-      :rename(tree, name) => job.garden.rename(tree, name)
-      :give(tree, given) => job.garden.give(tree, given)
+      :remove(tree_number) => job.garden.remove(tree_number)
+      :rename(tree_number, name) => job.garden.rename(tree_number, name)
+      :give(tree_number, given) => job.garden.give(tree_number, given)
     }
   }
 
