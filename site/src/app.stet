@@ -53,15 +53,8 @@ view Page() {
       </hgroup>
       <Toolbar/>
     </header>
-    if pad.is_unreadable {
-      <p class="alert danger" role="alert">
-        if pad.is_fresh {
-          "The jobs that were saved in this browser couldn't be read, so this is a fresh book."
-        } else {
-          "The book saved in this browser couldn't be read, but this tab still has its jobs. "
-          "Change any job to save them again."
-        }
-      </p>
+    if pad.broken_book_warning is some(warning) {
+      <p class="alert danger" role="alert">{warning}</p>
     }
     <main>
       <Walk/>
