@@ -137,8 +137,11 @@ pub fn Garden.remove(edit self, number: Int) {
   if @can_remove(number) { _ = @trees.swap_remove(number) }
 }
 
+// A tree that has already gone, or is the only one, is `impossible` to remove.
+pub type Removal = removed | changed | impossible
+
 // `seen` is the tree as it was when the surveyor was asked.
-pub fn Garden.remove_as_seen(edit self, number: Int, seen: Tree) {
+pub fn Garden.remove_as_seen(edit self, number: Int, seen: Tree) -> ignorable Removal {
   spec is_as_seen = (old @trees).get(number) is some(tree)
     and tree.name == seen.name
     and (every it: Answer { tree.survey.answers.has(it) == seen.survey.answers.has(it) })
@@ -149,8 +152,13 @@ pub fn Garden.remove_as_seen(edit self, number: Int, seen: Tree) {
   }
 
   claim differs_only_in(self, old self, number) and @last_number == old @last_number
+  claim (result == :changed) == ((old @trees).has(number) and not is_as_seen)
+  claim (result == :removed) == (is_as_seen and (old @trees).size > 1)
 
-  if not @has_changed(number, seen) { @remove(number) }
+  if @has_changed(number, seen) { return :changed }
+  if not @can_remove(number) { return :impossible }
+  @remove(number)
+  :removed
 }
 
 // A tree that has gone hasn't changed, and nor has one whose answers came in another order.

@@ -3,7 +3,7 @@ import test_tabs { BrowserTab, css, open_tab, role, wait }
 import time
 import ./helpers {
   answer, answer_everything, click_each, delete_from_jobs, entry, go_to, listed_jobs,
-  open_three_jobs, place, stamp, store_text, stored_jobs, stored_text, write_notes,
+  open_three_jobs, place, remove_tree, stamp, store_text, stored_jobs, stored_text, write_notes,
 }
 
 with test_tabs
@@ -38,7 +38,7 @@ test "adding or removing a tree doesn't date a job, and Undo doesn't take its da
   tab = open_tab("/")
   tab.type("Which tree", "Oak")
   tab.click("Add tree")
-  helpers.remove_tree(tab, "T2")
+  remove_tree(tab, "T2")
   expect entry(tab, "Surveyed") == ""
 
   click_each(tab, ["Lift the crown", "Undo"])
@@ -178,7 +178,7 @@ fn make(tab: BrowserTab, change: ChangeToSave) {
     :add_tree => tab.click("Add tree")
     :remove_tree => {
       tab.click("Add tree")
-      helpers.remove_tree(tab, "T1")
+      remove_tree(tab, "T1")
     }
     :start => tab.click("New job")
     :delete => delete_from_jobs(tab, 1)

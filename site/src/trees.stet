@@ -52,7 +52,7 @@ action ask_to_remove(job_number: Int, tree_number: Int, seen: Tree) {
     accept: "Remove",
     is_destructive: true,
   ) {
-    pad.remove_tree(job_number, tree_number, seen)
+    pad.remove_tree_as_seen(job_number, tree_number, seen)
     Window.focus("stop-heading")
   }
 }

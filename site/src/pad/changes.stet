@@ -24,20 +24,17 @@ pub fn add_tree() -> Int? {
   try save_open_job(it => it.garden.add())
 }
 
-// Another tab may have deleted the job, or changed its trees, while the surveyor was being asked.
-pub fn remove_tree(job_number: Int, tree_number: Int, seen: Tree) {
+// `seen` is the tree that the surveyor was asked about. Another tab may have changed it meanwhile.
+pub fn remove_tree_as_seen(job_number: Int, tree_number: Int, seen: Tree) {
+  // These go by what the tab has heard, so that a refusal saves nothing and isn't a step for Undo.
   if job_number != @job_number { return }
   if @garden.has_changed(tree_number, seen) { return say_not_removed(tree_number) }
   if not @garden.can_remove(tree_number) { return }
+
+  // A tab that was frozen only hears of a change as it saves, so the save has the last word.
   record_step(@place.at_tree(tree_number))
-  change_with_note(it => it.garden.remove_as_seen(tree_number, seen))
-
-  // A tab that was frozen only hears of the change as it saves.
-  if job_number == @job_number and @garden.has_changed(tree_number, seen) {
-    return say_not_removed(tree_number)
-  }
-
-  go_to_first_tree()
+  outcome = change_with_note(it => it.garden.remove_as_seen(tree_number, seen))
+  if outcome == :changed { say_not_removed(tree_number) } else { go_to_first_tree() }
 }
 
 fn say_not_removed(tree_number: Int) {
@@ -55,10 +52,11 @@ pub fn change_details(make_change: pure fn(edit Details)) {
 
 pub var last_difference = Difference {}
 
-fn change_with_note(make_change: pure fn(edit Job)) {
+fn change_with_note<R: Owned>(make_change: pure fn(edit Job) -> R) -> ignorable R? {
   before = copy @garden
-  save_open_job(make_change)
+  outcome = save_open_job(make_change)
   @last_difference = loading.difference(before, @garden)
+  outcome
 }
 
 fn clear_note() { @last_difference = Difference {} }
