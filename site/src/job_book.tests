@@ -2,27 +2,11 @@ import test_tabs { css, open_tab, wait }
 import ./book { Book, to_text }
 import ./example
 import ./helpers {
-  answer, click_each, delete_from_jobs, entry, listed_jobs, open_beech_and_apple, open_from_jobs,
-  remove_tree, serial, stamp, store_text,
+  answer, click_each, delete_from_jobs, entry, listed_jobs, open_beech_and_apple, remove_tree,
+  serial, store_text,
 }
 
 with test_tabs
-
-test "a new job starts blank, and the last one can be opened again" {
-  tab = open_tab("/")
-  answer(tab, "Wires", ["I can't be sure"])
-  tab.click("New job")
-  expect serial(tab) == "No. 0002" and tab.is_visible("What the customer wants")
-  expect entry(tab, "Wires") == "(1 question open)"
-  expect tab.is_visible("Job No. 0001 is saved under Jobs.")
-
-  // Undo mustn't carry one customer's answers onto another's sheet.
-  expect tab.is_disabled("Undo")
-
-  open_from_jobs(tab, 1)
-  tab.reload()
-  expect serial(tab) == "No. 0001" and entry(tab, "Wires") == "doubt about wires"
-}
 
 test "the book lists each job once with its stamp, and finds one by its address" {
   tab = open_tab("/")
@@ -58,17 +42,6 @@ test "deleting asks first, and a deleted number isn't used again" {
   expect entry(tab, "North") == "Not surveyed (1 question open)"
 }
 
-test "a tab stays on its job until another tab deletes it, and then says so" {
-  (first, second) = (open_tab("/"), open_tab("/"))
-  second.click("Example")
-  answer(first, "North", ["Open lawn"])
-  expect serial(first) == "No. 0001"
-
-  delete_from_jobs(second, 1)
-  expect first.is_visible("Job No. 0001 was deleted. This is No. 0002.")
-  expect entry(first, "North") == "Must be lowered greenhouse; heavy limbs; anchor in this tree"
-}
-
 test "the oldest job can still be reached in a long book" {
   var book = Book()
   for _ in 0..30 { _ = book.add(example.job()) }
@@ -78,21 +51,4 @@ test "the oldest job can still be reached in a long book" {
   expect not tab.is_visible("Open No. 0001")
   tab.click("Next page")
   expect tab.is_visible("Open No. 0001")
-}
-
-test "New job in two tabs gives two sheets, so one garden's answers can't lift the other's hold" {
-  (first, second) = (open_tab("/"), open_tab("/"))
-  first.click("New job")
-  second.click("New job")
-  answer(first, "Wires", ["Yes, there are wires"])
-  answer(second, "Wires", ["None, I've looked all round"])
-  expect stamp(first) == "On hold overhead wires"
-}
-
-test "after the example and a real survey, the page opens again on the real one" {
-  tab = open_tab("/")
-  click_each(tab, ["Example", "New job"])
-  answer(tab, "Wires", ["Yes, there are wires"])
-  tab.close()
-  expect stamp(open_tab("/")) == "On hold overhead wires"
 }

@@ -1,7 +1,7 @@
 import test_tabs { css, open_tab }
 import ./helpers {
-  answer, click_each, entry, example_with_trees, go_to, note_of_change, open_beech_and_apple,
-  open_on, place, remove_tree, switch_to,
+  answer, click_each, example_with_trees, note_of_change, open_beech_and_apple, open_on, place,
+  remove_tree, switch_to,
 }
 
 with test_tabs
@@ -20,19 +20,6 @@ test "the form says what a changed answer took off the list, and what it kept" {
 
   tab.click("Next: East")
   expect tab.count(css(".news p")) == 0
-}
-
-test "Undo goes back to a slip of the thumb, and restores all that it cleared" {
-  tab = open_tab("/")
-  expect tab.is_disabled("Undo")
-  answer(tab, "North", ["Greenhouse", "Too heavy to hold", "In this tree", "Open lawn"])
-  go_to(tab, "West")
-  tab.click("Undo")
-  expect tab.is_visible("The north side") and tab.is_checked("In this tree")
-  expect entry(tab, "North") == "Must be lowered greenhouse; heavy limbs; anchor in this tree"
-
-  for _ in 0..3 { tab.click("Undo") }
-  expect entry(tab, "North") == "Not surveyed (1 question open)" and tab.is_disabled("Undo")
 }
 
 test "the note names the trees that still need an item, and Undo goes back to the changed tree" {

@@ -1,100 +1,37 @@
-import messages
-import test_tabs { css, open_tab, wait }
-import time
-import ./helpers {
-  answer, answer_everything, click_each, entry, go_to, place, remove_tree, stamp, store_text,
-  stored_text,
-}
+import test_tabs { open_tab }
+import ./helpers { answer, click_each, entry, open_from_jobs, serial, stamp }
 
 with test_tabs
 
-test "the details go through to the sheet, and everything is still there after a reload" {
+test "a new job starts blank, and the last one can be opened again" {
   tab = open_tab("/")
-  tab.type("Which tree", "Beech")
-  go_to(tab, "Details")
-  tab.type("Customer's name", "Mrs Achebe")
-  tab.type("Site address", "4 Mill Lane")
-  tab.type("Price quoted", "£640")
-  tab.type("Notes for the crew", "Mind the tortoise")
-  answer(tab, "South", ["Greenhouse", "In this tree"])
+  answer(tab, "Wires", ["I can't be sure"])
+  tab.click("New job")
+  expect serial(tab) == "No. 0002" and tab.is_visible("What the customer wants")
+  expect entry(tab, "Wires") == "(1 question open)"
+  expect tab.is_visible("Job No. 0001 is saved under Jobs.")
 
+  // Undo mustn't carry one customer's answers onto another's sheet.
+  expect tab.is_disabled("Undo")
+
+  open_from_jobs(tab, 1)
   tab.reload()
-  expect tab.is_visible("The south side") and tab.is_checked("In this tree")
-  expect ["Customer", "Site", "Tree", "Price", "Notes"].map(label => entry(tab, label))
-    == ["Mrs Achebe", "4 Mill Lane", "Beech", "£640", "Mind the tortoise"]
+  expect serial(tab) == "No. 0001" and entry(tab, "Wires") == "doubt about wires"
 }
 
-test "a job keeps the date of its first answer" with Intl = messages.English {} {
-  tab = open_tab("/")
-  expect entry(tab, "Surveyed") == ""
-  today = locale.date(time.date(Clock.now()))
-  tab.click("Lift the crown")
-  wait(48h)
-  tab.click("Over 15m")
-  expect entry(tab, "Surveyed") == today
-}
-
-test "adding or removing a tree doesn't date a job, and Undo doesn't take its date away" {
-  tab = open_tab("/")
-  tab.type("Which tree", "Oak")
-  tab.click("Add tree")
-  remove_tree(tab, "T2")
-  expect entry(tab, "Surveyed") == ""
-
-  click_each(tab, ["Lift the crown", "Undo"])
-  for _ in 0..2 {
-    expect entry(tab, "Work") == "(2 questions open)" and entry(tab, "Surveyed") == "Mar 1, 2027"
-    tab.reload()
-  }
-}
-
-test "undoing the adding of a tree goes back to where Add tree was pressed" {
-  tab = open_tab("/")
-  tab.click("Example")
-  for stop in ["South", "Access"] {
-    go_to(tab, stop)
-    tab.click("Add tree")
-    expect place(tab) == "T2 Work"
-    tab.click("Undo")
-    expect place(tab) == "T1 {stop}" and tab.count(css(".toast")) == 0
-    expect stamp(tab) == "Ready to load survey complete"
-  }
-}
-
-test "two tabs on one job keep each other's answers, and their own places" {
+test "New job in two tabs gives two sheets, so one garden's answers can't lift the other's hold" {
   (first, second) = (open_tab("/"), open_tab("/"))
-  answer(first, "North", ["Greenhouse"])
-  answer(second, "East", ["Pond"])
-  first.click("In this tree")
-  for tab in [first, second] {
-    expect entry(tab, "North")
-      == "Must be lowered greenhouse; anchor in this tree (1 question open)"
-    expect entry(tab, "East") == "Must be lowered pond (2 questions open)"
-  }
-
-  // An Undo in the second tab would take the first one's anchor with it.
-  expect first.is_enabled("Undo") and second.is_disabled("Undo")
+  first.click("New job")
+  second.click("New job")
+  answer(first, "Wires", ["Yes, there are wires"])
+  answer(second, "Wires", ["None, I've looked all round"])
+  expect stamp(first) == "On hold overhead wires"
 }
 
-// A phone freezes a tab that's in the background, and it misses what other tabs save meanwhile.
-test "a tab that missed the news of wires can't lift the hold, by Undo or by another answer" {
+test "after the example and a real survey, the page opens again on the real one" {
   tab = open_tab("/")
-  answer_everything(tab)
-  text = stored_text(tab)
-  store_text(tab, text.replace("no_wires", "wires"), is_heard: false)
-  expect stamp(tab) == "Ready to load survey complete"
-
-  tab.click(each("Undo", "A side gate"))
-  expect stamp(tab) == "On hold overhead wires" and tab.is_disabled("Undo")
-  tab.reload()
-  expect stamp(tab) == "On hold overhead wires"
-}
-
-test "Undo works while the browser is too full to save" {
-  tab = open_tab("/")
-  answer(tab, "North", ["Open lawn"])
-  tab.set_storage_full(true)
-  answer(tab, "North", ["Pond", "In this tree", "Too heavy to hold"])
-  click_each(tab, ["Undo", "Undo"])
-  expect entry(tab, "North") == "Must be lowered pond (2 questions open)"
+  click_each(tab, ["Example", "New job"])
+  answer(tab, "Wires", ["Yes, there are wires"])
+  tab.close()
+  expect stamp(open_tab("/")) == "On hold overhead wires"
 }

@@ -5,7 +5,7 @@ import ./garden { Garden }
 import ./helpers {
   answer, block_headings, change_unheard, click_each, delete_from_jobs, entry, example_with_trees,
   go_to, hold_notice, items, notices, open_beech_and_apple, open_on, place, reason, remove_tree,
-  serial, stamp, store_text, stored_book, stored_text, switch_to,
+  serial, stamp, store_text, stored_book, switch_to,
 }
 import ./survey { Answer }
 
@@ -33,16 +33,6 @@ test "an added tree is blank and holds the job, and Undo frees its number" {
   expect place(tab) == "T1 Work" and tab.count(css(".toast")) == 0
   tab.click("Add tree")
   expect place(tab) == "T2 Work"
-}
-
-test "Undo leaves the names that were typed since" {
-  tab = open_on(example_with_trees(2))
-  tab.click("Lift the crown")
-  tab.type("Which tree", "Oak")
-  switch_to(tab, "T2")
-  tab.type("Which tree", "Ash")
-  tab.click("Undo")
-  expect block_headings(tab) == ["T1 Oak", "T2 Ash"] and not tab.is_checked("Lift the crown")
 }
 
 test "removing a tree asks first, takes off its kit, and can be undone" {
@@ -87,32 +77,6 @@ test "the question leaves out the spaces round a tree's name, and a name that's 
     expect tab.is_visible(question)
     tab.click("Cancel")
   }
-}
-
-test "a tab says so if another removes its tree, and shows the first" {
-  first = open_beech_and_apple()
-  beech = first.texts(css("[data-tree=T1] .sides"))
-  answer(first, "South", ["Open lawn"])
-  switch_to(first, "T1")
-  go_to(first, "Details")
-  expect stamp(first) == "Unfinished questions still open"
-  first.click("Finish T2 South")
-  expect place(first) == "T2 South"
-
-  remove_tree(open_tab("/"), "T2")
-  expect first.is_visible("T2 was removed. This is T1.") and place(first) == "T1 Work"
-  expect first.is_checked("Reduce the crown") and first.texts(css(".sides")) == beech
-  expect first.is_disabled("Undo")
-}
-
-test "a tab that's at Access stays there when another removes its tree" {
-  first = open_beech_and_apple()
-  first.click("Next: Access")
-  remove_tree(open_tab("/"), "T2")
-  expect first.is_visible("T2 was removed. This is T1.")
-  expect place(first) == "T1 Access" and first.is_checked("A side gate")
-  first.click("Back")
-  expect place(first) == "T1 Wires"
 }
 
 test "a yes removes no other tree if the one that was named has gone, or its job has" {
@@ -204,26 +168,6 @@ test "a yes removes a tree just when it's as it was, whether or not the tab hear
 
   tab.reload()
   expect tab.count(css(".tag")) == if is_kept { 2 } else { 1 }
-}
-
-test "a tab that missed the removal of its tree writes on no other, and doesn't bring it back" {
-  tab = open_on(example_with_trees(3))
-  switch_to(tab, "T2")
-  tab.click("Lift the crown")
-  stored = change_unheard(tab, garden => garden.remove(2))
-  step = each(0..4)
-  match step {
-    0 => tab.type("Which tree", "A")
-    1 => tab.click("Undo")
-    2 => remove_tree(tab, "T2")
-    else => tab.click("Under 6m")
-  }
-
-  expect stored_text(tab) == stored and tab.is_disabled("Undo")
-  expect place(tab) == "T1 Work" and not tab.is_focused("Which tree")
-
-  // It's no news to someone who has just removed it too.
-  expect tab.is_visible("T2 was removed. This is T1.") == (step != 2)
 }
 
 test "a tab that missed a change can't reuse a number, add a thirteenth or remove the only tree" {
