@@ -4,6 +4,7 @@ import site
 import widgets/dialog
 import widgets/toasts
 import ./book { Book, Job }
+import ./copies
 import ./example
 import ./garden { Garden }
 import ./job_book { JobBook }
@@ -43,6 +44,8 @@ claim never uses Storage.set except [
 ]
 
 view Page() {
+  live crew_copy = copies.for_crew(pad.job_number, pad.job)
+
   <div class="desk light">
     <header>
       <hgroup>
@@ -59,8 +62,8 @@ view Page() {
     <main>
       <Walk/>
       <Sheet
-        job_number={pad.job_number}
-        job={pad.job}
+        id="sheet"
+        contents={@crew_copy}
         here={pad.place}
         on.visit={walk.show(value)}
         on.print={printing.send(value)}
@@ -69,7 +72,7 @@ view Page() {
     // This is only seen on paper, so the screen keeps its place while a tree's page is printed.
     if printing.waiting_tree_number is some(tree_number) {
       <div class="climbers-copy">
-        <Sheet job_number={pad.job_number} job={pad.job} only={tree_number}/>
+        <Sheet contents={copies.for_climber(pad.job_number, pad.job, tree_number)}/>
       </div>
     }
     <Shadings/>

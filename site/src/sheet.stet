@@ -1,7 +1,8 @@
-// The job sheet: the crew's copy, or a climber's copy of one tree.
+// The job sheet. It draws whichever copy it's given, and copies.stet says what's on each.
 import icons { Icon }
 import locale
 import ./book { Job }
+import ./copies { SheetCopy }
 import ./garden { Garden, Tree }
 import ./kit { Item }
 import ./loading { trees_that_need }
@@ -13,59 +14,39 @@ import ./survey { Survey }
 import ./verdicts { Stamp }
 import ./wording
 
-// `only` is the tree of a climber's copy. `on.print` hears which tree's copy is wanted.
+// `here` is where the surveyor stands. `on.print` hears which tree's page is wanted.
 pub view Sheet(
-  job_number: Int,
-  job: Job,
-  only: Int? = none,
+  contents: SheetCopy,
+  id: HtmlName? = none,
   here: Place? = none,
   on.visit: Place,
   on.print: Int,
 ) {
-  live garden = if only is some(tree_number) { job.garden.only(tree_number) } else { job.garden }
-  live is_numbered = wording.is_numbered(job.garden)
-  live stamp = if only is some(tree_number) {
-    verdicts.climbers_stamp(job.garden, tree_number)
-  } else {
-    verdicts.stamp(job.garden)
-  }
+  live garden = contents.job.garden
+  live notes = contents.job.details.notes
 
-  <article
-    class="sheet"
-    id={if only is none { "sheet" } else { none }}
-    aria-label="Job sheet"
-    tabindex="-1"
-  >
+  <article class="sheet" id={id} aria-label="Job sheet" tabindex="-1">
     <header>
       <p class="firm">"Rook & Rowan" <small>"Tree surgeons"</small></p>
-      <h2>
-        "Job sheet"
-        <small>
-          if only is some(tree_number) {
-            "Climber's copy, {wording.tag(tree_number)}"
-          } else {
-            "Crew copy"
-          }
-        </small>
-      </h2>
-      <p class="serial">{wording.serial(job_number)}</p>
+      <h2>"Job sheet" <small>{contents.name}</small></h2>
+      <p class="serial">{contents.serial}</p>
     </header>
     <div class="top">
-      <Particulars job={job}/>
-      <RubberStamp stamp={@stamp}/>
+      <Particulars job={contents.job} is_numbered={contents.is_numbered}/>
+      <RubberStamp stamp={contents.stamp}/>
     </div>
     <Warnings
       garden={@garden}
-      stamp={@stamp}
-      held_by={verdicts.held_by(job.garden)}
-      is_numbered={@is_numbered}
+      stamp={contents.stamp}
+      held_by={contents.held_by}
+      is_numbered={contents.is_numbered}
     />
     <h3>"Where the branches land"</h3>
     for tree_number in @garden.numbers() {
       <TreeBlock
         tree_number={tree_number}
         tree={@garden.trees[tree_number]}
-        is_numbered={@is_numbered}
+        is_numbered={contents.is_numbered}
         can_print={@garden.trees.size > 1}
         here={if here?.tree_number == tree_number { here?.stop } else { none }}
         on.visit={on.visit(Place { tree_number, stop: value })}
@@ -74,27 +55,25 @@ pub view Sheet(
     }
     <dl>
       <StopEntry survey={@garden.access} stop={:access}/>
-      if not job.details.notes.is_blank() {
-        <Entry label="Notes">{wording.without_long_gaps(job.details.notes)}</Entry>
+      if not @notes.is_blank() {
+        <Entry label="Notes">{wording.without_long_gaps(@notes)}</Entry>
       }
     </dl>
     <h3>"Loading list"</h3>
-    <LoadingList garden={@garden} is_numbered={@is_numbered}/>
+    <LoadingList garden={@garden} is_numbered={contents.is_numbered}/>
     <footer>
       "These questions and this kit are Rook & Rowan's own practice, and not an industry standard. "
       "The crew still makes its own risk assessment on the day."
     </footer>
-    <p class="running-foot" class.held={@stamp.is_hold}>
-      "{wording.serial(job_number)} · "
-      if only is some(tree_number) { "{wording.tag(tree_number)} · " }
-      "{@stamp.title}: {@stamp.detail}"
+    <p class="running-foot" class.held={contents.stamp.is_hold}>
+      "{contents.reference} · {contents.stamp.title}: {contents.stamp.detail}"
     </p>
   </article>
 }
 
-// A tree that has no heading of its own has its name and its work here.
-view Particulars(job: Job) {
-  live only_tree: Tree? = if wording.is_numbered(job.garden) { none } else { job.garden.trees[1] }
+// A tree that isn't numbered has no heading of its own, so it has its name and its work here.
+view Particulars(job: Job, is_numbered: Bool) {
+  live only_tree: Tree? = if is_numbered { none } else { job.garden.trees[1] }
 
   <dl>
     <Entry label="Customer">{job.details.customer}</Entry>
