@@ -1,5 +1,6 @@
-// The page's promises, proved for every survey that can exist. They name the greenhouse, the rope
-// and the wires outright, so that a slip in one of the firm's tables breaks a proof.
+// The page's promises, and the harm that a sheet must never do, by subject. They're proved for
+// every survey that can exist. They name the greenhouse, the rope and the wires outright, so that a
+// slip in one of the firm's tables breaks a proof.
 import ./garden { Garden, Tree }
 import ./kit { Item, calls_for }
 import ./loading { Reason, needs }
@@ -7,6 +8,8 @@ import ./practice { has_wires_above }
 import ./questions { Choice, Question, Stop }
 import ./survey { Answer, Survey, after_giving, after_withdrawing }
 import ./verdicts { climbers_stamp, stamp, zone }
+
+// Each side's questions and shading.
 
 pub proof fn lawn_ends_the_questions(survey: Survey, side: Stop) {
   require survey.has(side, :lawn)
@@ -36,84 +39,6 @@ pub proof fn an_unanswered_side_is_never_clear(survey: Survey, side: Stop, quest
   }
 }
 
-// Only a plain "no wires" at every tree lifts the hold.
-pub proof fn wires_or_doubt_hold_the_job(garden: Garden, number: Int, stop: Stop) {
-  require garden.trees.has(number)
-
-  spec survey = garden.trees[number].survey
-  claim if survey.has(stop, :wires) or survey.has(stop, :wires_unsure) { stamp(garden).is_hold }
-  claim if not survey.has_answered(:overhead, :wires) { stamp(garden).is_hold }
-  claim stamp(garden).is_hold
-    == (any _, tree in garden.trees { not tree.survey.has(:overhead, :no_wires) })
-  claim stamp(garden).is_hold == (stamp(garden).title == "On hold")
-}
-
-pub proof fn the_hold_names_each_tree_that_may_have_wires(garden: Garden, number: Int) {
-  claim verdicts.held_by(garden).has(number)
-    == (garden.trees.get(number) is some(tree) and not tree.survey.has(:overhead, :no_wires))
-}
-
-pub proof fn a_change_keeps_what_another_side_needs(
-  before: Survey,
-  changed: Answer,
-  other: Answer,
-  item: Item,
-) {
-  require before.answers.has(other) and other.stop != changed.stop
-  claim if calls_for(other.choice, item) {
-    needs(after_giving(before, changed), item) and needs(after_withdrawing(before, changed), item)
-  }
-}
-
-// A tree's shading is worked out from its own survey alone, so that stays too.
-pub proof fn work_on_one_tree_spares_the_others(
-  before: Garden,
-  number: Int,
-  work: Work,
-  other: Int,
-  item: Item,
-) {
-  require before.trees.has(other) and other != number
-
-  spec after = after_work(before, number, work)
-  claim after.trees.get(other) == before.trees[other]
-  claim if needs(before.trees[other].survey, item) {
-    loading.list(after).any(line => line.item == item)
-  }
-}
-
-pub type Work = give(Answer) | withdraw(Answer) | rename(Text) | add | remove
-
-fn after_work(before: Garden, number: Int, work: Work) -> Garden {
-  var after = before
-  match work {
-    :give(answer) => after.give(number, answer)
-    :withdraw(answer) => after.withdraw(number, answer)
-    :rename(name) => after.rename(number, name)
-    :add => _ = after.add()
-    :remove => after.remove(number)
-  }
-
-  after
-}
-
-// The rest are about the harm that a wrong sheet would do.
-
-pub proof fn a_yes_never_takes_away_wires_that_she_had_not_seen(
-  garden: Garden,
-  number: Int,
-  seen: Tree,
-) {
-  require garden.trees.has(number) and garden.trees[number].survey.has(:overhead, :wires)
-  claim seen.survey.has(:overhead, :wires) or stamp(after_yes(garden, number, seen)).is_hold
-}
-
-fn after_yes(before: Garden, number: Int, seen: Tree) -> Garden {
-  var after = before
-  after.remove_as_seen(number, seen)
-  after
-}
-
 pub proof fn nothing_is_dropped_on_glass_or_people(survey: Survey, side: Stop, choice: Choice) {
   require survey.has(side, choice)
   claim if choice is :greenhouse | :shed | :pond | :beds_delicate | :fence_stays | :cars_stay
@@ -136,6 +61,25 @@ pub proof fn wood_only_drops_once_the_way_is_cleared(survey: Survey, side: Stop)
   claim if survey.has(side, :road) { survey.has(side, :road_quiet) }
 }
 
+// Wires, and the hold.
+
+// Only a plain "no wires" at every tree lifts the hold.
+pub proof fn wires_or_doubt_hold_the_job(garden: Garden, number: Int, stop: Stop) {
+  require garden.trees.has(number)
+
+  spec survey = garden.trees[number].survey
+  claim if survey.has(stop, :wires) or survey.has(stop, :wires_unsure) { stamp(garden).is_hold }
+  claim if not survey.has_answered(:overhead, :wires) { stamp(garden).is_hold }
+  claim stamp(garden).is_hold
+    == (any _, tree in garden.trees { not tree.survey.has(:overhead, :no_wires) })
+  claim stamp(garden).is_hold == (stamp(garden).title == "On hold")
+}
+
+pub proof fn the_hold_names_each_tree_that_may_have_wires(garden: Garden, number: Int) {
+  claim verdicts.held_by(garden).has(number)
+    == (garden.trees.get(number) is some(tree) and not tree.survey.has(:overhead, :no_wires))
+}
+
 pub proof fn nothing_is_cut_under_wires(survey: Survey, side: Stop) {
   claim if has_wires_above(survey, side) { zone(survey, side) is not :drop | :guard | :lower }
   claim has_wires_above(survey, side) == (zone(survey, side).label == "Wires: do not cut")
@@ -156,6 +100,14 @@ pub proof fn whoever_owns_a_line_is_rung(survey: Survey) {
   claim if survey.has(:overhead, :phone_line) { needs(survey, :call_phone_company) }
 }
 
+// The loading list, and the note of a change to it.
+
+// This carries what's promised here of one tree's kit over to the job's list.
+pub proof fn the_list_has_what_any_tree_needs(garden: Garden, item: Item) {
+  claim loading.list(garden).any(line => line.item == item)
+    == (needs(garden.access, item) or (any _, tree in garden.trees { needs(tree.survey, item) }))
+}
+
 pub proof fn the_crew_can_do_what_the_plan_says(survey: Survey, side: Stop) {
   claim if zone(survey, side) == :lower { needs(survey, :lowering_rope) }
   claim if zone(survey, side) == :guard { needs(survey, :lookout) }
@@ -173,6 +125,29 @@ pub proof fn an_anchor_tree_is_climbed_and_drivers_are_warned(survey: Survey, si
   claim if survey.has(side, :road) or survey.has(side, :crane) { needs(survey, :cones) }
   claim if survey.has(side, :road_busy) or survey.has(side, :crane) { needs(survey, :traffic_firm) }
 }
+
+pub proof fn a_change_keeps_what_another_side_needs(
+  before: Survey,
+  changed: Answer,
+  other: Answer,
+  item: Item,
+) {
+  require before.answers.has(other) and other.stop != changed.stop
+  claim if calls_for(other.choice, item) {
+    needs(after_giving(before, changed), item) and needs(after_withdrawing(before, changed), item)
+  }
+}
+
+// A surveyor who only reads the notes has the same list in her head as the crew has on paper.
+pub proof fn the_note_of_a_change_never_misleads(before: Garden, after: Garden, item: Item) {
+  spec note = loading.difference(before, after)
+  spec was_listed = loading.list(before).any(line => line.item == item)
+  spec is_listed = loading.list(after).any(line => line.item == item)
+  claim is_listed == (note.added.has(item) or (was_listed and not note.removed.has(item)))
+  claim if note.kept.any(line => line.item == item) { was_listed and is_listed }
+}
+
+// A job that's ready to load.
 
 pub proof fn a_ready_job_has_no_surprises(garden: Garden, number: Int, side: Stop) {
   require stamp(garden) == :ready and garden.trees.has(number)
@@ -200,11 +175,56 @@ proof fn lowering_has_something_to_hang_from(survey: Survey, side: Stop) {
   }
 }
 
-// This carries what's promised above of one tree's kit over to the job's list.
-pub proof fn the_list_has_what_any_tree_needs(garden: Garden, item: Item) {
-  claim loading.list(garden).any(line => line.item == item)
-    == (needs(garden.access, item) or (any _, tree in garden.trees { needs(tree.survey, item) }))
+// Several trees.
+
+pub type TreeChange = give(Answer) | withdraw(Answer) | rename(Text) | add | remove
+
+fn after_change(before: Garden, number: Int, change: TreeChange) -> Garden {
+  var after = before
+  match change {
+    :give(answer) => after.give(number, answer)
+    :withdraw(answer) => after.withdraw(number, answer)
+    :rename(name) => after.rename(number, name)
+    :add => _ = after.add()
+    :remove => after.remove(number)
+  }
+
+  after
 }
+
+// A tree's shading is worked out from its own survey alone, so that stays too.
+pub proof fn work_on_one_tree_spares_the_others(
+  before: Garden,
+  number: Int,
+  change: TreeChange,
+  other: Int,
+  item: Item,
+) {
+  require before.trees.has(other) and other != number
+
+  spec after = after_change(before, number, change)
+  claim after.trees.get(other) == before.trees[other]
+  claim if needs(before.trees[other].survey, item) {
+    loading.list(after).any(line => line.item == item)
+  }
+}
+
+pub proof fn a_yes_never_takes_away_wires_that_she_had_not_seen(
+  garden: Garden,
+  number: Int,
+  seen: Tree,
+) {
+  require garden.trees.has(number) and garden.trees[number].survey.has(:overhead, :wires)
+  claim seen.survey.has(:overhead, :wires) or stamp(after_yes(garden, number, seen)).is_hold
+}
+
+fn after_yes(before: Garden, number: Int, seen: Tree) -> Garden {
+  var after = before
+  after.remove_as_seen(number, seen)
+  after
+}
+
+// A climber's copy.
 
 pub proof fn a_trees_page_lists_just_what_it_and_access_need(
   garden: Garden,
@@ -236,13 +256,4 @@ pub proof fn no_climber_is_sent_to_a_job_that_may_have_wires(
   claim if not garden.trees[other].survey.has(:overhead, :no_wires) {
     climbers_stamp(garden, number).title == "On hold"
   }
-}
-
-// A surveyor who only reads the notes has the same list in her head as the crew has on paper.
-pub proof fn the_note_of_a_change_never_misleads(before: Garden, after: Garden, item: Item) {
-  spec note = loading.difference(before, after)
-  spec was_listed = loading.list(before).any(line => line.item == item)
-  spec is_listed = loading.list(after).any(line => line.item == item)
-  claim is_listed == (note.added.has(item) or (was_listed and not note.removed.has(item)))
-  claim if note.kept.any(line => line.item == item) { was_listed and is_listed }
 }
