@@ -1,8 +1,37 @@
 import test_tabs { css, open_tab }
-import ./helpers { answer, go_to, listed_jobs, stamp }
+import ./helpers {
+  answer, click_each, entry, go_to, items, listed_jobs, note_of_change, reason, stamp,
+}
 import ./questions { Question, Stop }
 
 with test_tabs
+
+test "the survey in README.md runs as it's shown there" {
+  set_time_limit(120s)
+  tab = open_tab("/")
+  expect stamp(tab) == "On hold wires not checked yet"
+  tab.type("Which tree", "Oak")
+  click_each(tab, ["Reduce the crown", "6 to 15m"])
+  click_each(tab, ["Next: North", "Greenhouse", "One person could hold them", "In this tree"])
+  for side in ["East", "South", "West"] { click_each(tab, ["Next: {side}", "Open lawn"]) }
+  click_each(tab, ["Next: Wires", "None, I've looked all round"])
+  click_each(tab, ["Next: Access", "A drive or wide gate", "Take it all away", "Next: Details"])
+  tab.type("Customer's name", "Mr Okoro")
+  click_each(tab, ["See the sheet", "Print"])
+
+  tab.set_printing(true)
+  expect stamp(tab) == "Ready to load survey complete" and not tab.is_visible(css("#walk"))
+  expect entry(tab, "North") == "Must be lowered greenhouse; light branches; anchor in this tree"
+  expect items(tab).size == 10 and reason(tab, :plywood) == "to cover the glass: greenhouse (north)"
+
+  tab.set_printing(false)
+  answer(tab, "North", ["Open lawn"])
+  expect note_of_change(tab) == [
+    "Taken off Lowering rope and slings · Tag line · Light pulley · Anchor strop · Plywood and blankets",
+  ]
+  tab.click("Undo")
+  expect items(tab).size == 10
+}
 
 test "every stop and the sheet fit a small phone" {
   set_time_limit(120s)
