@@ -90,7 +90,7 @@ pub fn click_each(tab: BrowserTab, targets: [Str]) {
 
 pub fn go_to(tab: BrowserTab, stop: Str) { tab.click(css("[role=tab] .name", text: stop)) }
 
-pub fn switch_to(tab: BrowserTab, tree: Str) { tab.click(css("[role=tab] .tag", text: tree)) }
+pub fn switch_to(tab: BrowserTab, tag: Str) { tab.click(css("[role=tab] .tag", text: tag)) }
 
 // Goes to a stop, and ticks or unticks each of the choices there.
 pub fn answer(tab: BrowserTab, stop: Str, choices: [Str]) {
@@ -111,8 +111,8 @@ pub fn write_notes(tab: BrowserTab, text: Str) {
   tab.type("Notes for the crew", text)
 }
 
-pub fn remove_tree(tab: BrowserTab, tree: Str) {
-  switch_to(tab, tree)
+pub fn remove_tree(tab: BrowserTab, tag: Str) {
+  switch_to(tab, tag)
   click_each(tab, ["Remove tree", "Remove"])
 }
 

@@ -11,6 +11,7 @@ import ./route { Place }
 import ./survey { Answer, Survey }
 import ./wording
 
+// The parts' tasks run in this order, which is also the order of notices that come together.
 part pad/changes, pad/undo, pad/broken_book, pad/retry, pad/later_job, pad/place
 
 // A survey can't be done again from the office, so it's kept in the area that outlasts a crash.

@@ -11,8 +11,8 @@ test "the walk goes round each tree and then to Access, and Back retraces it" {
   job.garden.remove(2)
   tab = open_on(job)
   var route = List<Text>()
-  for tree in ["T1", "T3"] {
-    for stop in ["Work", "North", "East", "South", "West", "Wires"] { route.push("{tree} {stop}") }
+  for tag in ["T1", "T3"] {
+    for stop in ["Work", "North", "East", "South", "West", "Wires"] { route.push("{tag} {stop}") }
   }
 
   route += ["T3 Access", "T3 Details"]
@@ -42,10 +42,10 @@ test "switching trees keeps the stop, unless that's at the truck, and a reload k
   expect entry(tab, "West") == "May drop open lawn|Must be lowered pond (2 questions open)"
   expect tab.texts(css(".tag:not(.done)")) == ["T2"]
 
-  tree = each("T1", "T2")
+  tag = each("T1", "T2")
   go_to(tab, "Access")
-  switch_to(tab, tree)
-  expect place(tab) == "{tree} Work"
+  switch_to(tab, tag)
+  expect place(tab) == "{tag} Work"
 }
 
 test "the walk ends by going back for what was skipped" {

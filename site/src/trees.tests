@@ -224,8 +224,8 @@ test "random work on a tree, in either of two tabs, leaves every other tree as i
   for turn in 0..25 {
     tab = tabs[dice.below(2)]
     before = blocks(tab)
-    tree = before.keys()[dice.below(before.size)]
-    switch_to(tab, tree)
+    tag = before.keys()[dice.below(before.size)]
+    switch_to(tab, tag)
     match dice.below(6) {
       0 => answer(tab, "North", ["Pond"])
       1 => answer(tab, "Wires", ["Yes, there are wires", "To the west"])
@@ -237,12 +237,12 @@ test "random work on a tree, in either of two tabs, leaves every other tree as i
         go_to(tab, "Work")
         tab.type("Which tree", "{turn}")
       }
-      4 if tree != "T1" and tree != "T2" => remove_tree(tab, tree)
+      4 if tag != "T1" and tag != "T2" => remove_tree(tab, tag)
       else => tab.click("Add tree")
     }
 
     after = blocks(tabs[0])
     expect blocks(tabs[1]) == after
-    for other, text in before { expect other == tree or after.get(other) == text }
+    for other, text in before { expect other == tag or after.get(other) == text }
   }
 }

@@ -27,9 +27,9 @@ fn is_in_sight(tab: BrowserTab, selector: Str, height: Int) -> Bool {
   0.0 <= box.y and box.y + box.height <= F64(height)
 }
 
-fn expect_plan_beside_form(tab: BrowserTab, tree: Str, height: Int) {
-  expect place(tab).starts_with("{tree} ")
-  expect becomes_true(5s, () => is_in_sight(tab, "[data-tree={tree}] .plan", height))
+fn expect_plan_beside_form(tab: BrowserTab, tag: Str, height: Int) {
+  expect place(tab).starts_with("{tag} ")
+  expect becomes_true(5s, () => is_in_sight(tab, "[data-tree={tag}] .plan", height))
   expect is_in_sight(tab, "#walk", height)
 }
 
