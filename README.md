@@ -42,7 +42,7 @@ A rule that's called proved holds for every possible job, in the code that works
 - **Nothing prints as "Ready to load" while the screen shows that job on hold.** This is only tested.
 - **An unanswered side is never clear.** With no answers it's "Not surveyed", and with a question open it's that or "Must be lowered", unless wires pass it. This is proved.
 - **Changing an answer removes what depended on it, and nothing else.** Another answer stays unless it contradicts the new one or is no longer asked for. The other sides keep their answers and their kit. This is proved.
-- **Work on one tree spares the others.** When a tree is answered, named, added or removed, every other keeps its name, answers, shading and kit. This is proved, and only tested across tabs.
+- **Work on one tree spares the others.** When a tree is answered, named, added or removed, every other keeps its name, answers and shading, and its kit stays on the list. This is proved. That it holds between tabs is only tested.
 - **Starting, changing or deleting a job leaves the others as they were,** even damaged ones. A changed job gets just the change that was asked for. This is proved.
 - **Deleting a job or removing a tree needs a yes in a dialog.** This is proved. Undoing the adding of a tree doesn't ask.
 - **What's typed or agreed to reaches only the job and the tree that it was meant for.** This is only tested, and has one exception under [Limits](#limits).
@@ -56,11 +56,11 @@ A rule that's called proved holds for every possible job, in the code that works
 
 These are proved:
 
-- Each question is asked just when the firm's practice says, and has something to tick. For example, the stump is only asked about for a tree that's coming down.
+- Each question is asked just when the firm's practice says, and has something to tick. For example, the stump is only asked about for a tree that's coming down, and the anchor where wood has to be lowered.
 - Open lawn ends the questions for its side, and a greenhouse brings up lowering and an anchor. Wires are asked about once for each tree, and not at its sides.
 - A question takes one answer, except for kinds of pruning, things beneath a side other than lawn, kinds of wire, and the sides that wires pass.
 - Ticking or unticking a kind of wire changes no other answer.
-- A removed answer doesn't come back when its question is asked again.
+- A removed answer doesn't come back when its question is asked again. Only Undo restores it.
 
 ### Shadings
 
@@ -86,12 +86,12 @@ It's only tested that an item's reasons are grouped by tree, and that no line en
 
 The sheet has one stamp, which is the gravest that any tree or Access earns. These are proved:
 
-- A hold names just the trees that cause it. Wires come first on the stamp, then doubt, and then not having looked, which is how a new sheet starts.
+- A hold names just the trees that cause it. Wires come first on the stamp, then doubt, and then not having looked.
 - A job is "Ready to load" exactly when it isn't on hold, no question is open, and its kit fits the way in. A tree with wood to lower then has an anchor strop, a platform or a crane.
 - Any other job that isn't on hold says "Check access" if its kit doesn't fit, and otherwise "Unfinished".
 - The platform doesn't fit through a side gate or the house, and the stump grinder doesn't fit through the house. Everything else fits.
 
-A hold for not having looked is stamped in grey.
+Nobody has looked for wires on a new sheet, so it starts on hold, with a grey stamp.
 
 ### Trees
 
@@ -136,9 +136,9 @@ These are only tested:
 
 - A tree's page has the notices that the tree and Access earn. The tree keeps its number in its block, the reasons and the notices, even if it's T1. The page says "Climber's copy, T2" in place of "Crew copy", and each foot has "T2" after the job's number.
 - **Print** and the browser's own command give the whole sheet, also after a tree's page was printed or cancelled.
-- If the job changes or is deleted while a tree's page waits to be printed, that page is given up. If the browser never starts the print, it's given up at the next click or key.
+- A tree's page is drawn from the job on the screen. If that job changes or is deleted while the page waits to be printed, the page is given up, and the browser's command prints the whole sheet. If the browser never starts the print, it's given up at the next click or key.
 - Printing leaves every job, the form and Undo as they were, and the screen keeps the whole sheet.
-- A tree's block is never split between sides. No button is printed, and a notice or a dialog on the screen changes nothing on paper.
+- Each side has a page count, and a tree's block is never split between sides. No button is printed, and a notice or a dialog on the screen changes nothing on paper.
 - The sheet shows at most twenty blank lines in a row, so that a gap in the notes can't fill a side. The notes are saved as they were typed.
 
 ### Saved jobs
@@ -156,9 +156,9 @@ These are only tested:
 
 ### Older, damaged and broken books
 
-A job that has only ever had T1 is stored as version 1, so an older book takes no more room. Any other job is stored as version 2. These are proved:
+A job that has only ever had T1 is stored as version 1, so an older book takes no more room, and such a job opens as T1. Any other job is stored as version 2. These are proved:
 
-- A version 1 job opens as T1, and loses no answer when its answers are shared out between T1 and Access.
+- A version 1 job loses no answer when its answers are shared out between T1 and Access.
 - When a book is read a job at a time, each is read from its own text alone, and the text of one that can't be read is kept.
 
 These are checked each time that the book is read:
@@ -168,7 +168,7 @@ These are checked each time that the book is read:
 
 These are only tested:
 
-- Jobs lists a damaged job as "Can't be read", and it can only be deleted. Its number is never used again. If no job can be read, there's a blank sheet under a new number.
+- Jobs lists a damaged job as "Can't be read", and it can only be deleted. Its text is kept until then, and its number is never used again. If no job can be read, there's a blank sheet under a new number.
 - If the book is broken, the page says so and starts a fresh one. A tab that was already open keeps its jobs, says that instead, and saves them again at its next change.
 
 ## Limits
